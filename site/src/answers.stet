@@ -1,0 +1,47 @@
+// What is known about who met whom.
+import json { Json }
+import ./timeline { Person, Stay, Timeline }
+
+// Two people, with the lower number first, so that a question is the same from either side.
+pub data Pair { low: Person, high: Person }
+pub Pair is Json
+
+pub fn Pair.new(a: Person, b: Person) -> Pair { Pair { low: min(a, b), high: max(a, b) } }
+
+pub fn Pair.has(self, person: Person) -> Bool { @low == person or @high == person }
+
+// Whether each pair met, in the order that they were asked.
+pub data Answers { known: Map<Pair, Bool> = Map() }
+
+// This is none if nobody has asked.
+pub fn Answers.get(self, a: Person, b: Person) -> Bool? { @known.get(Pair(a, b)) }
+
+pub fn Answers.size(self) -> Int { @known.size }
+
+// Every answer is about two people who were there that day, and says what really happened.
+pub fn are_truthful(answers: Answers, day: Timeline) -> Bool {
+  answers.known.all((pair, met) => {
+    0 <= pair.low < pair.high < day.size() and met == day.met(pair.low, pair.high)
+  })
+}
+
+// Giving everyone one of these unbroken waits agrees with each answer that isn't about `left_out`.
+pub spec fn waits_fit(waits: [Stay], answers: Answers, left_out: Person) -> Bool {
+  every pair, met in answers.known {
+    if not pair.has(left_out) {
+      0 <= pair.low < pair.high < waits.size and met == waits[pair.low].overlaps(waits[pair.high])
+    }
+  }
+}
+
+// What asking everybody about everybody would tell.
+pub fn all_answers(day: Timeline) -> Answers {
+  claim are_truthful(result, day)
+
+  var answers = Answers {}
+  for high in 0..day.size() {
+    for low in 0..high { answers.known[Pair { low, high }] = day.met(low, high) }
+  }
+
+  answers
+}

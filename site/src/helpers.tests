@@ -1,0 +1,37 @@
+import random
+import ./answers { Answers, Pair }
+
+// Reads answers such as "0+1 0-2", which says that 0 met 1 and never met 2.
+pub fn answers_from(text: Str) -> Answers {
+  var answers = Answers {}
+  for word in text.words() {
+    answers.known[Pair(Int(word[0] - '0'), Int(word[2] - '0'))] = word[1] == '+'
+  }
+
+  answers
+}
+
+// Random answers for `count` people, of which about one in eight is missing.
+pub fn random_answers(count: Int, seed: u32) -> Answers {
+  var rng = random.new(seed), answers = Answers {}
+  for high in 0..count {
+    for low in 0..high {
+      if rng.below(8) > 0 { answers.known[Pair { low, high }] = rng.chance(0.5) }
+    }
+  }
+
+  answers
+}
+
+// Every way to put `size` of the people in a row.
+pub fn arrangements(count: Int, size: Int) -> List<List<Int>> {
+  if size == 0 { return [[]] }
+  var rows = List<List<Int>>()
+  for row in arrangements(count, size - 1) {
+    for next in 0..count {
+      if not row.has(next) { rows.push(row + [next]) }
+    }
+  }
+
+  rows
+}

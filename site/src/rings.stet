@@ -1,0 +1,136 @@
+// A ring is four or more people, each of whom met their two neighbors in it and nobody else in it.
+// They can't all have waited just once, so whoever left the queue is in every ring.
+import ./answers { Answers, Pair, waits_fit }
+import ./timeline { Person, Stay }
+
+pub const shortest_ring = 4
+
+// The people in their order round the ring.
+pub type Ring = List<Person>
+
+// Whether two places in a ring of this size are side by side, given that `first < second`.
+pub fn are_neighbors(first: Int, second: Int, size: Int) -> Bool {
+  second - first == 1 or second - first == size - 1
+}
+
+// A pair that hasn't been asked counts for nothing, whether it's a link or lies across the ring.
+pub fn is_ring(answers: Answers, people: [Person]) -> Bool {
+  claim result
+    == (people.size >= shortest_ring and every second in 0..people.size {
+      every first in 0..second {
+        answers.get(people[first], people[second]) == are_neighbors(first, second, people.size)
+      }
+    })
+
+  if people.size < shortest_ring { return false }
+  for second in 0..people.size {
+    for first in 0..second {
+      must_meet = are_neighbors(first, second, people.size)
+      if answers.get(people[first], people[second]) != must_meet { return false }
+    }
+  }
+
+  true
+}
+
+// Take the member who leaves first. Both neighbors met them and leave no sooner, so both are there
+// in that member's last minute. Then the neighbors met each other, which a ring doesn't allow.
+pub proof fn ring_fits_no_waits(answers: Answers, ring: [Person], left_out: Person, waits: [Stay]) {
+  require is_ring(answers, ring) and not ring.has(left_out)
+  claim not waits_fit(waits, answers, left_out)
+
+  if waits_fit(waits, answers, left_out) {
+    prove every place in 0..ring.size { 0 <= ring[place] < waits.size } by {
+      link_holds(answers, ring, left_out, waits, place, if place == 0 { 1 } else { 0 })
+    }
+
+    place = first_to_leave(ring, waits, ring.size)
+    before = if place == 0 { ring.size - 1 } else { place - 1 }
+    after = if place == ring.size - 1 { 0 } else { place + 1 }
+    link_holds(answers, ring, left_out, waits, place, before)
+    link_holds(answers, ring, left_out, waits, place, after)
+    link_holds(answers, ring, left_out, waits, before, after)
+  }
+}
+
+// Which of the ring's first `count` places has the wait that ends soonest.
+spec fn first_to_leave(ring: [Person], waits: [Stay], count: Int) -> Int {
+  require 1 <= count <= ring.size and every person in ring { 0 <= person < waits.size }
+  claim 0 <= result < count
+  claim every place in 0..count { waits[ring[result]].to <= waits[ring[place]].to }
+
+  if count == 1 { return 0 }
+  soonest = first_to_leave(ring, waits, count - 1)
+  if waits[ring[count - 1]].to < waits[ring[soonest]].to { count - 1 } else { soonest }
+}
+
+// If waits fit the answers, two members' waits overlap just when they're neighbors in the ring.
+proof fn link_holds(
+  answers: Answers,
+  ring: [Person],
+  left_out: Person,
+  waits: [Stay],
+  i: Int,
+  j: Int,
+) {
+  require is_ring(answers, ring) and not ring.has(left_out) and waits_fit(waits, answers, left_out)
+  require 0 <= i < ring.size and 0 <= j < ring.size and i != j
+  claim 0 <= ring[i] < waits.size and 0 <= ring[j] < waits.size
+  claim waits[ring[i]].overlaps(waits[ring[j]]) == are_neighbors(min(i, j), max(i, j), ring.size)
+
+  prove answers.get(ring[min(i, j)], ring[max(i, j)])
+    == are_neighbors(min(i, j), max(i, j), ring.size)
+}
+
+// Every ring that the answers show among `count` people, once each, with the shortest first.
+pub fn find_rings(answers: Answers, count: Int) -> List<Ring> {
+  claim every ring in result { is_ring(answers, ring) }
+
+  var found = List<Ring>()
+  for start in 0..count { close_paths(answers, count, [start], edit found) }
+  found.sort_by(ring => ring.size)
+  found.filter(ring => is_ring(answers, ring))
+}
+
+// Grows a path that has no shortcuts in every way, and keeps those that come back to the start. To
+// find a ring only once, it's walked from its lowest number, toward the lower of the two neighbors.
+fn close_paths(answers: Answers, count: Int, path: [Person], edit found: List<Ring>) {
+  (start, last) = (path[0], path[path.size - 1])
+  for next in start + 1..count {
+    if answers.get(last, next) != true { continue }
+    if path.size == 1 {
+      close_paths(answers, count, [start, next], edit found)
+      continue
+    }
+
+    if path[1..path.size - 1].any(other => answers.get(other, next) != false) { continue }
+    closes = answers.get(start, next) else continue
+    if not closes {
+      close_paths(answers, count, path + [next], edit found)
+    } else if path.size + 1 >= shortest_ring and path[1] < next {
+      found.push(path + [next])
+    }
+  }
+}
+
+// Those who are in every one of the rings. Each ring clears everyone who's outside it.
+pub fn suspects(rings: [Ring], count: Int) -> List<Person> {
+  claim every person: Person {
+    result.has(person) == (0 <= person < count and every ring in rings { ring.has(person) })
+  }
+
+  var left = List<Person>()
+  for person in 0..count {
+    if rings.all(ring => ring.has(person)) { left.push(person) }
+  }
+
+  left
+}
+
+pub fn singles_out(rings: [Ring], count: Int, person: Person) -> Bool {
+  claim result == every other in 0..count {
+    other == person or any ring in rings { not ring.has(other) }
+  }
+
+  suspects(rings, count).all(suspect => suspect == person)
+}

@@ -1,0 +1,46 @@
+import ./helpers { answers_from, arrangements, random_answers }
+
+const square = "0+1 1+2 2+3 3+0 0-2 1-3"
+
+test "four in a loop are a ring, from any start and in either direction" {
+  answers = answers_from(square)
+  expect is_ring(answers, [0, 1, 2, 3]) and is_ring(answers, [2, 1, 0, 3])
+  expect not is_ring(answers, [0, 2, 1, 3])
+  expect find_rings(answers, 4) == [[0, 1, 2, 3]]
+}
+
+test "a ring needs every one of its answers" {
+  missing = each(0..6)
+  var words = square.words().list()
+  _ = words.remove(missing)
+  answers = answers_from(words.join(" "))
+  expect not is_ring(answers, [0, 1, 2, 3]) and find_rings(answers, 4).is_empty()
+}
+
+test "a triangle, a loop with a shortcut, and going back and forth aren't rings" {
+  expect not is_ring(answers_from("0+1 1+2 2+0"), [0, 1, 2])
+  expect not is_ring(answers_from("0+1 1+2 2+3 3+0 0+2 1-3"), [0, 1, 2, 3])
+  expect not is_ring(answers_from(square), [0, 1, 0, 1])
+}
+
+test "the search finds the same rings as trying every order, once each" (seed: u32) {
+  answers = random_answers(6, seed)
+  var expected = Set<List<Int>>()
+  for size in 4..=6 {
+    for row in arrangements(6, size) {
+      if is_ring(answers, row) { expected.add(row.sorted()) }
+    }
+  }
+
+  found = find_rings(answers, 6)
+  expect found.size == expected.size
+  expect Set.of(found.map(ring => ring.sorted())) == expected
+}
+
+test "overlapping rings leave only those whom they share" {
+  expect suspects([], 3) == [0, 1, 2]
+  expect suspects([[0, 1, 2, 3], [2, 3, 4, 5]], 7) == [2, 3]
+  expect not singles_out([[0, 1, 2, 3], [2, 3, 4, 5]], 7, 3)
+  expect singles_out([[0, 1, 2, 3], [3, 4, 5, 6]], 7, 3)
+  expect not singles_out([[0, 1, 2, 3], [3, 4, 5, 6]], 7, 2)
+}

@@ -42,7 +42,7 @@ pub fn Timeline.stays_of(self, person: Person) -> List<Stay> {
   if @second_stay(person) is some(second) { [@stays[person], second] } else { [@stays[person]] }
 }
 
-pub spec fn is_present(day: Timeline, person: Person, minute: Int) -> Bool {
+spec fn is_present(day: Timeline, person: Person, minute: Int) -> Bool {
   require day.has(person)
 
   first = day.stays[person]
@@ -56,6 +56,9 @@ pub fn Timeline.met(self, a: Person, b: Person) -> Bool {
   require @has(a) and @has(b) and a != b
   claim result
     == any minute in 0..day_length { is_present(self, a, minute) and is_present(self, b, minute) }
+  claim if @second_stay(a) is none and @second_stay(b) is none {
+    result == @stays[a].overlaps(@stays[b])
+  }
 
   for mine in @stays_of(a) {
     for theirs in @stays_of(b) {

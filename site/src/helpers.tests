@@ -1,5 +1,6 @@
 import random
 import ./answers { Answers, Pair }
+import ./timeline { Comeback, Stay, Timeline }
 
 // Reads answers such as "0+1 0-2", which says that 0 met 1 and never met 2.
 pub fn answers_from(text: Str) -> Answers {
@@ -34,4 +35,25 @@ pub fn arrangements(count: Int, size: Int) -> List<List<Int>> {
   }
 
   rows
+}
+
+pub fn stay(from: Int, to: Int) -> Stay { Stay { from, to } }
+
+// Person 0 is away from 100 to 300, and 1-2-3 and 4-5-6 each span that time.
+pub const two_chains = Timeline {
+  stays: [
+    stay(0, 100), stay(50, 160), stay(150, 250), stay(240, 350), stay(60, 170), stay(140, 260),
+    stay(230, 360),
+  ],
+  comeback: Comeback { person: 0, stay: stay(300, 400) },
+}
+
+// The questions that ask each of these people about each of the others.
+pub fn pairs_among(people: [Int]) -> List<Pair> {
+  var pairs = List<Pair>()
+  for place, person in people {
+    for other in people[..place] { pairs.push(Pair(person, other)) }
+  }
+
+  pairs
 }

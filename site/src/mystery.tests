@@ -1,13 +1,4 @@
-fn stay(from: Int, to: Int) -> Stay { Stay { from, to } }
-
-// Person 0 is away from 100 to 300, and 1-2-3 and 4-5-6 each span that time.
-const two_chains = Timeline {
-  stays: [
-    stay(0, 100), stay(50, 160), stay(150, 250), stay(240, 350), stay(60, 170), stay(140, 260),
-    stay(230, 360),
-  ],
-  comeback: Comeback { person: 0, stay: stay(300, 400) },
-}
+import ./helpers { stay, two_chains }
 
 test "two separate chains across the absence make a case" {
   mystery = Mystery.of(two_chains) else panic("it's fair")

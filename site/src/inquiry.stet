@@ -1,0 +1,137 @@
+// One player's work on a case: the questions asked, the rings pinned up, and the accusation.
+import json { Json }
+import ./answers { Answers, Pair, are_truthful }
+import ./mystery { Mystery, culprit_is_in_every_ring }
+import ./rings { Ring, find_rings, is_ring, singles_out, suspects }
+import ./timeline { Person }
+
+// A game is saved as its moves and never as its answers, so no saved text can forge evidence.
+pub type Move = ask(Pair) | pin(Ring) | take_hint | accuse(Person)
+pub Move is Json
+
+pub type Verdict = proved | lucky | wrong
+
+// `evidence` is every ring in the answers, whether or not the player had pinned it.
+pub data Accusation { person: Person, verdict: Verdict, evidence: List<Ring> }
+
+pub type Inquiry {
+  pub readonly mystery: Mystery,
+  pub readonly answers: Answers = Answers {},
+  pub readonly pinned: List<Ring> = [],
+  pub readonly hints: Int = 0,
+  // A hint stays up until the next question or ring.
+  pub readonly has_hint: Bool = false,
+  pub readonly accusation: Accusation? = none,
+}
+  claim are_truthful(@answers, @mystery.day)
+  claim every ring in @pinned { is_ring(@answers, ring) }
+  claim if @accusation is some(made) { is_just(made, @answers, @mystery) }
+
+// Only an innocent's accusation is called wrong. It's called proved just when the evidence, which
+// comes from the answers that were collected, clears everyone else.
+spec fn is_just(made: Accusation, answers: Answers, mystery: Mystery) -> Bool {
+  is_cleared_by_evidence = every other in 0..mystery.size() {
+    other == made.person or any ring in made.evidence { not ring.has(other) }
+  }
+
+  (every ring in made.evidence { is_ring(answers, ring) })
+    and (made.verdict == :wrong) == (made.person != mystery.culprit)
+    and (made.verdict == :proved) == is_cleared_by_evidence
+}
+
+pub fn Inquiry.new(take mystery: Mystery) -> Inquiry {
+  claim result.answers.size() == 0
+
+  Inquiry { mystery }
+}
+
+pub fn Inquiry.resume(take mystery: Mystery, moves: [Move]) -> Inquiry {
+  var inquiry = Inquiry(mystery)
+  for move in moves { _ = inquiry.play(move) }
+  inquiry
+}
+
+// Returns false, and changes nothing, if the move isn't allowed or has already been made.
+pub fn Inquiry.play(edit self, move: Move) -> Bool {
+  claim if not result { identical(self, old self) }
+  claim if old @accusation is not none { not result }
+  claim identical(@mystery, old @mystery)
+
+  // An answer is only ever gained by asking for it, and is never lost.
+  claim every pair, _ in @answers.known { (old @answers).known.has(pair) or move == :ask(pair) }
+  claim every pair, met in (old @answers).known { @answers.known.get(pair) == met }
+
+  if @accusation is not none { return false }
+  match move {
+    :ask(pair) => {
+      is_valid = 0 <= pair.low < pair.high < @size()
+      if not is_valid or @answers.known.has(pair) { return false }
+      @answers.known[pair] = @mystery.day.met(pair.low, pair.high)
+    }
+    :pin(ring) => {
+      if not is_ring(@answers, ring) or @has_pinned(ring) { return false }
+      @pinned.push(ring)
+    }
+    :take_hint => {
+      if @has_hint { return false }
+      @hints += 1
+    }
+    :accuse(person) => {
+      if not @mystery.day.has(person) { return false }
+      @accusation = judge(person, @answers, @mystery)
+    }
+  }
+
+  @has_hint = move == :take_hint
+  true
+}
+
+// Whether it's proved is decided from the answers alone. The hidden day only tells luck from error.
+fn judge(person: Person, answers: Answers, mystery: Mystery) -> Accusation {
+  require are_truthful(answers, mystery.day)
+  claim is_just(result, answers, mystery)
+
+  evidence = find_rings(answers, mystery.size())
+  if singles_out(evidence, mystery.size(), person) {
+    proof proof_leaves_no_doubt(answers, evidence, person, mystery)
+    return Accusation { person, verdict: :proved, evidence }
+  }
+
+  Accusation { person, verdict: if person == mystery.culprit { :lucky } else { :wrong }, evidence }
+}
+
+// If the answers prove an accusation, it's right in every case that could have given those answers.
+pub proof fn proof_leaves_no_doubt(
+  answers: Answers,
+  evidence: [Ring],
+  accused: Person,
+  any_case: Mystery,
+) {
+  require every ring in evidence { is_ring(answers, ring) }
+  require are_truthful(answers, any_case.day) and singles_out(evidence, any_case.size(), accused)
+  claim accused == any_case.culprit
+
+  prove every ring in evidence { ring.has(any_case.culprit) } by {
+    culprit_is_in_every_ring(any_case, answers, ring)
+  }
+}
+
+pub fn Inquiry.size(self) -> Int { @mystery.size() }
+
+// A hint costs as much as a question.
+pub fn Inquiry.cost(self) -> Int { @answers.size() + @hints }
+
+pub fn Inquiry.has_pinned(self, people: [Person]) -> Bool {
+  @pinned.any(ring => ring.size == people.size and people.all(person => ring.has(person)))
+}
+
+// Those whom no pinned ring has cleared.
+pub fn Inquiry.suspects(self) -> List<Person> {
+  claim result.has(@mystery.culprit)
+
+  prove every ring in @pinned { ring.has(@mystery.culprit) } by {
+    culprit_is_in_every_ring(@mystery, @answers, ring)
+  }
+
+  suspects(@pinned, @size())
+}

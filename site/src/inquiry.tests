@@ -1,0 +1,61 @@
+import ./helpers { pairs_among, two_chains }
+
+const upper_ring: Ring = [0, 1, 2, 3]
+const lower_ring: Ring = [0, 4, 5, 6]
+
+fn after_asking(pairs: [Pair]) -> Inquiry {
+  Inquiry.resume(Mystery.of(two_chains) else panic("it's fair"), pairs.map(pair => Move.ask(pair)))
+}
+
+fn verdict_on(person: Person, pairs: [Pair]) -> Verdict? {
+  var inquiry = after_asking(pairs)
+  expect inquiry.play(:accuse(person))
+  inquiry.accusation?.verdict
+}
+
+test "two rings that share only the culprit prove it, though neither was pinned" {
+  pairs = pairs_among(upper_ring) + pairs_among(lower_ring)
+  expect verdict_on(0, pairs) == :proved
+  expect verdict_on(each(1..7), pairs) == :wrong
+}
+
+test "with any one of those answers missing, the right name is only a lucky guess" {
+  var pairs = pairs_among(upper_ring) + pairs_among(lower_ring)
+  _ = pairs.remove(each(0..12))
+  expect verdict_on(0, pairs) == :lucky
+}
+
+expect verdict_on(0, []) == :lucky
+
+test "a question is asked once, about two different people who are in the case" {
+  var inquiry = after_asking([Pair(0, 1), Pair(0, 2)])
+  expect inquiry.answers.get(1, 0) == true and inquiry.answers.get(2, 0) == false
+  expect not inquiry.play(:ask(each(Pair(1, 0), Pair(3, 3), Pair(0, 7), Pair(-1, 2))))
+  expect inquiry.cost() == 2
+}
+
+test "a ring can be pinned once its answers are in, and only once" {
+  var inquiry = after_asking(pairs_among(upper_ring))
+  expect not inquiry.play(:pin(lower_ring))
+  expect inquiry.play(:pin(upper_ring))
+  expect not inquiry.play(:pin([2, 1, 0, 3]))
+  expect inquiry.suspects() == [0, 1, 2, 3]
+}
+
+test "a hint is paid for once, until there's something new to hint at" {
+  var inquiry = after_asking([])
+  expect inquiry.play(:take_hint) and not inquiry.play(:take_hint)
+  expect inquiry.play(:ask(Pair(0, 1))) and inquiry.play(:take_hint)
+  expect inquiry.cost() == 3
+}
+
+test "an accusation closes the case" (move: Move) {
+  var inquiry = after_asking([])
+  expect not inquiry.play(:accuse(7))
+  expect inquiry.play(:accuse(2)) and not inquiry.play(move)
+}
+
+test "any saved moves can be resumed" (moves: List<Move>) {
+  inquiry = Inquiry.resume(Mystery.of(two_chains) else panic("it's fair"), moves)
+  expect inquiry.cost() <= moves.size
+}

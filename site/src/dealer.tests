@@ -16,3 +16,9 @@ test "anyone can be the culprit" {
   for number in 1..=50 { culprits.add(deal(CaseId { queue, number }).culprit) }
   expect culprits.size == queue.people
 }
+
+// Saved games and shared links hold only a case's id, so a change to the dealer would spoil them.
+test "a case is always dealt the same way" {
+  mystery = deal(CaseId { queue: :bakery, number: 1 })
+  expect mystery.culprit == 4 and mystery.absence == Stay { from: 100, to: 320 }
+}

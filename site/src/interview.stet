@@ -1,0 +1,42 @@
+// The words below the web while the player is asking questions.
+import ./desk { Question, desk }
+import ./game { game }
+import ./portrait { Portrait }
+
+pub view Interview(case: game, work: desk) {
+  if work.picked is some(person) {
+    <Portrait character={case.cast[person]}/>
+    <p><b>"Ask {case.cast[person].title} about whom?"</b> " Choose a second person."</p>
+  } else if work.last_question is some(question)
+      and case.inquiry.answers.get(question.asked, question.about) is some(met) {
+    (asked, about) = (case.cast[question.asked], case.cast[question.about])
+    <Portrait character={asked}/>
+    <p>
+      <q>{reply(question, about.title, met)}</q>
+      <small class="finding" class.met={met}>
+        "{asked.title} and {about.title} {if met { "met" } else { "never met" }}."
+      </small>
+    </p>
+  } else {
+    <p>
+      <b>"Choose two people"</b>
+      " to ask whether they were ever in the queue together. Everyone answers that truthfully."
+    </p>
+  }
+}
+
+// The wording depends only on who is speaking of whom, so it gives nothing else away.
+fn reply(question: Question, name: Str, met: Bool) -> Text {
+  match (met, (question.asked * 3 + question.about) % 5) {
+    (true, 0) => "{name}? Yes, we grumbled about the wait together."
+    (true, 1) => "Oh yes. {name} trod on my foot."
+    (true, 2) => "I did see {name}. We talked about the weather."
+    (true, 3) => "Yes, {name} was there, humming the whole time."
+    (true, _) => "Certainly. I lent {name} my newspaper."
+    (false, 0) => "{name}? No, not while I was there."
+    (false, 1) => "No. I'd have remembered {name}."
+    (false, 2) => "I never laid eyes on {name}."
+    (false, 3) => "Was {name} there? We must have missed each other."
+    (false, _) => "No, there was no sign of {name}."
+  }
+}

@@ -1,0 +1,26 @@
+// Steps that the page tests share. They play the first case, whose hidden day is:
+//
+//     Ivo    9:00-10:40 and 14:20-15:50
+//     Kofi  10:30-12:30      Edie  10:50-14:10      Cleo  12:20-14:30
+//     Lola  10:30-12:10      Hana  10:50-13:40      Gus   13:00-15:50
+import test_tabs { BrowserTab, css }
+
+// Two rings that share only Ivo.
+pub const first_ring = "Ivo Lola Edie Cleo"
+pub const second_ring = "Ivo Kofi Hana Gus"
+
+pub fn witness(name: Str) -> Text { css(".witness[aria-label={name}]") }
+
+pub fn choose(tab: BrowserTab, names: Str) {
+  for name in names.words() { tab.click(witness(name)) }
+}
+
+// Asks each of these people about each of the others.
+pub fn ask_among(tab: BrowserTab, names: Str) {
+  people = names.words().list()
+  for place, person in people {
+    for other in people[..place] { choose(tab, "{other} {person}") }
+  }
+}
+
+pub fn text_of(tab: BrowserTab, selector: Str) -> Text { tab.texts(css(selector)).join(" | ") }

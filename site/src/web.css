@@ -1,0 +1,69 @@
+.web {
+  position: relative;
+  width: min(100%, max(21rem, 100dvh - 23.5rem), 36rem);
+  aspect-ratio: 1;
+  margin-inline: auto;
+  container-type: inline-size;
+}
+
+.web > svg { position: absolute; inset: 0; width: 100%; height: 100% }
+
+line { stroke-linecap: round; transition: opacity 0.2s, stroke-width 0.2s }
+.met { stroke: var(--met); stroke-width: 0.8 }
+.apart { stroke: var(--apart); stroke-width: 0.35; stroke-dasharray: 0.9 1.5 }
+.met.latest { stroke-width: 1.3 }
+.apart.latest { stroke-width: 0.6 }
+.has-pick line:not(.near) { opacity: 0.3 }
+
+.witness {
+  --portrait: max(13.5cqw, 2.75rem);
+  position: absolute;
+  width: auto;
+  padding: 0;
+  overflow: visible;
+  border-radius: 50%;
+  translate: -50% -50%;
+  box-shadow: 0 0 0 3px var(--paper), 0 3px 8px 2px #3a2a1030;
+  transition: scale 0.15s, box-shadow 0.15s;
+}
+
+.witness:hover { scale: 1.06 }
+.witness:focus-visible { outline-offset: 6px }
+.witness[aria-pressed="true"] { scale: 1.1; box-shadow: 0 0 0 2px var(--paper), 0 0 0 5px var(--ink) }
+
+.name {
+  position: absolute;
+  top: calc(100% - 0.3rem);
+  left: 50%;
+  translate: -50% 0;
+  padding: 0 0.45rem;
+  border-radius: 1rem;
+  background: var(--ink);
+  color: var(--paper);
+  font-size: 0.8rem;
+  font-weight: 600;
+  line-height: 1.45;
+}
+
+.upper .name { top: auto; bottom: calc(100% - 0.3rem) }
+
+.mark {
+  position: absolute;
+  top: 22%;
+  right: -0.7rem;
+  display: grid;
+  place-items: center;
+  width: 1.35rem;
+  height: 1.35rem;
+  border: 2px solid var(--paper);
+  border-radius: 50%;
+  color: white;
+  font-size: 0.75rem;
+  font-weight: 700;
+  line-height: 1;
+}
+
+.mark :global(svg) { width: 0.8rem; height: 0.8rem; stroke-width: 3.5 }
+.yes { background: var(--met) }
+.no { background: var(--apart) }
+.unasked { background: var(--gold); color: var(--ink) }

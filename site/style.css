@@ -36,6 +36,7 @@ html, body { background: var(--night) }
 
 .panel > header { display: flex; flex-wrap: wrap; align-items: center; justify-content: space-between; gap: 0.5rem }
 h2 { font: 700 1.3rem/1.2 var(--font-heading); letter-spacing: 0 }
+.side { display: grid; grid-template: 1fr auto / minmax(0, 1fr); gap: 1rem }
 .tally { color: var(--faint) }
 .tally b { color: var(--ink); font-size: 1.1rem }
 
@@ -54,7 +55,37 @@ h2 { font: 700 1.3rem/1.2 var(--font-heading); letter-spacing: 0 }
 .finding { display: block; color: #8a4f3d; font-size: 0.875rem; font-weight: 700 }
 .finding.met { color: #16655b }
 
+/* A chart has a lane for each person: a name, a track for the bars, and room for a button. */
+.chart { --names: 5.6rem; --tail: 2.5rem; display: flex; flex: 1; flex-direction: column }
+.hours { position: relative; height: 1.2rem; margin-inline: var(--names) var(--tail) }
+.hours span { position: absolute; translate: -50% 0; color: var(--faint); font-size: 0.75rem }
+.lanes { position: relative; display: grid; flex: 1; grid-auto-rows: minmax(2rem, 1fr) }
+.lane { position: relative; display: grid; grid-template-columns: var(--names) 1fr var(--tail); align-items: center }
+.lane-name { --portrait: 1.75rem; display: flex; align-items: center; gap: 0.4rem; font-weight: 600 }
+
+.track {
+  position: relative;
+  height: 100%;
+  border-right: 1px solid var(--rule);
+  background: linear-gradient(90deg, var(--rule) 1px, transparent 1px) 0 0 / 12.5% 100%;
+}
+
+.lane:nth-child(odd) .track { background-color: #f1e8d380 }
+.bar { position: absolute; top: calc(50% - 0.7rem); height: 1.4rem; border-radius: 5px; box-shadow: inset 0 -2px #0002 }
+.absence { position: absolute; top: calc(50% - 1px); border-top: 2px dotted var(--ink) }
+
+.overlay {
+  position: absolute;
+  top: 0;
+  left: var(--names);
+  width: calc(100% - var(--names) - var(--tail));
+  height: 100%;
+  overflow: visible;
+  pointer-events: none;
+}
+
 @media (max-width: 56rem) {
+  .chart { --names: 4.9rem; font-size: 0.85rem }
   .page { padding-inline: 0.5rem }
   .board { grid-template-columns: minmax(0, 1fr) }
   .panel { padding-inline: 0.75rem }

@@ -1,3 +1,4 @@
+import widgets/tooltips
 import ./board { Board }
 import ./cases { CaseId, first_case }
 import ./game { game }
@@ -10,5 +11,6 @@ view Case(id: CaseId) {
   <div class="page light">
     <header class="masthead"><h1>"Who Left the Queue"</h1></header>
     <Board case={@case}/>
+    <tooltips.Tooltips/>
   </div>
 }

@@ -2,6 +2,7 @@
 import ./desk { desk }
 import ./game { game }
 import ./interview { Interview }
+import ./sketchpad { Sketchpad }
 import ./web { Web }
 
 pub view Board(case: game) {
@@ -16,5 +17,6 @@ pub view Board(case: game) {
       <Web case={case} work={@work}/>
       <div class="speech" role="status"><Interview case={case} work={@work}/></div>
     </section>
+    <div class="side"><Sketchpad case={case}/></div>
   </main>
 }

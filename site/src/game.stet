@@ -3,14 +3,19 @@ import ./cases { CaseId }
 import ./cast { cast_for }
 import ./dealer { deal }
 import ./inquiry { Inquiry, Move }
+import ./sketch { first_sketch }
+import ./timeline { Timeline }
 
 pub helper game(id: CaseId) {
   var moves: List<Move> = []
+  pub var sketch = first_sketch(id.queue.people)
 
   pub live queue = id.queue
   pub live mystery = deal(id)
   pub live cast = cast_for(id)
   pub live inquiry = Inquiry.resume(@mystery, @moves)
+
+  pub fn redraw(sketch: Timeline) { @sketch = sketch }
 
   // Returns false if the rules don't allow the move.
   pub fn play(move: Move) -> Bool {

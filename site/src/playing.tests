@@ -24,3 +24,6 @@ pub fn ask_among(tab: BrowserTab, names: Str) {
 }
 
 pub fn text_of(tab: BrowserTab, selector: Str) -> Text { tab.texts(css(selector)).join(" | ") }
+
+// The times of a bar in the sketch, such as "Ivo's stay".
+pub fn times_of(tab: BrowserTab, bar: Str) -> Text { tab.attribute(bar, "aria-valuetext") else "" }

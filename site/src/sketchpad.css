@@ -1,0 +1,42 @@
+.fit { color: var(--met); font-weight: 600 }
+.fit.has-clash { color: var(--clash) }
+.advice { min-height: 2.6em; color: var(--faint); font-size: 0.875rem; line-height: 1.3 }
+.advice b { color: var(--clash) }
+
+.lane > button { justify-self: end; color: var(--faint) }
+.lane > button[aria-pressed="true"] { background: var(--gold); color: var(--ink) }
+
+.movable { cursor: grab; touch-action: none; user-select: none }
+.movable:active { cursor: grabbing }
+
+/* An end reaches a little past its bar, so that a short bar keeps a middle to hold. */
+.grip { position: absolute; inset-block: -4px; width: min(1rem, 6px + 25%); cursor: ew-resize }
+.grip-start { left: -6px }
+.grip-end { right: -6px }
+.grip::after { content: ""; position: absolute; inset-block: 32%; width: 2px; border-radius: 1px; background: #fffa }
+.grip-start::after { left: 10px }
+.grip-end::after { right: 10px }
+
+.relation {
+  position: absolute;
+  right: 0;
+  width: 2.4rem;
+  border-radius: 1rem;
+  background: #8a4f3d;
+  box-shadow: 0 0 0 2px var(--paper);
+  color: white;
+  font-size: 0.7rem;
+  font-weight: 600;
+  line-height: 1.7;
+  text-align: center;
+  pointer-events: none;
+}
+
+.relation.met { background: var(--met) }
+
+.clash { color: var(--clash); transition: opacity 0.15s }
+.clash line { stroke: currentColor; stroke-width: 2 }
+.clash circle { fill: currentColor; stroke: var(--paper); stroke-width: 1.5 }
+.clash.gap line { stroke-dasharray: 5 4 }
+.clash.gap circle { fill: var(--paper); stroke: currentColor; stroke-width: 2 }
+.clash.dim { opacity: 0.15 }

@@ -51,9 +51,14 @@ h2 { font: 700 1.3rem/1.2 var(--font-heading); letter-spacing: 0 }
   background: var(--shade);
 }
 
+.speech p { flex: 1; line-height: 1.35 }
 .speech q { font: italic 1.1rem/1.3 var(--font-heading) }
 .finding { display: block; color: #8a4f3d; font-size: 0.875rem; font-weight: 700 }
 .finding.met { color: #16655b }
+
+.tools { display: flex; flex-wrap: wrap; align-items: center; gap: 0.5rem }
+
+@keyframes appear { from { opacity: 0; scale: 1.4 } }
 
 /* A chart has a lane for each person: a name, a track for the bars, and room for a button. */
 .chart { --names: 5.6rem; --tail: 2.5rem; display: flex; flex: 1; flex-direction: column }

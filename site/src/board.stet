@@ -1,5 +1,7 @@
 // The screen for a case that's still open.
+import icons { Icon }
 import ./desk { desk }
+import ./evidence { Evidence }
 import ./game { game }
 import ./interview { Interview }
 import ./sketchpad { Sketchpad }
@@ -16,7 +18,21 @@ pub view Board(case: game) {
       </header>
       <Web case={case} work={@work}/>
       <div class="speech" role="status"><Interview case={case} work={@work}/></div>
+      <Tools work={@work}/>
     </section>
-    <div class="side"><Sketchpad case={case}/></div>
+    <div class="side"><Sketchpad case={case}/><Evidence case={case}/></div>
   </main>
+}
+
+view Tools(work: desk) {
+  <div class="tools">
+    <div class="segmented" role="group" aria-label="What choosing people does">
+      <button aria-pressed={not work.is_tracing} on.click={work.put_down()}>
+        <Icon name={icons.message_circle}/>"Ask"
+      </button>
+      <button aria-pressed={work.is_tracing} on.click={work.trace([])}>
+        <Icon name={icons.pentagon}/>"Trace a ring"
+      </button>
+    </div>
+  </div>
 }

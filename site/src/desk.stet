@@ -1,29 +1,48 @@
 // What the player is in the middle of. None of it is saved.
 import ./answers { Pair }
 import ./game { game }
+import ./rings { Ring }
 import ./timeline { Person }
 
 pub data Question { asked: Person, about: Person }
 
+pub type Activity =
+  | idle
+  // The first of the two people in a question has been chosen.
+  | asking(Person)
+  | answered(Question)
+  | tracing(List<Person>)
+  // A ring has just been pinned, and cleared these people.
+  | pinned(ring: Ring, cleared: List<Person>)
+
 pub helper desk(case: game) {
-  // The first of the two people in a question.
-  pub var picked: Person? = none
-  pub var last_question: Question? = none
+  pub var activity = Activity.idle
+
+  pub live picked: Person? = if @activity is :asking(person) { person } else { none }
+  pub live is_tracing = @activity is :tracing(_)
+  pub live trail: List<Person> = if @activity is :tracing(trail) { trail } else { [] }
 
   pub fn choose(person: Person) {
-    match @picked {
-      none => @picked = person
-      some(asked) if asked == person => @picked = none
-      some(asked) => ask(Question { asked, about: person })
+    match @activity {
+      :tracing(trail) if trail.has(person) => trace(trail.filter(other => other != person))
+      :tracing(trail) => trace(trail + [person])
+      :asking(asked) if asked == person => put_down()
+      :asking(asked) => ask(Question { asked, about: person })
+      else => @activity = :asking(person)
     }
   }
 
   // Asking again is free, and just shows the same answer.
   pub fn ask(question: Question) {
     _ = case.play(:ask(Pair(question.asked, question.about)))
-    @last_question = question
-    @picked = none
+    if @is_tracing { trace(copy @trail) } else { @activity = :answered(question) }
   }
 
-  pub fn put_down() { @picked = none }
+  // A trail is pinned as soon as it's a new ring.
+  pub fn trace(trail: List<Person>) {
+    cleared = case.inquiry.suspects().filter(person => not trail.has(person))
+    @activity = if case.play(:pin(trail)) { :pinned(trail, cleared) } else { :tracing(trail) }
+  }
+
+  pub fn put_down() { @activity = :idle }
 }

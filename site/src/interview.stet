@@ -1,28 +1,45 @@
-// The words below the web while the player is asking questions.
+// The words below the web, which follow what the player is doing.
+import ./cast { names_of }
 import ./desk { Question, desk }
 import ./game { game }
 import ./portrait { Portrait }
+import ./tracing { Tracing }
 
 pub view Interview(case: game, work: desk) {
-  if work.picked is some(person) {
-    <Portrait character={case.cast[person]}/>
-    <p><b>"Ask {case.cast[person].title} about whom?"</b> " Choose a second person."</p>
-  } else if work.last_question is some(question)
-      and case.inquiry.answers.get(question.asked, question.about) is some(met) {
-    (asked, about) = (case.cast[question.asked], case.cast[question.about])
-    <Portrait character={asked}/>
-    <p>
-      <q>{reply(question, about.title, met)}</q>
-      <small class="finding" class.met={met}>
-        "{asked.title} and {about.title} {if met { "met" } else { "never met" }}."
-      </small>
-    </p>
-  } else {
-    <p>
+  match work.activity {
+    :idle => <p>
       <b>"Choose two people"</b>
       " to ask whether they were ever in the queue together. Everyone answers that truthfully."
     </p>
+    :asking(person) => {
+      <Portrait character={case.cast[person]}/>
+      <p><b>"Ask {case.cast[person].title} about whom?"</b> " Choose a second person."</p>
+    }
+    :answered(question) => <Answer case={case} question={question}/>
+    :tracing(_) => <Tracing case={case} work={work}/>
+    :pinned(_, cleared) => <p>
+      <b>"That's a ring!"</b>
+      " The culprit is in it, "
+      if cleared.is_empty() {
+        "but it clears nobody new. Look for one that leaves out a suspect."
+      } else {
+        "which clears {names_of(cleared, case.cast)}."
+      }
+    </p>
   }
+}
+
+view Answer(case: game, question: Question) {
+  met = case.inquiry.answers.get(question.asked, question.about) else return
+  (asked, about) = (case.cast[question.asked], case.cast[question.about])
+
+  <Portrait character={asked}/>
+  <p>
+    <q>{reply(question, about.title, met)}</q>
+    <small class="finding" class.met={met}>
+      "{asked.title} and {about.title} {if met { "met" } else { "never met" }}."
+    </small>
+  </p>
 }
 
 // The wording depends only on who is speaking of whom, so it gives nothing else away.

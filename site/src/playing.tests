@@ -27,3 +27,8 @@ pub fn text_of(tab: BrowserTab, selector: Str) -> Text { tab.texts(css(selector)
 
 // The times of a bar in the sketch, such as "Ivo's stay".
 pub fn times_of(tab: BrowserTab, bar: Str) -> Text { tab.attribute(bar, "aria-valuetext") else "" }
+
+pub fn trace_ring(tab: BrowserTab, names: Str) {
+  tab.click("Trace a ring")
+  choose(tab, names)
+}

@@ -19,19 +19,17 @@
 
 .relation {
   position: absolute;
-  right: 0;
-  width: 2.4rem;
-  border-radius: 1rem;
-  background: #8a4f3d;
-  box-shadow: 0 0 0 2px var(--paper);
+  left: 0;
+  display: grid;
+  place-items: center;
+  width: 1.75rem;
+  height: 1.75rem;
+  border-radius: 50%;
+  background: var(--apart);
   color: white;
-  font-size: 0.7rem;
-  font-weight: 600;
-  line-height: 1.7;
-  text-align: center;
-  pointer-events: none;
 }
 
+.relation :global(svg) { stroke-width: 3.5 }
 .relation.met { background: var(--met) }
 
 .clash { color: var(--clash); transition: opacity 0.15s }

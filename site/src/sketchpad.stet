@@ -71,7 +71,7 @@ view Lane(case: game, hand: dragging, person: Person) {
     // While a bar is in hand, the other lanes say whether it has to overlap theirs.
     if hand.person is some(held) and case.inquiry.answers.get(held, person) is some(met) {
       <span class="relation" class.met={met}>
-        if met { "met" } else { "never" }
+        <Icon name={if met { icons.check } else { icons.x }}/>
       </span>
     }
   </div>

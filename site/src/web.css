@@ -22,6 +22,7 @@ line { stroke-linecap: round; transition: opacity 0.2s, stroke-width 0.2s }
   padding: 0;
   overflow: visible;
   border-radius: 50%;
+  background: var(--paper);
   translate: -50% -50%;
   box-shadow: 0 0 0 3px var(--paper), 0 3px 8px 2px #3a2a1030;
   transition: scale 0.15s, box-shadow 0.15s;
@@ -67,3 +68,25 @@ line { stroke-linecap: round; transition: opacity 0.2s, stroke-width 0.2s }
 .yes { background: var(--met) }
 .no { background: var(--apart) }
 .unasked { background: var(--gold); color: var(--ink) }
+.place { background: var(--ink) }
+
+.glow { stroke: var(--gold); stroke-width: 3.2; opacity: 0.75 }
+.cleared :global(.portrait) { filter: saturate(0.25); opacity: 0.7 }
+
+.stamp {
+  position: absolute;
+  top: 56%;
+  left: 50%;
+  translate: -50% 0;
+  rotate: -12deg;
+  padding: 0 0.2rem;
+  border: 1.5px solid;
+  border-radius: 3px;
+  background: var(--paper);
+  color: var(--met);
+  font-size: 0.6rem;
+  font-weight: 700;
+  line-height: 1.3;
+  text-transform: uppercase;
+  animation: appear 0.4s;
+}

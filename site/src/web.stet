@@ -6,6 +6,7 @@ import ./desk { desk }
 import ./game { game }
 import ./portrait { Portrait }
 import ./timeline { Person }
+import ./trail { links }
 
 pub data Point { x: F64, y: F64 }
 
@@ -18,30 +19,46 @@ pub fn seat(place: Int, count: Int, radius: F64) -> Point {
 const circle_radius = 39.0
 
 pub view Web(case: game, work: desk) {
+  live count = case.cast.size
+  live latest: Pair? = if work.activity is :answered(last) {
+    Pair(last.asked, last.about)
+  } else {
+    none
+  }
+
+  // The trail that's being traced, or the ring that it has just become.
+  live lit: List<Pair> = match work.activity {
+    :tracing(trail) => links(trail)[..max(trail.size - 1, 0)]
+    :pinned(ring, _) => links(ring)
+    else => []
+  }
+
   <div class="web" class.has-pick={work.picked is not none}>
     <svg viewBox="0 0 100 100" aria-hidden="true">
+      for pair in @lit key pair { <Thread pair={pair} count={@count} class="glow"/> }
       for pair, met in case.inquiry.answers.known key pair {
         <Thread
           pair={pair}
-          count={case.cast.size}
+          count={@count}
           class={if met { "met" } else { "apart" }}
           class.near={work.picked is some(person) and pair.has(person)}
-          class.latest={work.last_question is some(last) and Pair(last.asked, last.about) == pair}
+          class.latest={@latest == pair}
         />
       }
     </svg>
-    for person in 0..case.cast.size { <Witness case={case} work={work} person={person}/> }
+    for person in 0..@count { <Witness case={case} work={work} person={person}/> }
   </div>
 }
 
-view Thread(pair: Pair, count: Int, ...line) {
-  (from, to) = (seat(pair.low, count, circle_radius), seat(pair.high, count, circle_radius))
+pub view Thread(pair: Pair, count: Int, radius: F64 = circle_radius, ...line) {
+  (from, to) = (seat(pair.low, count, radius), seat(pair.high, count, radius))
   <line x1={from.x} y1={from.y} x2={to.x} y2={to.y} data-pair="{pair.low} {pair.high}" .../>
 }
 
 view Witness(case: game, work: desk, person: Person) {
   live character = case.cast[person]
   live at = seat(person, case.cast.size, circle_radius)
+  live is_cleared = not case.inquiry.suspects().has(person)
 
   <button
     class="plain witness"
@@ -49,12 +66,16 @@ view Witness(case: game, work: desk, person: Person) {
     style.left="{@at.x}%"
     style.top="{@at.y}%"
     aria-label={@character.title}
-    aria-pressed={work.picked == person}
+    aria-pressed={work.picked == person or work.trail.has(person)}
+    class.cleared={@is_cleared}
     on.click={work.choose(person)}
   >
     <Portrait character={@character}/>
     <span class="name">{@character.title}</span>
-    if work.picked is some(picked) and picked != person {
+    if @is_cleared { <span class="stamp">"Cleared"</span> }
+    if work.trail.find(person) is some(place) {
+      <span class="mark place">{place + 1}</span>
+    } else if (work.picked else work.trail.last()) is some(picked) and picked != person {
       match case.inquiry.answers.get(picked, person) {
         some(true) => <span class="mark yes"><Icon name={icons.check}/></span>
         some(false) => <span class="mark no"><Icon name={icons.x}/></span>

@@ -1,0 +1,42 @@
+// The words below the web while the player is tracing a ring.
+import ./answers { Pair }
+import ./cast { names_of }
+import ./desk { Question, desk }
+import ./game { game }
+import ./trail { review }
+
+pub view Tracing(case: game, work: desk) {
+  fn both(pair: Pair) -> Text { names_of([pair.low, pair.high], case.cast) }
+
+  match review(case.inquiry.answers, work.trail) {
+    :too_short => <p>
+      <b>"Choose four or more people, in order round a loop."</b>
+      " Each must have met their two neighbors in it, and none of the others."
+    </p>
+    :ring => <p><b>"You've already pinned this ring."</b> " Choose someone again to drop them."</p>
+    :broken(pair) => <p>
+      <b>"{both(pair)} never met,"</b>
+      " so they can't be neighbors. Choose someone again to drop them."
+    </p>
+    :shortcut(pair) => <p>
+      <b>"{both(pair)} met,"</b>
+      " which cuts across the loop. Choose someone again to drop them."
+    </p>
+    :open(pair) => <p>
+      <b>"{both(pair)} never met,"</b> " so the loop isn't closed. Add another person."
+    </p>
+    :unasked(pairs) => {
+      <p>
+        <b>"This could be a ring."</b>
+        " It needs {pairs.size.with_noun("more answer", "more answers")}."
+      </p>
+      if pairs.first() is some(pair) { <AskButton case={case} work={work} pair={pair}/> }
+    }
+  }
+}
+
+pub view AskButton(case: game, work: desk, pair: Pair) {
+  <button on.click={work.ask(Question { asked: pair.low, about: pair.high })}>
+    "Ask {case.cast[pair.low].title} about {case.cast[pair.high].title}"
+  </button>
+}

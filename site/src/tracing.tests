@@ -1,0 +1,57 @@
+import test_tabs { css, open_tab }
+import ./playing { ask_among, choose, first_ring, second_ring, text_of, trace_ring }
+
+with test_tabs
+
+test "each ring that's traced clears those outside it, until one person is left" {
+  tab = open_tab("/")
+  ask_among(tab, first_ring)
+  expect text_of(tab, ".suspects") == "Everyone is a suspect"
+  trace_ring(tab, first_ring)
+  expect text_of(tab, ".speech")
+    == "That's a ring! The culprit is in it, which clears Gus, Hana and Kofi."
+  expect text_of(tab, ".suspects") == "Still suspected: Cleo, Edie, Ivo and Lola"
+  expect text_of(tab, ".witness:has(.stamp) .name") == "Gus | Hana | Kofi"
+  expect tab.count(css(".glow")) == 4
+
+  ask_among(tab, second_ring)
+  trace_ring(tab, second_ring)
+  expect text_of(tab, ".speech")
+    == "That's a ring! The culprit is in it, which clears Cleo, Edie and Lola."
+  expect text_of(tab, ".suspects") == "Only Ivo is in every ring"
+  expect text_of(tab, ".rings li") == "Ivo, Lola, Edie, Cleo | Ivo, Kofi, Hana, Gus"
+}
+
+test "a true ring isn't pinned until every question about it has been asked" {
+  tab = open_tab("/")
+  choose(tab, "Ivo Lola Lola Edie Edie Cleo Cleo Ivo")
+  trace_ring(tab, first_ring)
+  expect text_of(tab, ".speech p") == "This could be a ring. It needs 2 more answers."
+  tab.click("Ask Edie about Ivo")
+  expect text_of(tab, ".rings li") == ""
+  tab.click("Ask Cleo about Lola")
+  expect text_of(tab, ".rings li") == "Ivo, Lola, Edie, Cleo"
+  expect text_of(tab, ".tally b") == "6"
+}
+
+test "a trail that goes wrong says why, and can be mended" {
+  tab = open_tab("/")
+  ask_among(tab, "Ivo Lola Edie Cleo Kofi")
+  trace_ring(tab, "Ivo Edie")
+  expect tab.has_text(css(".speech"), "Edie and Ivo never met, so they can't be neighbors.")
+  choose(tab, "Edie Lola Kofi")
+  expect tab.has_text(css(".speech"), "Ivo and Kofi met, which cuts across the loop.")
+  choose(tab, "Kofi Edie Cleo")
+  expect text_of(tab, ".rings li") == "Ivo, Lola, Edie, Cleo"
+}
+
+test "the same ring isn't pinned twice, and Escape stops tracing" {
+  tab = open_tab("/")
+  ask_among(tab, first_ring)
+  trace_ring(tab, first_ring)
+  trace_ring(tab, "Edie Lola Ivo Cleo")
+  expect text_of(tab, ".speech b") == "You've already pinned this ring."
+  expect tab.count(css(".rings li")) == 1
+  tab.press("escape")
+  expect text_of(tab, ".speech b") == "Choose two people"
+}

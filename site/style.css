@@ -52,11 +52,15 @@ h2 { font: 700 1.3rem/1.2 var(--font-heading); letter-spacing: 0 }
 }
 
 .speech p { flex: 1; line-height: 1.35 }
-.speech q { font: italic 1.1rem/1.3 var(--font-heading) }
-.finding { display: block; color: #8a4f3d; font-size: 0.875rem; font-weight: 700 }
+.speech q { display: block; font: italic 1.1rem/1.3 var(--font-heading) }
+
+.nudge { color: var(--ink); font-size: 0.875rem }
+.finding { margin-right: 0.4rem; color: #8a4f3d; font-size: 0.875rem; font-weight: 700 }
 .finding.met { color: #16655b }
 
 .tools { display: flex; flex-wrap: wrap; align-items: center; gap: 0.5rem }
+
+.tools .beckons[aria-pressed="false"] { background: var(--gold); color: var(--ink) }
 
 @keyframes appear { from { opacity: 0; scale: 1.4 } }
 

@@ -14,7 +14,7 @@ pub view Board(case: game) {
     <section class="panel" aria-label="Witnesses">
       <header>
         <h2>"Who met whom"</h2>
-        <p class="tally"><b>{case.inquiry.cost()}</b> " asked"</p>
+        <p class="tally"><b>{case.inquiry.cost()}</b> " asked, par {case.queue.par}"</p>
       </header>
       <Web case={case} work={@work}/>
       <div class="speech" role="status"><Interview case={case} work={@work}/></div>
@@ -30,9 +30,16 @@ view Tools(work: desk) {
       <button aria-pressed={not work.is_tracing} on.click={work.put_down()}>
         <Icon name={icons.message_circle}/>"Ask"
       </button>
-      <button aria-pressed={work.is_tracing} on.click={work.trace([])}>
+      <button
+        class.beckons={work.has_ring_to_find}
+        aria-pressed={work.is_tracing}
+        on.click={work.trace([])}
+      >
         <Icon name={icons.pentagon}/>"Trace a ring"
       </button>
     </div>
+    <button class="ghost" data-tip="A hint counts as a question" on.click={work.take_hint()}>
+      <Icon name={icons.lightbulb}/>"Hint"
+    </button>
   </div>
 }

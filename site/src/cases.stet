@@ -1,10 +1,10 @@
 // The queues, and the names of their cases.
 
-// `par` is how many questions a good detective usually needs.
+// `par` is a number of questions that is usually enough for the hints to prove a case.
 pub table Queue | title: Str       | prize: Str        | people: Int | par: Int {
-  bakery        | "The Bakery"     | "the last cake"   | 7           | 18
-  theater       | "The Box Office" | "the last ticket" | 8           | 22
-  door          | "The Green Door" | "the only key"    | 10          | 32
+  bakery        | "The Bakery"     | "the last cake"   | 7           | 19
+  theater       | "The Box Office" | "the last ticket" | 8           | 23
+  door          | "The Green Door" | "the only key"    | 10          | 37
 }
 
 pub type CaseNumber = Int where 1 <= it <= 9999

@@ -1,6 +1,7 @@
 // What the player is in the middle of. None of it is saved.
 import ./answers { Pair }
 import ./game { game }
+import ./inspector { Hint, hint, telling_ring }
 import ./rings { Ring }
 import ./timeline { Person }
 
@@ -14,6 +15,7 @@ pub type Activity =
   | tracing(List<Person>)
   // A ring has just been pinned, and cleared these people.
   | pinned(ring: Ring, cleared: List<Person>)
+  | hinted(Hint)
 
 pub helper desk(case: game) {
   pub var activity = Activity.idle
@@ -21,6 +23,9 @@ pub helper desk(case: game) {
   pub live picked: Person? = if @activity is :asking(person) { person } else { none }
   pub live is_tracing = @activity is :tracing(_)
   pub live trail: List<Person> = if @activity is :tracing(trail) { trail } else { [] }
+
+  pub live has_ring_to_find =
+    telling_ring(case.inquiry.answers, case.inquiry.suspects(), case.cast.size) is not none
 
   pub fn choose(person: Person) {
     match @activity {
@@ -42,6 +47,13 @@ pub helper desk(case: game) {
   pub fn trace(trail: List<Person>) {
     cleared = case.inquiry.suspects().filter(person => not trail.has(person))
     @activity = if case.play(:pin(trail)) { :pinned(trail, cleared) } else { :tracing(trail) }
+  }
+
+  // Seeing the same hint again is free.
+  pub fn take_hint() {
+    advice = hint(case.inquiry.answers, case.inquiry.suspects(), case.cast.size) else return
+    _ = case.play(:take_hint)
+    @activity = :hinted(advice)
   }
 
   pub fn put_down() { @activity = :idle }

@@ -2,8 +2,9 @@
 import ./cast { names_of }
 import ./desk { Question, desk }
 import ./game { game }
+import ./inspector { Hint }
 import ./portrait { Portrait }
-import ./tracing { Tracing }
+import ./tracing { AskButton, Tracing }
 
 pub view Interview(case: game, work: desk) {
   match work.activity {
@@ -15,7 +16,8 @@ pub view Interview(case: game, work: desk) {
       <Portrait character={case.cast[person]}/>
       <p><b>"Ask {case.cast[person].title} about whom?"</b> " Choose a second person."</p>
     }
-    :answered(question) => <Answer case={case} question={question}/>
+    :answered(question) => <Answer case={case} work={work} question={question}/>
+    :hinted(hint) => <HintText case={case} work={work} hint={hint}/>
     :tracing(_) => <Tracing case={case} work={work}/>
     :pinned(_, cleared) => <p>
       <b>"That's a ring!"</b>
@@ -29,7 +31,21 @@ pub view Interview(case: game, work: desk) {
   }
 }
 
-view Answer(case: game, question: Question) {
+view HintText(case: game, work: desk, hint: Hint) {
+  match hint {
+    :ask(pair) => {
+      <p><b>"Try this question."</b> " It's the likeliest to lead to a new ring."</p>
+      <AskButton case={case} work={work} pair={pair}/>
+    }
+    :trace(ring) => {
+      <p><b>"{names_of(ring, case.cast)}"</b> " already make a ring."</p>
+      <button on.click={work.trace(ring)}>"Pin this ring"</button>
+    }
+    :accuse(person) => <p><b>"You have your proof."</b> " Accuse {case.cast[person].title}."</p>
+  }
+}
+
+view Answer(case: game, work: desk, question: Question) {
   met = case.inquiry.answers.get(question.asked, question.about) else return
   (asked, about) = (case.cast[question.asked], case.cast[question.about])
 
@@ -39,6 +55,7 @@ view Answer(case: game, question: Question) {
     <small class="finding" class.met={met}>
       "{asked.title} and {about.title} {if met { "met" } else { "never met" }}."
     </small>
+    if work.has_ring_to_find { <small class="nudge">"There's a new ring to trace."</small> }
   </p>
 }
 

@@ -55,3 +55,27 @@ test "the same ring isn't pinned twice, and Escape stops tracing" {
   tab.press("escape")
   expect text_of(tab, ".speech b") == "Choose two people"
 }
+
+test "the page says when the answers hold a ring that would clear someone, but not which" {
+  tab = open_tab("/")
+  choose(tab, "Ivo Lola Lola Edie Edie Cleo Cleo Ivo Ivo Edie")
+  expect text_of(tab, ".nudge") == "" and text_of(tab, ".beckons") == ""
+  choose(tab, "Lola Cleo")
+  expect text_of(tab, ".nudge") == "There's a new ring to trace."
+  expect text_of(tab, ".beckons") == "Trace a ring" and tab.count(css(".glow")) == 0
+  trace_ring(tab, first_ring)
+  expect text_of(tab, ".beckons") == ""
+}
+
+test "hints lead to a ring, and each costs one question however often it's shown" {
+  tab = open_tab("/")
+  choose(tab, "Ivo Lola Lola Edie Edie Cleo Cleo Ivo Ivo Edie")
+  tab.click("Hint")
+  tab.click("Hint")
+  expect text_of(tab, ".tally") == "6 asked, par 19"
+  tab.click("Ask Cleo about Lola")
+  tab.click("Hint")
+  tab.click("Pin this ring")
+  expect text_of(tab, ".rings li") == "Cleo, Edie, Lola, Ivo"
+  expect text_of(tab, ".tally b") == "8"
+}

@@ -26,10 +26,11 @@ pub view Web(case: game, work: desk) {
     none
   }
 
-  // The trail that's being traced, or the ring that it has just become.
+  // The trail that's being traced, the ring that it has just become, or what a hint is about.
   live lit: List<Pair> = match work.activity {
     :tracing(trail) => links(trail)[..max(trail.size - 1, 0)]
-    :pinned(ring, _) => links(ring)
+    :pinned(ring, _) | :hinted(:trace(ring)) => links(ring)
+    :hinted(:ask(pair)) => [pair]
     else => []
   }
 

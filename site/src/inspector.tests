@@ -1,0 +1,37 @@
+import ./cases { CaseId, Queue }
+import ./dealer { deal }
+import ./helpers { answers_from }
+import ./inquiry { Inquiry, Move }
+
+// Plays a whole case by doing what each hint says.
+fn follow_hints(id: CaseId) -> Inquiry {
+  var inquiry = Inquiry(deal(id))
+  while inquiry.accusation is none {
+    move: Move = match hint(inquiry.answers, inquiry.suspects(), inquiry.size())
+        else panic("no hint") {
+      :accuse(person) => :accuse(person)
+      :trace(ring) => :pin(ring)
+      :ask(pair) => :ask(pair)
+    }
+
+    expect inquiry.play(move)
+  }
+
+  inquiry
+}
+
+test "the hints prove every case, and make par in most" {
+  set_time_limit(120s)
+  queue = each(Queue.bakery, Queue.theater, Queue.door)
+  games = List.filled_by(12, i => follow_hints(CaseId { queue, number: i + 1 }))
+  expect games.all(game => game.accusation?.verdict == :proved)
+  expect games.count(game => game.cost() <= queue.par) > 6
+}
+
+test "the hint is the question that would finish a ring, and then that ring" {
+  everyone = [0, 1, 2, 3, 4, 5, 6]
+  expect hint(answers_from("3+4 4+5 5+6 6+3 3-5"), everyone, 7) == :ask(Pair(4, 6))
+  expect hint(answers_from("3+4 4+5 5+6 6+3 3-5 4-6"), everyone, 7) == :trace([3, 4, 5, 6])
+}
+
+expect telling_ring(answers_from("3+4 4+5 5+6 6+3 3-5 4-6"), [3, 5], 7) is none

@@ -58,14 +58,20 @@ h2 { font: 700 1.3rem/1.2 var(--font-heading); letter-spacing: 0 }
 .finding { margin-right: 0.4rem; color: #8a4f3d; font-size: 0.875rem; font-weight: 700 }
 .finding.met { color: #16655b }
 
+dialog { background: var(--paper); color: var(--ink) }
+dialog h2 { font-size: 1.6rem }
+dialog footer { display: flex; justify-content: end; gap: 0.5rem; margin-top: 1rem }
+
 .tools { display: flex; flex-wrap: wrap; align-items: center; gap: 0.5rem }
 
+.accuse { margin-left: auto }
 .tools .beckons[aria-pressed="false"] { background: var(--gold); color: var(--ink) }
 
 @keyframes appear { from { opacity: 0; scale: 1.4 } }
 
 /* A chart has a lane for each person: a name, a track for the bars, and room for a button. */
 .chart { --names: 5.6rem; --tail: 2.5rem; display: flex; flex: 1; flex-direction: column }
+.chart.real { --tail: 1rem }
 .hours { position: relative; height: 1.2rem; margin-inline: var(--names) var(--tail) }
 .hours span { position: absolute; translate: -50% 0; color: var(--faint); font-size: 0.75rem }
 .lanes { position: relative; display: grid; flex: 1; grid-auto-rows: minmax(2rem, 1fr) }

@@ -1,6 +1,7 @@
 import widgets/tooltips
 import ./board { Board }
 import ./cases { CaseId, first_case }
+import ./ending { Ending }
 import ./game { game }
 
 view Page() { <Case id={first_case}/> }
@@ -10,7 +11,11 @@ view Case(id: CaseId) {
 
   <div class="page light">
     <header class="masthead"><h1>"Who Left the Queue"</h1></header>
-    <Board case={@case}/>
+    if @case.inquiry.accusation is some(made) {
+      <Ending case={@case} made={made}/>
+    } else {
+      <Board case={@case}/>
+    }
     <tooltips.Tooltips/>
   </div>
 }

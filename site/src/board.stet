@@ -4,6 +4,7 @@ import ./desk { desk }
 import ./evidence { Evidence }
 import ./game { game }
 import ./interview { Interview }
+import ./lineup { Lineup }
 import ./sketchpad { Sketchpad }
 import ./web { Web }
 
@@ -18,13 +19,15 @@ pub view Board(case: game) {
       </header>
       <Web case={case} work={@work}/>
       <div class="speech" role="status"><Interview case={case} work={@work}/></div>
-      <Tools work={@work}/>
+      <Tools case={case} work={@work}/>
     </section>
     <div class="side"><Sketchpad case={case}/><Evidence case={case}/></div>
   </main>
 }
 
-view Tools(work: desk) {
+view Tools(case: game, work: desk) {
+  var is_accusing = false
+
   <div class="tools">
     <div class="segmented" role="group" aria-label="What choosing people does">
       <button aria-pressed={not work.is_tracing} on.click={work.put_down()}>
@@ -41,5 +44,13 @@ view Tools(work: desk) {
     <button class="ghost" data-tip="A hint counts as a question" on.click={work.take_hint()}>
       <Icon name={icons.lightbulb}/>"Hint"
     </button>
+    <button
+      class="accuse"
+      class.primary={case.inquiry.suspects().size == 1}
+      on.click={@is_accusing = true}
+    >
+      <Icon name={icons.gavel}/>"Accuse"
+    </button>
   </div>
+  if @is_accusing { <Lineup case={case} on.close={@is_accusing = false}/> }
 }

@@ -3,6 +3,7 @@ import ./cases { CaseId }
 import ./cast { cast_for }
 import ./dealer { deal }
 import ./inquiry { Inquiry, Move }
+import ./score { score_of }
 import ./sketch { first_sketch }
 import ./timeline { Timeline }
 
@@ -14,6 +15,8 @@ pub helper game(id: CaseId) {
   pub live mystery = deal(id)
   pub live cast = cast_for(id)
   pub live inquiry = Inquiry.resume(@mystery, @moves)
+
+  pub live score = score_of(@inquiry, @sketch, id.queue.par)
 
   pub fn redraw(sketch: Timeline) { @sketch = sketch }
 

@@ -1,6 +1,6 @@
 // Suggests what to do next. It's given only what the player knows, so it can't peek at the day.
 import ./answers { Answers, Pair }
-import ./rings { Ring, find_rings, shortest_ring }
+import ./rings { Ring, count_cleared, find_rings, most_telling, shortest_ring }
 import ./timeline { Person }
 import ./trail { crossings, links }
 
@@ -18,13 +18,7 @@ pub fn hint(answers: Answers, suspects: [Person], count: Int) -> Hint? {
 
 // The ring in the answers that would clear the most suspects, if one would clear any.
 pub fn telling_ring(answers: Answers, suspects: [Person], count: Int) -> Ring? {
-  find_rings(answers, count)
-    .filter(ring => cleared_by(ring, suspects) > 0)
-    .min_by(ring => -cleared_by(ring, suspects))
-}
-
-fn cleared_by(ring: [Person], suspects: [Person]) -> Int {
-  suspects.count(person => not ring.has(person))
+  most_telling(find_rings(answers, count), suspects)
 }
 
 // Every loop that could still be a ring votes for the questions that it's waiting on. Its vote
@@ -40,7 +34,7 @@ fn best_question(answers: Answers, suspects: [Person], count: Int) -> Pair? {
   var hunches = List<Ring>()
   for start in 0..count { collect_hunches(answers, count, [start], edit hunches) }
   for hunch in hunches {
-    cleared = cleared_by(hunch, suspects)
+    cleared = count_cleared(hunch, suspects)
     if cleared == suspects.size { continue }
     missing = (links(hunch) + crossings(hunch)).filter(pair => votes.has(pair))
     for pair in missing {

@@ -32,3 +32,15 @@ pub fn trace_ring(tab: BrowserTab, names: Str) {
   tab.click("Trace a ring")
   choose(tab, names)
 }
+
+pub fn accuse(tab: BrowserTab, name: Str) {
+  tab.click("Accuse")
+  tab.click("Suspect {name}")
+  tab.click("Accuse {name}")
+}
+
+// Asks the twelve questions that prove it was Ivo.
+pub fn gather_proof(tab: BrowserTab) {
+  ask_among(tab, first_ring)
+  ask_among(tab, second_ring)
+}

@@ -134,3 +134,19 @@ pub fn singles_out(rings: [Ring], count: Int, person: Person) -> Bool {
 
   suspects(rings, count).all(suspect => suspect == person)
 }
+
+// A few of the rings that clear as many people as all of them do. Earlier ones win a tie.
+pub fn shortlist(rings: [Ring], count: Int) -> List<Ring> {
+  var chosen = List<Ring>()
+  while most_telling(rings, suspects(chosen, count)) is some(ring) { chosen.push(ring) }
+  chosen
+}
+
+// The ring that would clear the most of these people, if any would clear one.
+pub fn most_telling(rings: [Ring], people: [Person]) -> Ring? {
+  rings.filter(ring => count_cleared(ring, people) > 0).min_by(ring => -count_cleared(ring, people))
+}
+
+pub fn count_cleared(ring: [Person], people: [Person]) -> Int {
+  people.count(person => not ring.has(person))
+}

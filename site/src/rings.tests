@@ -44,3 +44,8 @@ test "overlapping rings leave only those whom they share" {
   expect singles_out([[0, 1, 2, 3], [3, 4, 5, 6]], 7, 3)
   expect not singles_out([[0, 1, 2, 3], [3, 4, 5, 6]], 7, 2)
 }
+
+test "the shortlist leaves out rings that add nothing" {
+  rings: List<Ring> = [[0, 1, 2, 3], [0, 1, 2, 6], [0, 4, 5, 6], [0, 4, 5, 3]]
+  expect shortlist(rings, 7) == [[0, 1, 2, 3], [0, 4, 5, 6]]
+}

@@ -1,0 +1,61 @@
+// How the accusation turned out, and the rings that show why.
+import icons { Icon }
+import ./cast { names_of }
+import ./evidence { RingCards }
+import ./game { game }
+import ./inquiry { Accusation }
+import ./rings { shortlist, suspects }
+import ./sketch { clashes }
+
+pub view Verdict(case: game, made: Accusation) {
+  live count = case.cast.size
+  live culprit = case.cast[case.mystery.culprit].title
+
+  <section class="panel verdict" aria-label="Verdict">
+    <h2 tabindex="-1" autofocus>
+      match made.verdict {
+        :proved => "Proved. It was {@culprit}!"
+        :lucky => "It was {@culprit}, but you didn't prove it."
+        :wrong => "It wasn't {case.cast[made.person].title}. It was {@culprit}."
+      }
+    </h2>
+    if made.verdict == :proved {
+      <p class="reason">"Only {@culprit} is in all of these rings from your answers."</p>
+      <RingCards rings={shortlist(case.inquiry.pinned + made.evidence, @count)} cast={case.cast}/>
+    } else {
+      <p class="reason">
+        if made.verdict == :lucky {
+          left = suspects(made.evidence, @count).filter(person => person != made.person)
+          "No ring in your answers cleared {names_of(left, case.cast)}. "
+        }
+        "These rings would have singled {@culprit} out."
+      </p>
+      <RingCards rings={shortlist(case.mystery.rings, @count)} cast={case.cast}/>
+    }
+    <Stars case={case}/>
+  </section>
+}
+
+view Stars(case: game) {
+  asked = case.inquiry.answers.size()
+  fitting = asked - clashes(case.sketch, case.inquiry.answers).size
+
+  <ul class="stars">
+    <Star is_earned={case.score.is_proved} label="Proved">"from your answers"</Star>
+    <Star is_earned={case.score.made_par} label="Proved within par">
+      "{case.inquiry.cost()} asked, par {case.queue.par}"
+    </Star>
+    <Star is_earned={case.score.sketch_fits} label="Proved and sketched">
+      "fits {fitting} of {asked}"
+    </Star>
+  </ul>
+}
+
+view Star(is_earned: Bool, label: Str, children: view()) {
+  <li class.earned={is_earned}>
+    <span role="img" aria-label={if is_earned { "Star earned" } else { "Star missed" }}>
+      <Icon name={icons.star}/>
+    </span>
+    <div><b>{label}</b> <small>children()</small></div>
+  </li>
+}

@@ -34,6 +34,7 @@ html, body { background: var(--night) }
   background: var(--paper);
 }
 
+:is(.panel, .masthead, dialog) :is(h1, h2, h3, p) { margin: 0 }
 .panel > header { display: flex; flex-wrap: wrap; align-items: center; justify-content: space-between; gap: 0.5rem }
 h2 { font: 700 1.3rem/1.2 var(--font-heading); letter-spacing: 0 }
 .side { display: grid; grid-template: 1fr auto / minmax(0, 1fr); gap: 1rem }
@@ -88,6 +89,8 @@ dialog footer { display: flex; justify-content: end; gap: 0.5rem; margin-top: 1r
 .lane:nth-child(odd) .track { background-color: #f1e8d380 }
 .bar { position: absolute; top: calc(50% - 0.7rem); height: 1.4rem; border-radius: 5px; box-shadow: inset 0 -2px #0002 }
 .absence { position: absolute; top: calc(50% - 1px); border-top: 2px dotted var(--ink) }
+
+.playhead { stroke: var(--ink); stroke-width: 2 }
 
 .overlay {
   position: absolute;

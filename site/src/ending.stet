@@ -1,17 +1,21 @@
 // The screen for a case that has been closed.
-import ./chart { Absence, Hours, LaneName, StayBar, span_text }
+import ./chart { Absence, Hours, LaneName, StayBar, percent, span_text }
 import ./game { game }
 import ./inquiry { Accusation }
+import ./replay { Replay }
 import ./verdict { Verdict }
 
 pub view Ending(case: game, made: Accusation) {
+  var minute = 0
+
   <main class="board">
+    <Replay case={case} minute={edit @minute}/>
     <Verdict case={case} made={made}/>
-    <RealDay case={case}/>
+    <RealDay case={case} minute={@minute}/>
   </main>
 }
 
-view RealDay(case: game) {
+view RealDay(case: game, minute: Int) {
   <section class="panel" aria-label="The real day">
     <header><h2>"What really happened"</h2></header>
     <div class="chart real">
@@ -35,6 +39,9 @@ view RealDay(case: game) {
             </div>
           </div>
         }
+        <svg class="overlay" aria-hidden="true">
+          <line class="playhead" x1="{percent(minute)}%" x2="{percent(minute)}%" y2="100%"/>
+        </svg>
       </div>
     </div>
   </section>

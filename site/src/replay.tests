@@ -1,0 +1,49 @@
+import test_tabs { BrowserTab, css, open_tab, wait }
+import ./playing { accuse, text_of }
+
+with test_tabs
+
+fn replaying() -> BrowserTab {
+  tab = open_tab("/")
+  accuse(tab, "Ivo")
+  tab
+}
+
+// The names of those in the picture's queue, from front to back.
+fn line(tab: BrowserTab) -> Text {
+  List
+    .filled_by(7, place => text_of(tab, `.walker.here[data-place="` + "{place}" + `"] text`))
+    .join(" ")
+    .trim()
+}
+
+test "the day replays by itself, stops at closing time, and can be played again" {
+  tab = replaying()
+  expect text_of(tab, ".caption") == "In the queue: Ivo."
+  wait(30s)
+  expect text_of(tab, ".clock") == "17:00"
+  expect text_of(tab, ".caption") == "A whole day's queue, and Ivo got the last cake."
+  tab.click("Play")
+  wait(1s)
+  tab.click("Pause")
+  paused_at = text_of(tab, ".clock")
+  wait(5s)
+  expect paused_at.starts_with("9:") and text_of(tab, ".clock") == paused_at
+}
+
+test "scrubbing pauses, and shows who was there and where the prize was" {
+  tab = replaying()
+  tab.type("Time of day", "95")
+  wait(2s)
+  expect text_of(tab, ".clock") == "10:35" and line(tab) == "Ivo Kofi Lola"
+  expect tab.count(css(".walker .prize")) == 0
+
+  tab.type("Time of day", "240")
+  expect line(tab) == "Edie Hana Cleo Gus"
+  expect text_of(tab, ".caption") == "Ivo takes the last cake!"
+  expect tab.attribute(css(".playhead"), "x1") == "50%"
+
+  tab.type("Time of day", "325")
+  expect line(tab) == "Cleo Gus Ivo"
+  expect text_of(tab, ".walker:has(.prize) text") == "Ivo"
+}

@@ -1,21 +1,35 @@
+import router
+import site
+import widgets/toasts
 import widgets/tooltips
 import ./board { Board }
-import ./cases { CaseId, first_case }
+import ./cases { CaseId }
 import ./ending { Ending }
 import ./game { game }
+import ./masthead { Masthead }
+import ./shelf
 
-view Page() { <Case id={first_case}/> }
+const config = site.Config { base: "./" }
+
+view Page() {
+  // This is read only once, so that playing in another tab doesn't change this one's case.
+  var resumed = shelf.latest
+  live id = CaseId.parse(router.query("case") else "") else @resumed
+
+  <Case key={@id.slug()} id={@id}/>
+  <tooltips.Tooltips/>
+  <toasts.ToastList/>
+}
 
 view Case(id: CaseId) {
   live case = game(id)
 
-  <div class="page light">
-    <header class="masthead"><h1>"Who Left the Queue"</h1></header>
+  <div class="page">
+    <Masthead case={@case}/>
     if @case.inquiry.accusation is some(made) {
       <Ending case={@case} made={made}/>
     } else {
       <Board case={@case}/>
     }
-    <tooltips.Tooltips/>
   </div>
 }

@@ -1,30 +1,46 @@
-// The state of the case that's open.
+// The state of the case that's open. All of it is worked out from the case's id and its saved file.
 import ./cases { CaseId }
 import ./cast { cast_for }
 import ./dealer { deal }
 import ./inquiry { Inquiry, Move }
 import ./score { score_of }
-import ./sketch { first_sketch }
+import ./shelf { CaseFile, change_file, file_of }
+import ./sketch { first_sketch, is_sketch_for }
 import ./timeline { Timeline }
 
-pub helper game(id: CaseId) {
-  var moves: List<Move> = []
-  pub var sketch = first_sketch(id.queue.people)
+pub helper game(case_id: CaseId) {
+  live file = file_of(case_id)
+  live moves = @file.moves
 
-  pub live queue = id.queue
-  pub live mystery = deal(id)
-  pub live cast = cast_for(id)
+  pub live id = case_id
+  pub live queue = case_id.queue
+  pub live mystery = deal(case_id)
+  pub live cast = cast_for(case_id)
   pub live inquiry = Inquiry.resume(@mystery, @moves)
 
-  pub live score = score_of(@inquiry, @sketch, id.queue.par)
+  pub live sketch = match @file.sketch {
+    some(saved) if is_sketch_for(saved, @queue.people) => saved
+    else => first_sketch(@queue.people)
+  }
 
-  pub fn redraw(sketch: Timeline) { @sketch = sketch }
+  pub live score = score_of(@inquiry, @sketch, @queue.par)
 
   // Returns false if the rules don't allow the move.
   pub fn play(move: Move) -> Bool {
     var trial = copy @inquiry
     if not trial.play(move) { return false }
-    @moves.push(move)
+    stars = score_of(trial, @sketch, @queue.par).stars()
+    change_file(case_id, file => {
+      file.moves.push(move)
+      if move is :accuse(_) { file.best_stars = max(stars, file.best_stars else 0) }
+    })
+
     true
+  }
+
+  pub fn redraw(sketch: Timeline) { change_file(case_id, file => file.sketch = copy sketch) }
+
+  pub fn start_over() {
+    change_file(case_id, file => file = CaseFile { best_stars: file.best_stars })
   }
 }

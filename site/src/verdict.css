@@ -9,3 +9,5 @@ h2 { font-size: 1.75rem; outline: none }
 .stars .earned :global(svg) { fill: var(--gold); color: #b8821a; animation: appear 0.5s backwards }
 .stars .earned:nth-child(2) :global(svg) { animation-delay: 0.25s }
 .stars .earned:nth-child(3) :global(svg) { animation-delay: 0.5s }
+
+footer { display: flex; flex-wrap: wrap; gap: 0.5rem; margin-top: auto }

@@ -1,5 +1,8 @@
 // How the accusation turned out, and the rings that show why.
+import browser
 import icons { Icon }
+import widgets/toasts
+import ./cases { CaseId }
 import ./cast { names_of }
 import ./evidence { RingCards }
 import ./game { game }
@@ -33,7 +36,24 @@ pub view Verdict(case: game, made: Accusation) {
       <RingCards rings={shortlist(case.mystery.rings, @count)} cast={case.cast}/>
     }
     <Stars case={case}/>
+    <footer>
+      <a class="button primary" href="?case={case.id.next().slug()}">
+        "Next case"<Icon name={icons.arrow_right}/>
+      </a>
+      <button on.click={await copy_link(case.id)}><Icon name={icons.link}/>"Copy link"</button>
+      <button class="ghost" on.click={case.start_over()}>"Start over"</button>
+    </footer>
   </section>
+}
+
+fn copy_link(id: CaseId) {
+  here = browser.window.location
+  link = "{here.origin}{here.pathname}?case={id.slug()}"
+  if await Clipboard.write(link) {
+    toasts.show("Copied. A friend who opens it gets this same case.", kind: :success)
+  } else {
+    toasts.show("This browser wouldn't copy it. The link is {link}", kind: :warning, duration: 20s)
+  }
 }
 
 view Stars(case: game) {

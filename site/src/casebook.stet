@@ -1,0 +1,64 @@
+// The dialog that lists the cases, with the stars that each has earned.
+import icons { Icon }
+import widgets/dialog
+import ./cases { CaseId, CaseNumber, Queue }
+import ./scenery { Prize }
+import ./shelf { file_of }
+
+const cases_in_a_set = 8
+
+pub view Casebook(current: CaseId, on.close) {
+  <dialog.Dialog class="casebook" aria-label="Cases" on.close={on.close()}>
+    <h2>"Cases"</h2>
+    for queue in Queue.all {
+      <section aria-label={queue.title}>
+        <header>
+          <svg viewBox="-22 -20 44 40" aria-hidden="true"><Prize queue={queue}/></svg>
+          <h3>{queue.title}</h3>
+          <small>"{queue.people} people, par {queue.par}"</small>
+        </header>
+        <div class="cases">
+          for number in 1..=count_listed(queue) {
+            id = CaseId { queue, number }
+            <CaseLink id={id} is_current={id == current} on.open={on.close()}/>
+          }
+        </div>
+      </section>
+    }
+    <footer><button on.click={on.close()}>"Close"</button></footer>
+  </dialog.Dialog>
+}
+
+// Closing the last case of a set shows another set.
+fn count_listed(queue: Queue) -> CaseNumber {
+  var count: CaseNumber = cases_in_a_set
+  while file_of(CaseId { queue, number: count }).best_stars is not none {
+    count = CaseNumber.of(count + cases_in_a_set) else break
+  }
+
+  count
+}
+
+view CaseLink(id: CaseId, is_current: Bool, on.open) {
+  live file = file_of(id)
+  live progress = match @file.best_stars {
+    some(stars) => stars.with_noun("star", "stars")
+    none => if @file.moves.is_empty() { "new" } else { "begun" }
+  }
+
+  <a
+    href="?case={id.slug()}"
+    aria-label="{id.queue.title}, case {id.number}, {@progress}"
+    aria-current={if is_current { "page" }}
+    on.click={on.open()}
+  >
+    <b>{id.number}</b>
+    <small>
+      if @file.best_stars is some(stars) {
+        for star in 0..3 { <Icon name={icons.star} class.earned={star < stars}/> }
+      } else {
+        {@progress}
+      }
+    </small>
+  </a>
+}

@@ -21,7 +21,7 @@
 html, body { background: var(--night) }
 
 .page { max-width: 78rem; margin-inline: auto; padding: 0 1rem 1rem; background: none; color: var(--ink) }
-.masthead { padding-block: 1rem; color: var(--paper) }
+
 
 .board { display: grid; grid-template-columns: minmax(0, 5fr) minmax(0, 6fr); gap: 1rem }
 
@@ -72,7 +72,7 @@ dialog footer { display: flex; justify-content: end; gap: 0.5rem; margin-top: 1r
 
 /* A chart has a lane for each person: a name, a track for the bars, and room for a button. */
 .chart { --names: 5.6rem; --tail: 2.5rem; display: flex; flex: 1; flex-direction: column }
-.chart.real { --tail: 1rem }
+.chart.fixed { --tail: 1rem }
 .hours { position: relative; height: 1.2rem; margin-inline: var(--names) var(--tail) }
 .hours span { position: absolute; translate: -50% 0; color: var(--faint); font-size: 0.75rem }
 .lanes { position: relative; display: grid; flex: 1; grid-auto-rows: minmax(2rem, 1fr) }

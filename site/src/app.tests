@@ -38,3 +38,13 @@ test "a chosen person's answers are marked on the others, and the rest stay hidd
   expect text_of(tab, ".witness:has(.no) .name") == "Edie"
   expect text_of(tab, ".witness:has(.unasked) .name") == "Cleo | Hana | Kofi | Lola"
 }
+
+test "the help shows how cutting a bar explains a ring, and costs nothing" {
+  tab = open_tab("/")
+  tab.click("How to play")
+  expect tab.count(css(".example .bar")) == 4
+  tab.click("Cut Ada's bar")
+  expect tab.count(css(".example .bar")) == 5
+  tab.click("Got it")
+  expect tab.count(css("dialog")) == 0 and text_of(tab, ".tally b") == "0"
+}

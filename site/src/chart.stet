@@ -1,7 +1,7 @@
 // The parts that the player's sketch and the chart of the real day share.
-import ./cast { Character }
+import ./cast { Cast, Character }
 import ./portrait { Portrait }
-import ./timeline { clock_time, day_length, Stay }
+import ./timeline { Stay, Timeline, clock_time, day_length }
 
 // How far across the chart a minute is, or how wide so many minutes are.
 pub fn percent(minutes: Int) -> F64 { 100.0 * F64(minutes) / F64(day_length) }
@@ -39,4 +39,39 @@ pub view Absence(one: Stay, other: Stay) {
   if from < to {
     <div class="absence" style.left="{percent(from)}%" style.width="{percent(to - from)}%"></div>
   }
+}
+
+// A day that can't be changed, with a line at `minute` if there is one.
+pub view DayChart(day: Timeline, cast: Cast, minute: Int? = none) {
+  <div class="chart fixed">
+    <Hours/>
+    <div class="lanes">
+      for person, character in cast key person {
+        <FixedLane stays={day.stays_of(person)} character={character}/>
+      }
+      if minute is some(now) {
+        <svg class="overlay" aria-hidden="true">
+          <line class="playhead" x1="{percent(now)}%" x2="{percent(now)}%" y2="100%"/>
+        </svg>
+      }
+    </div>
+  </div>
+}
+
+view FixedLane(stays: List<Stay>, character: Character) {
+  <div class="lane">
+    <LaneName character={character}/>
+    <div class="track">
+      if stays is [first, second] { <Absence one={first} other={second}/> }
+      for i, stay in stays key i {
+        <StayBar
+          stay={stay}
+          character={character}
+          role="img"
+          aria-label="{character.title}, {span_text(stay)}"
+          data-tip={span_text(stay)}
+        ></StayBar>
+      }
+    </div>
+  </div>
 }

@@ -1,6 +1,6 @@
 .web {
   position: relative;
-  width: min(100%, max(21rem, 100dvh - 23.5rem), 36rem);
+  width: min(100%, max(21rem, 100dvh - 23rem), 36rem);
   aspect-ratio: 1;
   margin-inline: auto;
   container-type: inline-size;

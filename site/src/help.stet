@@ -1,0 +1,70 @@
+// The rules, with a small ring to show why it gives someone away.
+import widgets/dialog
+import ./cast { Cast }
+import ./chart { DayChart }
+import ./evidence { RingCards }
+import ./timeline { Comeback, Stay, Timeline }
+
+const four: Cast = [:ada, :bruno, :cleo, :dev]
+
+const others = [
+  Stay { from: 60, to: 200 },
+  Stay { from: 170, to: 310 },
+  Stay { from: 280, to: 420 },
+]
+
+const one_wait = Timeline { stays: [Stay { from: 0, to: 480 }] + others }
+
+const two_waits = Timeline {
+  stays: [Stay { from: 0, to: 110 }] + others,
+  comeback: Comeback { person: 0, stay: Stay { from: 370, to: 480 } },
+}
+
+pub view Help(on.close) {
+  <dialog.Dialog class="help" aria-label="How to play" on.close={on.close()}>
+    <h2 tabindex="-1" autofocus>"How to play"</h2>
+    <ol>
+      <li>
+        <b>"Ask."</b>
+        " Choose two people to learn whether they were ever in the queue together. A solid line means that they met, and a dashed one that they never did. A good next question is whether two people who met the same person also met each other."
+      </li>
+      <li>
+        <b>"Sketch."</b>
+        " Drag the bars until they overlap just for those who met. Red lines show the answers that don't fit. The arrow keys move a bar too, and stretch it with Shift."
+      </li>
+      <li>
+        <b>"Trace rings."</b>
+        " Some answers can't be sketched with unbroken bars."
+        <Example/>
+        "Any of the four might be the one who left, but it's one of them. So a ring clears everyone outside it."
+      </li>
+      <li>
+        <b>"Accuse"</b>
+        " the one person who is in every ring. You earn a star if rings in your answers prove it, a second if you kept to par, and a third if your sketch fits every answer once the culprit's bar is cut."
+      </li>
+    </ol>
+    <footer><button class="primary" on.click={on.close()}>"Got it"</button></footer>
+  </dialog.Dialog>
+}
+
+view Example() {
+  var has_left = false
+
+  <div class="example">
+    <RingCards rings={[[0, 1, 2, 3]]} cast={four}/>
+    <DayChart day={if @has_left { two_waits } else { one_wait }} cast={four}/>
+    <p role="status">
+      if @has_left {
+        "Now it fits. Ada met Bruno and Dev, and was away while Cleo was there."
+      } else {
+        "Ada never met Cleo, but a bar can't reach from Bruno to Dev without passing Cleo."
+      }
+    </p>
+    <button on.click={@has_left = not @has_left}>
+      if @has_left { "Mend Ada's bar" } else { "Cut Ada's bar" }
+    </button>
+  </div>
+}
+
+expect [one_wait, two_waits].map(day => [1, 2, 3].map(other => day.met(0, other)))
+  == [[true, true, true], [true, false, true]]

@@ -53,6 +53,7 @@ h2 { font: 700 1.3rem/1.2 var(--font-heading); letter-spacing: 0 }
 }
 
 .speech p { flex: 1; line-height: 1.35 }
+.speech button { flex: none; background: var(--ink); color: var(--paper) }
 .speech q { display: block; font: italic 1.1rem/1.3 var(--font-heading) }
 
 .nudge { color: var(--ink); font-size: 0.875rem }
@@ -107,4 +108,12 @@ dialog footer { display: flex; justify-content: end; gap: 0.5rem; margin-top: 1r
   .page { padding-inline: 0.5rem }
   .board { grid-template-columns: minmax(0, 1fr) }
   .panel { padding-inline: 0.75rem }
+}
+
+@media (max-width: 28rem) {
+  .tools svg { display: none }
+}
+
+@media (prefers-reduced-motion: reduce) {
+  * { animation: none !important; transition: none !important }
 }

@@ -1,5 +1,5 @@
 import test_tabs { css, open_tab }
-import ./playing { choose, text_of }
+import ./playing { accuse, choose, text_of, witness }
 
 with test_tabs
 
@@ -10,8 +10,8 @@ test "choosing two people asks whether they met, and draws the answer" {
   expect text_of(tab, ".finding") == "Ivo and Gus met."
   choose(tab, "Lola Cleo")
   expect text_of(tab, ".finding") == "Lola and Cleo never met."
-  expect tab.attribute(css(".web line.met"), "data-pair") == "2 4"
-  expect tab.attribute(css(".web line.apart"), "data-pair") == "0 6"
+  expect tab.attribute(css(".web .met"), "data-pair") == "2 4"
+  expect tab.attribute(css(".web .apart"), "data-pair") == "0 6"
   expect text_of(tab, ".tally b") == "2"
 }
 
@@ -47,4 +47,36 @@ test "the help shows how cutting a bar explains a ring, and costs nothing" {
   expect tab.count(css(".example .bar")) == 5
   tab.click("Got it")
   expect tab.count(css("dialog")) == 0 and text_of(tab, ".tally b") == "0"
+}
+
+test "a line's ends are at the two people that it's about" {
+  tab = open_tab("/")
+  choose(tab, "Kofi Edie")
+  line = tab.bounding_box(css(".web .met"))
+  (kofi, edie) = (tab.bounding_box(witness("Kofi")), tab.bounding_box(witness("Edie")))
+  expect (line.x - kofi.x - kofi.width / 2.0).abs() < 10.0
+  expect (line.x + line.width - edie.x - edie.width / 2.0).abs() < 10.0
+  expect (line.y - edie.y - edie.height / 2.0).abs() < 10.0
+}
+
+test "pointing at someone picks out their lines, which a screen reader gets in words" {
+  tab = open_tab("/")
+  choose(tab, "Ivo Gus Ivo Edie Ivo Kofi Cleo Hana")
+  tab.hover(witness("Ivo"))
+  expect tab.count(css(".web .near")) == 3
+  expect tab.attribute(witness("Ivo"), "aria-description") == "Met Gus and Kofi. Never met Edie."
+}
+
+test "the largest case fits a phone, before and after the accusation" {
+  tab = open_tab("/?case=door-1")
+  tab.resize(360, 740)
+  tab.click("Hint")
+  expect not tab.overflows_horizontally(css("html"))
+  accuse(tab, "Ada")
+  expect not tab.overflows_horizontally(css("html"))
+}
+
+test "random play doesn't break the page" {
+  set_time_limit(120s)
+  open_tab(each("/", "/?case=door-3")).run_random_steps(80)
 }

@@ -15,7 +15,12 @@ pub view Board(case: game) {
     <section class="panel" aria-label="Witnesses">
       <header>
         <h2>"Who met whom"</h2>
-        <p class="tally"><b>{case.inquiry.cost()}</b> " asked, par {case.queue.par}"</p>
+        <p
+          class="tally"
+          data-tip="Prove it in {case.queue.par} questions and hints, or fewer, for a star"
+        >
+          <b>{case.inquiry.cost()}</b> " asked, par {case.queue.par}"
+        </p>
       </header>
       <Web case={case} work={@work}/>
       <div class="speech" role="status"><Interview case={case} work={@work}/></div>

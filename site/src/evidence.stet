@@ -68,9 +68,9 @@ view RingThreads(size: Int) {
   places = List.filled_by(size, place => place)
 
   for pair in crossings(places) key pair {
-    <Thread pair={pair} count={size} radius={card_radius} class="across"/>
+    <Thread pair={pair} count={size} radius={card_radius} bow={0.0} class="across"/>
   }
   for pair in links(places) key pair {
-    <Thread pair={pair} count={size} radius={card_radius} class="link"/>
+    <Thread pair={pair} count={size} radius={card_radius} bow={0.0} class="link"/>
   }
 }

@@ -37,4 +37,7 @@
 .clash circle { fill: currentColor; stroke: var(--paper); stroke-width: 1.5 }
 .clash.gap line { stroke-dasharray: 5 4 }
 .clash.gap circle { fill: var(--paper); stroke: currentColor; stroke-width: 2 }
-.clash.dim { opacity: 0.15 }
+
+/* All but the newest three are paler, so that a sketch that has been left alone stays readable. */
+.clash:nth-last-child(n + 4):not(.near) { opacity: 0.4 }
+.overlay .clash.dim:not(.near) { opacity: 0.12 }

@@ -13,7 +13,7 @@ pub view Sketchpad(case: game) {
 
   <section class="panel" aria-label="Sketch" on.keydown.escape={@hand.cancel()}>
     <header>
-      <h2>"Your sketch of the day"</h2>
+      <h2>"Your sketch"</h2>
       <p class="fit" class.has-clash={not @wrong.is_empty()}>
         asked = case.inquiry.answers.size()
         if asked > 0 {
@@ -112,6 +112,7 @@ view ClashLine(clash: Clash, count: Int, focus: Person?) {
     class="clash"
     class.gap={clash.met}
     class.dim={focus is some(person) and not clash.pair.has(person)}
+    class.near={focus is some(person) and clash.pair.has(person)}
   >
     <line x1="{x1}%" y1="{y1}%" x2="{x2}%" y2="{y2}%"/>
     <circle cx="{x1}%" cy="{y1}%" r="4"/>
@@ -124,11 +125,11 @@ fn lane_middle(person: Person, count: Int) -> F64 { 100.0 * (F64(person) + 0.5) 
 // Explains one clash: the newest, or else the newest about the bar that's in hand.
 view Advice(case: game, wrong: List<Clash>, focus: Person?) {
   live is_hopeless = not can_fit(case.inquiry.answers, case.cast.size)
-  live shown =
-    wrong.last_where(clash => focus is some(person) and clash.pair.has(person)) else wrong.last()
+  live in_hand = wrong.last_where(clash => focus is some(person) and clash.pair.has(person))
+  live shown = @in_hand else wrong.last()
 
   <p class="advice" role="status">
-    if @is_hopeless and case.sketch.comeback is none {
+    if @is_hopeless and case.sketch.comeback is none and @in_hand is none {
       <b>"No unbroken waits can fit these answers."</b>
       " Someone left and came back. Try cutting a suspect's bar."
     } else if @shown is some(clash) {

@@ -2,18 +2,22 @@
   position: relative;
   width: min(100%, max(21rem, 100dvh - 23rem), 36rem);
   aspect-ratio: 1;
-  margin-inline: auto;
+  margin: auto;
   container-type: inline-size;
 }
 
 .web > svg { position: absolute; inset: 0; width: 100%; height: 100% }
 
-line { stroke-linecap: round; transition: opacity 0.2s, stroke-width 0.2s }
+path { stroke-linecap: round; transition: opacity 0.2s, stroke-width 0.2s }
 .met { stroke: var(--met); stroke-width: 0.8 }
 .apart { stroke: var(--apart); stroke-width: 0.35; stroke-dasharray: 0.9 1.5 }
 .met.latest { stroke-width: 1.3 }
 .apart.latest { stroke-width: 0.6 }
-.has-pick line:not(.near) { opacity: 0.3 }
+.has-spotlight :is(.met, .apart):not(.near) { opacity: 0.3 }
+
+.legend { position: absolute; top: -0.4rem; left: 0; display: grid; color: var(--faint); font-size: 0.75rem }
+.legend span::before { content: ""; display: inline-block; width: 1.1rem; margin-right: 0.35rem; border-top: 3px solid var(--met); vertical-align: middle }
+.legend .dashed::before { border-top: 2px dashed var(--apart) }
 
 .witness {
   --portrait: max(13.5cqw, 2.75rem);

@@ -1,7 +1,8 @@
 // Everyone in a circle, with a line for each answer.
 import icons { Icon }
 import math
-import ./answers { Pair }
+import ./answers { Answers, Pair }
+import ./cast { Character, names_of }
 import ./desk { desk }
 import ./game { game }
 import ./portrait { Portrait }
@@ -19,7 +20,12 @@ pub fn seat(place: Int, count: Int, radius: F64) -> Point {
 const circle_radius = 39.0
 
 pub view Web(case: game, work: desk) {
+  var hovered: Person? = none
+
   live count = case.cast.size
+
+  // The one whose lines stand out.
+  live spotlit = work.picked else work.trail.last() else @hovered
   live latest: Pair? = if work.activity is :answered(last) {
     Pair(last.asked, last.about)
   } else {
@@ -34,7 +40,10 @@ pub view Web(case: game, work: desk) {
     else => []
   }
 
-  <div class="web" class.has-pick={work.picked is not none}>
+  <div class="web" class.has-spotlight={@spotlit is not none}>
+    <p class="legend" aria-hidden="true">
+      <span class="dashed">"never met"</span><span>"met"</span>
+    </p>
     <svg viewBox="0 0 100 100" aria-hidden="true">
       for pair in @lit key pair { <Thread pair={pair} count={@count} class="glow"/> }
       for pair, met in case.inquiry.answers.known key pair {
@@ -42,21 +51,49 @@ pub view Web(case: game, work: desk) {
           pair={pair}
           count={@count}
           class={if met { "met" } else { "apart" }}
-          class.near={work.picked is some(person) and pair.has(person)}
+          class.near={@spotlit is some(person) and pair.has(person) or @lit.has(pair)}
           class.latest={@latest == pair}
         />
       }
     </svg>
-    for person in 0..@count { <Witness case={case} work={work} person={person}/> }
+    for person in 0..@count {
+      <Witness
+        case={case}
+        work={work}
+        person={person}
+        on.pointerenter={if not event.touch { @hovered = person }}
+        on.pointerleave={@hovered = none}
+      />
+    }
   </div>
 }
 
-pub view Thread(pair: Pair, count: Int, radius: F64 = circle_radius, ...line) {
+// A thread bows toward the middle, so that it doesn't run behind the people between its ends.
+pub view Thread(pair: Pair, count: Int, radius: F64 = circle_radius, bow: F64 = 0.25, ...path) {
   (from, to) = (seat(pair.low, count, radius), seat(pair.high, count, radius))
-  <line x1={from.x} y1={from.y} x2={to.x} y2={to.y} data-pair="{pair.low} {pair.high}" .../>
+  pull_x = (from.x + to.x) / 2.0 * (1.0 - bow) + 50.0 * bow
+  pull_y = (from.y + to.y) / 2.0 * (1.0 - bow) + 50.0 * bow
+  <path
+    d="M{from.x} {from.y}Q{pull_x} {pull_y} {to.x} {to.y}"
+    fill="none"
+    data-pair="{pair.low} {pair.high}"
+    ...
+  />
 }
 
-view Witness(case: game, work: desk, person: Person) {
+// Says in words what the lines from this person show.
+fn describe(person: Person, answers: Answers, cast: [Character], is_cleared: Bool) -> Text {
+  var sentences: List<Text> = if is_cleared { ["Cleared."] } else { [] }
+  for (met, verb) in [(true, "Met"), (false, "Never met")] {
+    others =
+      List.filled_by(cast.size, other => other).filter(other => answers.get(person, other) == met)
+    if not others.is_empty() { sentences.push("{verb} {names_of(others, cast)}.") }
+  }
+
+  sentences.join(" ")
+}
+
+view Witness(case: game, work: desk, person: Person, ...button) {
   live character = case.cast[person]
   live at = seat(person, case.cast.size, circle_radius)
   live is_cleared = not case.inquiry.suspects().has(person)
@@ -69,7 +106,9 @@ view Witness(case: game, work: desk, person: Person) {
     aria-label={@character.title}
     aria-pressed={work.picked == person or work.trail.has(person)}
     class.cleared={@is_cleared}
+    aria-description={describe(person, case.inquiry.answers, case.cast, @is_cleared)}
     on.click={work.choose(person)}
+    ...
   >
     <Portrait character={@character}/>
     <span class="name">{@character.title}</span>

@@ -61,6 +61,15 @@ pub fn Inquiry.play(edit self, move: Move) -> Bool {
   claim every pair, _ in @answers.known { (old @answers).known.has(pair) or move == :ask(pair) }
   claim every pair, met in (old @answers).known { @answers.known.get(pair) == met }
 
+  // While the case is open, anyone can be asked about anyone else, and anyone can be accused.
+  claim if old @accusation is none and move is :ask(pair) and 0 <= pair.low < pair.high < @size() {
+    @answers.known.has(pair)
+  }
+
+  claim if old @accusation is none and move is :accuse(person) and @mystery.day.has(person) {
+    @accusation?.person == person
+  }
+
   if @accusation is not none { return false }
   match move {
     :ask(pair) => {

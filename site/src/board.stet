@@ -19,7 +19,7 @@ pub view Board(case: game) {
           class="tally"
           data-tip="Prove it in {case.queue.par} questions and hints, or fewer, for a star"
         >
-          <b>{case.inquiry.cost()}</b> " asked, par {case.queue.par}"
+          <b>{case.inquiry.cost()}</b> " {case.cost_label}, par {case.queue.par}"
         </p>
       </header>
       <Web case={case} work={@work}/>

@@ -9,7 +9,7 @@ test "an accusation is proved by the answers, even if their rings weren't traced
   accuse(tab, "Ivo")
   expect text_of(tab, ".verdict h2") == "Proved. It was Ivo!"
   expect text_of(tab, ".rings li") == "Cleo, Edie, Lola, Ivo | Gus, Hana, Kofi, Ivo"
-  expect text_of(tab, ".earned b") == "Proved | Proved within par"
+  expect text_of(tab, ".earned b") == "Prove it | …within par"
   expect text_of(tab, ".stars small") == "from your answers | 12 asked, par 19 | fits 6 of 12"
 }
 
@@ -36,7 +36,7 @@ test "asking everything proves it, but over par" {
   tab = open_tab("/")
   ask_among(tab, "Cleo Edie Gus Hana Ivo Kofi Lola")
   accuse(tab, "Ivo")
-  expect text_of(tab, ".earned b") == "Proved"
+  expect text_of(tab, ".earned b") == "Prove it"
 }
 
 // Slides a bar by quarters of an hour, and then stretches it.
@@ -62,7 +62,7 @@ test "a sketch that fits every answer earns the third star" {
   adjust(tab, "Lola's stay", -24, 0)
   expect text_of(tab, ".fit") == "Fits 12 of 12 answers"
   accuse(tab, "Ivo")
-  expect text_of(tab, ".earned b") == "Proved | Proved within par | Proved and sketched"
+  expect text_of(tab, ".earned b") == "Prove it | …within par | …and sketch it"
 }
 
 test "the lineup warns of a weak accusation, and can be left without making one" {
@@ -82,4 +82,12 @@ test "the lineup warns of a weak accusation, and can be left without making one"
   expect tab.is_disabled("Choose someone")
   tab.click("Suspect Ivo")
   expect tab.has_text(css(".caution"), "Your rings clear everyone else. For another star")
+}
+
+test "on a phone, the next case and a fresh start both open at the top" {
+  tab = open_tab("/")
+  tab.resize(360, 560)
+  accuse(tab, "Gus")
+  tab.click(each("Next case", "Start over"))
+  expect tab.bounding_box(css("h1")).y >= 0.0
 }

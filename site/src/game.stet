@@ -25,6 +25,9 @@ pub helper game(case_id: CaseId) {
 
   pub live score = score_of(@inquiry, @sketch, @queue.par)
 
+  // What the inquiry's cost is a count of.
+  pub live cost_label = if @inquiry.hints == 0 { "asked" } else { "asked or hinted" }
+
   // Returns false if the rules don't allow the move.
   pub fn play(move: Move) -> Bool {
     var trial = copy @inquiry

@@ -10,7 +10,7 @@ pub view Masthead(case: game) {
   var shows_help = false
   live is_open = case.inquiry.accusation is none
 
-  <header class="masthead" class.open={@is_open}>
+  <header id="masthead" class="masthead" class.open={@is_open}>
     <div class="words">
       <h1>"Who Left the Queue"</h1>
       if @is_open {

@@ -72,7 +72,7 @@ test "hints lead to a ring, and each costs one question however often it's shown
   choose(tab, "Ivo Lola Lola Edie Edie Cleo Cleo Ivo Ivo Edie")
   tab.click("Hint")
   tab.click("Hint")
-  expect text_of(tab, ".tally") == "6 asked, par 19"
+  expect text_of(tab, ".tally") == "6 asked or hinted, par 19"
   tab.click("Ask Cleo about Lola")
   tab.click("Hint")
   tab.click("Pin this ring")

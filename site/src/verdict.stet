@@ -14,6 +14,11 @@ pub view Verdict(case: game, made: Accusation) {
   live count = case.cast.size
   live culprit = case.cast[case.mystery.culprit].title
 
+  fn start_over() {
+    Window.scroll_to("masthead")
+    case.start_over()
+  }
+
   <section class="panel verdict" aria-label="Verdict">
     <h2 tabindex="-1" autofocus>
       match made.verdict {
@@ -24,7 +29,10 @@ pub view Verdict(case: game, made: Accusation) {
     </h2>
     if made.verdict == :proved {
       <p class="reason">"Only {@culprit} is in all of these rings from your answers."</p>
-      <RingCards rings={shortlist(case.inquiry.pinned + made.evidence, @count)} cast={case.cast}/>
+      <RingCards
+        rings={shortlist(case.inquiry.pinned + copy made.evidence, @count)}
+        cast={case.cast}
+      />
     } else {
       <p class="reason">
         if made.verdict == :lucky {
@@ -41,7 +49,7 @@ pub view Verdict(case: game, made: Accusation) {
         "Next case"<Icon name={icons.arrow_right}/>
       </a>
       <button on.click={await copy_link(case.id)}><Icon name={icons.link}/>"Copy link"</button>
-      <button class="ghost" on.click={case.start_over()}>"Start over"</button>
+      <button class="ghost" on.click={start_over()}>"Start over"</button>
     </footer>
   </section>
 }
@@ -61,11 +69,11 @@ view Stars(case: game) {
   fitting = asked - clashes(case.sketch, case.inquiry.answers).size
 
   <ul class="stars">
-    <Star is_earned={case.score.is_proved} label="Proved">"from your answers"</Star>
-    <Star is_earned={case.score.made_par} label="Proved within par">
-      "{case.inquiry.cost()} asked, par {case.queue.par}"
+    <Star is_earned={case.score.is_proved} label="Prove it">"from your answers"</Star>
+    <Star is_earned={case.score.made_par} label="…within par">
+      "{case.inquiry.cost()} {case.cost_label}, par {case.queue.par}"
     </Star>
-    <Star is_earned={case.score.sketch_fits} label="Proved and sketched">
+    <Star is_earned={case.score.sketch_fits} label="…and sketch it">
       "fits {fitting} of {asked}"
     </Star>
   </ul>

@@ -54,7 +54,7 @@ path { stroke-linecap: round; transition: opacity 0.2s, stroke-width 0.2s }
 
 .mark {
   position: absolute;
-  top: 22%;
+  top: 6%;
   right: -0.7rem;
   display: grid;
   place-items: center;
@@ -79,7 +79,7 @@ path { stroke-linecap: round; transition: opacity 0.2s, stroke-width 0.2s }
 
 .stamp {
   position: absolute;
-  top: 56%;
+  top: 58%;
   left: 50%;
   translate: -50% 0;
   rotate: -12deg;

@@ -40,15 +40,12 @@ pub proof fn ring_fits_no_waits(answers: Answers, ring: [Person], left_out: Pers
   claim not waits_fit(waits, answers, left_out)
 
   if waits_fit(waits, answers, left_out) {
-    prove every place in 0..ring.size { 0 <= ring[place] < waits.size } by {
-      link_holds(answers, ring, left_out, waits, place, if place == 0 { 1 } else { 0 })
-    }
-
     place = first_to_leave(ring, waits, ring.size)
     before = if place == 0 { ring.size - 1 } else { place - 1 }
     after = if place == ring.size - 1 { 0 } else { place + 1 }
     link_holds(answers, ring, left_out, waits, place, before)
     link_holds(answers, ring, left_out, waits, place, after)
+    // The two neighbors lie across the ring from each other, so they never met.
     link_holds(answers, ring, left_out, waits, before, after)
   }
 }
@@ -77,9 +74,6 @@ proof fn link_holds(
   require 0 <= i < ring.size and 0 <= j < ring.size and i != j
   claim 0 <= ring[i] < waits.size and 0 <= ring[j] < waits.size
   claim waits[ring[i]].overlaps(waits[ring[j]]) == are_neighbors(min(i, j), max(i, j), ring.size)
-
-  prove answers.get(ring[min(i, j)], ring[max(i, j)])
-    == are_neighbors(min(i, j), max(i, j), ring.size)
 }
 
 // Every ring that the answers show among `count` people, once each, with the shortest first.

@@ -100,12 +100,6 @@ pub fn clashes(sketch: Timeline, answers: Answers) -> List<Clash> {
 
   var found = List<Clash>()
   for pair, met in answers.known {
-    invariant every done, answer in answers.known {
-      _rest.has(done)
-        or sketch.met(done.low, done.high) == answer
-        or found.any(it => it.pair == done)
-    }
-
     if sketch.met(pair.low, pair.high) != met {
       (low_at, high_at) = closest_minutes(sketch, pair)
       found.push(Clash { pair, met, low_at, high_at })

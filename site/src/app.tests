@@ -8,8 +8,10 @@ test "choosing two people asks whether they met, and draws the answer" {
   expect text_of(tab, ".witness") == "Cleo | Edie | Gus | Hana | Ivo | Kofi | Lola"
   choose(tab, "Ivo Gus")
   expect text_of(tab, ".finding") == "Ivo and Gus met."
+  expect text_of(tab, "q") == "Certainly. I lent Gus my newspaper."
   choose(tab, "Lola Cleo")
   expect text_of(tab, ".finding") == "Lola and Cleo never met."
+  expect text_of(tab, "q") == "Was Cleo there? We must have missed each other."
   expect tab.attribute(css(".web .met"), "data-pair") == "2 4"
   expect tab.attribute(css(".web .apart"), "data-pair") == "0 6"
   expect text_of(tab, ".tally b") == "2"

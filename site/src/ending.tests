@@ -26,6 +26,7 @@ test "a wrong name is told who it was, and shown the real day" {
   tab = open_tab("/")
   accuse(tab, "Gus")
   expect text_of(tab, ".verdict h2") == "It wasn't Gus. It was Ivo."
+  expect text_of(tab, ".rings li") == "Cleo, Edie, Lola, Ivo | Gus, Hana, Kofi, Ivo"
   expect tab.count(css(".bar")) == 8
   for label in ["Ivo, 9:00 to 10:40", "Ivo, 14:20 to 15:50", "Gus, 13:00 to 15:50"] {
     expect tab.is_visible(css(`.bar[aria-label="` + label + `"]`))
@@ -73,6 +74,7 @@ test "the lineup warns of a weak accusation, and can be left without making one"
   expect tab.is_disabled("Choose someone")
   tab.click("Suspect Gus")
   expect text_of(tab, ".caution") == "One of your own rings clears Gus."
+  expect text_of(tab, ".people .cleared") == "Gus | Hana | Kofi"
   tab.click("Suspect Ivo")
   expect tab.has_text(css(".caution"), "You haven't cleared Cleo, Edie and Lola.")
   tab.click("Keep asking")

@@ -37,13 +37,16 @@ test "scrubbing pauses, and shows who was there and where the prize was" {
   wait(2s)
   expect text_of(tab, ".clock") == "10:35" and line(tab) == "Ivo Kofi Lola"
   expect tab.count(css(".walker .prize")) == 0
+  expect tab.count(css(".display.gone, .thief.peeking")) == 0
 
   tab.type("Time of day", "240")
   expect line(tab) == "Edie Hana Cleo Gus"
   expect text_of(tab, ".caption") == "Ivo takes the last cake!"
+  expect tab.count(css(".display.lifted, .thief.peeking")) == 2
   expect tab.attribute(css(".playhead"), "x1") == "50%"
 
   tab.type("Time of day", "325")
   expect line(tab) == "Cleo Gus Ivo"
+  expect tab.count(css(".display.gone")) == 1
   expect text_of(tab, ".walker:has(.prize) text") == "Ivo"
 }

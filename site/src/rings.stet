@@ -45,6 +45,7 @@ pub proof fn ring_fits_no_waits(answers: Answers, ring: [Person], left_out: Pers
     after = if place == ring.size - 1 { 0 } else { place + 1 }
     link_holds(answers, ring, left_out, waits, place, before)
     link_holds(answers, ring, left_out, waits, place, after)
+
     // The two neighbors lie across the ring from each other, so they never met.
     link_holds(answers, ring, left_out, waits, before, after)
   }

@@ -48,6 +48,7 @@ test "a clash goes while the bar is still held, and Escape puts the bar back" {
   tab = open_tab("/")
   choose(tab, "Cleo Ivo")
   expect text_of(tab, ".advice") == "Cleo and Ivo met, so their bars should overlap."
+  expect tab.count(css(".clash.gap")) == 1
   start_drag(tab, "Cleo", 10.0, 13.0)
   expect text_of(tab, ".fit") == "Fits 1 of 1 answer"
   expect text_of(tab, ".lane:has(.relation.met) .lane-name") == "Ivo"

@@ -1,4 +1,5 @@
 import test_tabs { css, open_tab }
+import ./cast { Character }
 import ./playing { ask_among, choose, first_ring, second_ring, text_of, trace_ring }
 
 with test_tabs
@@ -20,6 +21,12 @@ test "each ring that's traced clears those outside it, until one person is left"
     == "That's a ring! The culprit is in it, which clears Cleo, Edie and Lola."
   expect text_of(tab, ".suspects") == "Only Ivo is in every ring"
   expect text_of(tab, ".rings li") == "Ivo, Lola, Edie, Cleo | Ivo, Kofi, Hana, Gus"
+
+  // Each face on a card is told by the color of its coat.
+  for place, character in [Character.ivo, Character.kofi, Character.hana, Character.gus] {
+    coat = css(".rings li:last-child span:nth-of-type({place + 1}) .portrait > path")
+    expect tab.attribute(coat, "fill") == "{character.coat}"
+  }
 }
 
 test "a true ring isn't pinned until every question about it has been asked" {
@@ -73,6 +80,7 @@ test "hints lead to a ring, and each costs one question however often it's shown
   tab.click("Hint")
   tab.click("Hint")
   expect text_of(tab, ".tally") == "6 asked or hinted, par 19"
+  expect tab.attribute(css(".glow"), "data-pair") == "0 6"
   tab.click("Ask Cleo about Lola")
   tab.click("Hint")
   tab.click("Pin this ring")

@@ -1,4 +1,9 @@
+import codec
+import sha256
+import ./cast { cast_for }
 import ./fitting { can_fit }
+import ./helpers { arrangements }
+import ./rings { is_ring }
 
 // can_fit doesn't use rings, so this checks the brief's rule by another road than the proof does.
 test "the meetings fit unbroken waits without the culprit, and without nobody else" (id: CaseId) {
@@ -21,4 +26,48 @@ test "anyone can be the culprit" {
 test "a case is always dealt the same way" {
   mystery = deal(CaseId { queue: :bakery, number: 1 })
   expect mystery.culprit == 4 and mystery.absence == Stay { from: 100, to: 320 }
+}
+
+// All that makes a case what it is, such as "Cleo 200-330, Edie 110-310, Ivo 0-100 320-410, …".
+fn describe(id: CaseId) -> Text {
+  (day, cast) = (deal(id).day, cast_for(id))
+  expect day.size() == id.queue.people and cast.size == id.queue.people
+  people = List.filled_by(day.size(), person => {
+    stays = day.stays_of(person).map(stay => "{stay.from}-{stay.to}")
+    "{cast[person].title} {stays.join(" ")}"
+  })
+
+  people.join(", ")
+}
+
+// These were recorded from the dealer as it was first published. If one differs, links that people
+// have shared open another case, so mend the dealer and not the fingerprint.
+table fingerprint(queue: Queue) -> Str {
+  :bakery  => "fdad30f14c14da46ba644aa0df35ebfe3e85cb124184d84f1e6fcb12ad8b5dbe"
+  :theater => "b8bc3a7b1e8433f635909b022ad3281b0febac9683cdc3b382ef8a4b6f48ac3c"
+  :door    => "299ca2a39db1d4549a197d37d493003f9174e0416c7bbb8492186186d74291e1"
+}
+
+test "every link deals a case, with the same people and the same day as it always has" {
+  set_time_limit(10m)
+  queue = each(Queue.bakery, Queue.theater, Queue.door)
+  cases = List.filled_by(9999, i => {
+    describe(CaseId.parse("{queue.name}-{i + 1}") else panic("it's a case's name"))
+  })
+
+  expect codec.hex(sha256.sha256(cases.join("\n"))) == fingerprint(queue)
+}
+
+// This tries every row of four, so it doesn't rely on the search that the dealer uses.
+test "rings of four can prove a case at the first two queues, and never at The Green Door" {
+  queue = each(Queue.bakery, Queue.theater, Queue.door)
+  rows = arrangements(queue.people, 4)
+  for number in 1..=100 {
+    mystery = deal(CaseId { queue, number })
+    fours = rows.filter(row => is_ring(mystery.truth, row))
+    uncleared = List
+      .filled_by(queue.people, person => person)
+      .filter(person => fours.all(ring => ring.has(person)))
+    expect (uncleared == [mystery.culprit]) == (queue != :door)
+  }
 }

@@ -1,5 +1,9 @@
-import test_tabs { BrowserTab, css, open_tab }
+import test_tabs { BrowserTab, css, open_tab, role }
+import ./cases { CaseId }
+import ./cast { cast_for }
+import ./dealer { deal }
 import ./playing { accuse, ask_among, first_ring, gather_proof, second_ring, text_of, trace_ring }
+import ./timeline { clock_time }
 
 with test_tabs
 
@@ -30,6 +34,22 @@ test "a wrong name is told who it was, and shown the real day" {
   expect tab.count(css(".bar")) == 8
   for label in ["Ivo, 9:00 to 10:40", "Ivo, 14:20 to 15:50", "Gus, 13:00 to 15:50"] {
     expect tab.is_visible(css(`.bar[aria-label="` + label + `"]`))
+  }
+}
+
+// The cases are pinned as native code deals them, so the page's JavaScript has to deal the same.
+test "a link opens the same day in the page as in the dealer's tests" {
+  slug = "{each("bakery", "theater", "door")}-{each(2, 9999)}"
+  id = CaseId.parse(slug) else panic("it's a case's name")
+  (day, cast) = (deal(id).day, cast_for(id))
+  tab = open_tab("/?case={slug}")
+  accuse(tab, cast[0].title)
+  expect tab.count(css(".bar")) == id.queue.people + 1
+  for person, character in cast {
+    for stay in day.stays_of(person) {
+      label = "{character.title}, {clock_time(stay.from)} to {clock_time(stay.to)}"
+      expect tab.is_visible(role(:img, label))
+    }
   }
 }
 

@@ -37,6 +37,12 @@ pub fn arrangements(count: Int, size: Int) -> List<List<Int>> {
   rows
 }
 
+// Every way to choose some of the people, each in order of number.
+pub fn groups(count: Int) -> List<List<Int>> {
+  if count == 0 { return [[]] }
+  groups(count - 1).flat_map(group => [group, group + [count - 1]])
+}
+
 pub fn stay(from: Int, to: Int) -> Stay { Stay { from, to } }
 
 // Person 0 is away from 100 to 300, and 1-2-3 and 4-5-6 each span that time.

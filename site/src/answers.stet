@@ -18,6 +18,11 @@ pub fn Answers.get(self, a: Person, b: Person) -> Bool? { @known.get(Pair(a, b))
 
 pub fn Answers.size(self) -> Int { @known.size }
 
+// Every answer is about two different people out of the first `count`.
+pub spec fn are_among(answers: Answers, count: Int) -> Bool {
+  every pair, _ in answers.known { 0 <= pair.low < pair.high < count }
+}
+
 // Every answer is about two people who were there that day, and says what really happened.
 pub fn are_truthful(answers: Answers, day: Timeline) -> Bool {
   answers.known.all((pair, met) => {

@@ -1,7 +1,9 @@
 // A ring is four or more people, each of whom met their two neighbors in it and nobody else in it.
 // They can't all have waited just once, so whoever left the queue is in every ring.
-import ./answers { Answers, Pair, waits_fit }
+import ./answers { Answers, Pair, are_among, waits_fit }
 import ./timeline { Person, Stay }
+
+part proofs/walks
 
 pub const shortest_ring = 4
 
@@ -77,21 +79,81 @@ proof fn link_holds(
   claim waits[ring[i]].overlaps(waits[ring[j]]) == are_neighbors(min(i, j), max(i, j), ring.size)
 }
 
+pub spec fn are_same_people(one: [Person], other: [Person]) -> Bool {
+  one.size == other.size
+    and (every person in one { other.has(person) })
+    and (every person in other { one.has(person) })
+}
+
+// Each ring that the answers hold is among these, though perhaps from another start or reversed.
+pub spec fn misses_no_ring(rings: [Ring], answers: Answers) -> Bool {
+  every ring: Ring {
+    if is_ring(answers, ring) {
+      any found in rings { are_same_people(found, ring) }
+    }
+  }
+}
+
 // Every ring that the answers show among `count` people, once each, with the shortest first.
 pub fn find_rings(answers: Answers, count: Int) -> List<Ring> {
   claim every ring in result { is_ring(answers, ring) }
+  claim if are_among(answers, count) { misses_no_ring(result, answers) }
 
   var found = List<Ring>()
-  for start in 0..count { close_paths(answers, count, [start], edit found) }
+  for start in 0..count {
+    invariant every ring: Ring {
+      if is_walked(answers, count, ring) and ring[0] < start { found.has(ring) }
+    }
+
+    close_paths(answers, count, [start], edit found)
+  }
+
   found.sort_by(ring => ring.size)
-  found.filter(ring => is_ring(answers, ring))
+  rings = found.filter(ring => is_ring(answers, ring))
+  prove every ring: Ring {
+    if is_walked(answers, count, ring) { rings.has(ring) }
+  }
+
+  prove every ring: Ring {
+    if are_among(answers, count) and is_ring(answers, ring) {
+      any other in rings { are_same_people(other, ring) }
+    }
+  } by {
+    walk_is_enough(answers, count, ring, rings)
+  }
+
+  rings
+}
+
+// A ring in the one order in which the search comes upon it, which close_paths describes.
+spec fn is_walked(answers: Answers, count: Int, ring: [Person]) -> Bool {
+  is_ring(answers, ring)
+    and 0 <= ring[0]
+    and ring[1] < ring[ring.size - 1]
+    and every place in 1..ring.size { ring[0] < ring[place] < count }
+}
+
+spec fn goes_on_from(ring: [Person], path: [Person]) -> Bool {
+  path.size < ring.size and every place in 0..path.size { ring[place] == path[place] }
 }
 
 // Grows a path that has no shortcuts in every way, and keeps those that come back to the start. To
 // find a ring only once, it's walked from its lowest number, toward the lower of the two neighbors.
 fn close_paths(answers: Answers, count: Int, path: [Person], edit found: List<Ring>) {
+  claim every ring in old found { found.has(ring) }
+  claim every ring: Ring {
+    if is_walked(answers, count, ring) and goes_on_from(ring, path) { found.has(ring) }
+  }
+
   (start, last) = (path[0], path[path.size - 1])
   for next in start + 1..count {
+    invariant every ring in old found { found.has(ring) }
+    invariant every ring: Ring {
+      if is_walked(answers, count, ring) and goes_on_from(ring, path) and ring[path.size] < next {
+        found.has(ring)
+      }
+    }
+
     if answers.get(last, next) != true { continue }
     if path.size == 1 {
       close_paths(answers, count, [start, next], edit found)

@@ -23,6 +23,13 @@ pub spec fn are_among(answers: Answers, count: Int) -> Bool {
   every pair, _ in answers.known { 0 <= pair.low < pair.high < count }
 }
 
+// Everybody has been asked about everybody.
+pub spec fn are_complete(answers: Answers, count: Int) -> Bool {
+  every high in 0..count {
+    every low in 0..high { answers.known.has(Pair { low, high }) }
+  }
+}
+
 // Every answer is about two people who were there that day, and says what really happened.
 pub fn are_truthful(answers: Answers, day: Timeline) -> Bool {
   answers.known.all((pair, met) => {
@@ -41,11 +48,18 @@ pub spec fn waits_fit(waits: [Stay], answers: Answers, left_out: Person) -> Bool
 
 // What asking everybody about everybody would tell.
 pub fn all_answers(day: Timeline) -> Answers {
-  claim are_truthful(result, day)
+  claim are_truthful(result, day) and are_complete(result, day.size())
 
   var answers = Answers {}
   for high in 0..day.size() {
-    for low in 0..high { answers.known[Pair { low, high }] = day.met(low, high) }
+    invariant are_complete(answers, high)
+
+    for low in 0..high {
+      invariant are_complete(answers, high)
+      invariant every asked in 0..low { answers.known.has(Pair { low: asked, high }) }
+
+      answers.known[Pair { low, high }] = day.met(low, high)
+    }
   }
 
   answers

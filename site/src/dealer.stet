@@ -3,7 +3,7 @@
 import random { Rng }
 import ./cases { CaseId, Queue }
 import ./mystery { Mystery }
-import ./rings { shortest_ring, singles_out }
+import ./rings { Ring, are_same_people, is_ring, shortest_ring, singles_out }
 import ./timeline { Comeback, Stay, Timeline, day_length }
 
 // People come and go on the tick, so that each meeting lasts long enough to see in the replay.
@@ -13,10 +13,21 @@ const shortest_stay = 3
 const longest_stay = 20
 
 pub fn deal(id: CaseId) -> Mystery {
+  claim result.size() == id.queue.people
+  claim can_be_proved_by_fours(result) == (id.queue != :door)
+
   var rng = random.new(id.seed())
   loop {
     mystery = Mystery.of(propose_day(edit rng, id.queue.people)) else continue
     if is_lively(mystery) and is_hard_enough(mystery, id.queue) { return mystery }
+  }
+}
+
+spec fn can_be_proved_by_fours(mystery: Mystery) -> Bool {
+  every other in 0..mystery.size() {
+    other == mystery.culprit or any ring: Ring {
+      ring.size == 4 and is_ring(mystery.truth, ring) and not ring.has(other)
+    }
   }
 }
 
@@ -69,6 +80,14 @@ fn is_lively(mystery: Mystery) -> Bool {
 
 // At the last queue, rings of four aren't enough.
 fn is_hard_enough(mystery: Mystery, queue: Queue) -> Bool {
+  claim result == (can_be_proved_by_fours(mystery) == (queue != :door))
+
   short_rings = mystery.rings.filter(ring => ring.size == shortest_ring)
+  prove every ring: Ring {
+    if ring.size == 4 and is_ring(mystery.truth, ring) {
+      any found in short_rings { are_same_people(found, ring) }
+    }
+  }
+
   singles_out(short_rings, mystery.size(), mystery.culprit) == (queue != :door)
 }

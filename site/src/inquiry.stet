@@ -2,7 +2,7 @@
 import json { Json }
 import ./answers { Answers, Pair, are_truthful }
 import ./mystery { Mystery, culprit_is_in_every_ring }
-import ./rings { Ring, find_rings, is_ring, singles_out, suspects }
+import ./rings { Ring, find_rings, hold_a_proof, is_ring, misses_no_ring, singles_out, suspects }
 import ./timeline { Person }
 
 // A game is saved as its moves and never as its answers, so no saved text can forge evidence.
@@ -27,14 +27,16 @@ pub type Inquiry {
   claim every ring in @pinned { is_ring(@answers, ring) }
   claim if @accusation is some(made) { is_just(made, @answers, @mystery) }
 
-// Only an innocent's accusation is called wrong. It's called proved just when the evidence, which
-// comes from the answers that were collected, clears everyone else.
+// Only an innocent's accusation is called wrong. It's called proved just when the answers that were
+// collected hold a proof, and then the evidence, which is all of their rings, clears everyone else.
 spec fn is_just(made: Accusation, answers: Answers, mystery: Mystery) -> Bool {
   is_cleared_by_evidence = every other in 0..mystery.size() {
     other == made.person or any ring in made.evidence { not ring.has(other) }
   }
 
   (every ring in made.evidence { is_ring(answers, ring) })
+    and misses_no_ring(made.evidence, answers)
+    and (made.verdict == :proved) == hold_a_proof(answers, mystery.size(), made.person)
     and (made.verdict == :wrong) == (made.person != mystery.culprit)
     and (made.verdict == :proved) == is_cleared_by_evidence
 }

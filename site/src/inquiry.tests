@@ -1,3 +1,5 @@
+import ./cases { CaseId }
+import ./dealer { deal }
 import ./helpers { pairs_among, two_chains }
 
 const upper_ring: Ring = [0, 1, 2, 3]
@@ -26,6 +28,20 @@ test "with any one of those answers missing, the right name is only a lucky gues
 }
 
 expect verdict_on(0, []) == :lucky
+
+// No case that's dealt has a longer ring than this one's.
+test "a ring of seven counts as evidence" {
+  mystery = deal(CaseId { queue: :door, number: 64 })
+  seven = mystery.rings.first_where(ring => ring.size == 7) else panic("it has one")
+  var questions = pairs_among(seven)
+  for other in seven.filter(person => person != mystery.culprit) {
+    questions.append(pairs_among(mystery.rings.first_where(ring => not ring.has(other)) else []))
+  }
+
+  moves = questions.map(pair => Move.ask(pair)) + [:accuse(mystery.culprit)]
+  made = Inquiry.resume(mystery, moves).accusation else panic("it's closed")
+  expect made.verdict == :proved and made.evidence.has(seven)
+}
 
 test "a question is asked once, about two different people who are in the case" {
   var inquiry = after_asking([Pair(0, 1), Pair(0, 2)])

@@ -1,6 +1,8 @@
 // A case that's fair to deal: exactly one person can be the one who left.
-import ./answers { Answers, all_answers, are_truthful, waits_fit }
-import ./rings { Ring, find_rings, is_ring, ring_fits_no_waits, singles_out }
+import ./answers { Answers, all_answers, are_complete, are_truthful, waits_fit }
+import ./rings {
+  Ring, find_rings, hold_a_proof, is_ring, misses_no_ring, ring_fits_no_waits, singles_out,
+}
 import ./timeline { Comeback, Person, Stay, Timeline }
 
 pub type Mystery {
@@ -13,8 +15,9 @@ pub type Mystery {
 }
   claim @day.has(@culprit) and @day.stays[@culprit].to == @absence.from
   claim @day.comeback is some(back) and back.person == @culprit and back.stay.from == @absence.to
-  claim are_truthful(@truth, @day)
+  claim are_truthful(@truth, @day) and are_complete(@truth, @day.size())
   claim every ring in @rings { is_ring(@truth, ring) }
+  claim misses_no_ring(@rings, @truth)
   claim singles_out(@rings, @day.size(), @culprit)
 
 // This is none unless someone leaves and comes back, and the day's rings single them out.
@@ -53,6 +56,14 @@ pub proof fn only_the_culprit_can_be_removed(mystery: Mystery, other: Person, wa
   if mystery.rings.first_where(ring => not ring.has(other)) is some(ring) {
     ring_fits_no_waits(mystery.truth, ring, other, waits)
   }
+}
+
+// Every case can be proved: whoever has asked everything holds a proof against the culprit.
+pub proof fn asking_everything_proves_it(mystery: Mystery, answers: Answers) {
+  require are_truthful(answers, mystery.day) and are_complete(answers, mystery.size())
+  claim hold_a_proof(answers, mystery.size(), mystery.culprit)
+
+  prove every ring in mystery.rings { is_ring(answers, ring) }
 }
 
 // No ring of truthful answers leaves the culprit out, so a ring never clears the wrong person.

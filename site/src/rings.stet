@@ -192,8 +192,21 @@ pub fn singles_out(rings: [Ring], count: Int, person: Person) -> Bool {
   suspects(rings, count).all(suspect => suspect == person)
 }
 
+// What counts as a proof: for each other person, the answers hold a ring that leaves them out. This
+// is about the answers alone, whatever a search finds in them.
+pub spec fn hold_a_proof(answers: Answers, count: Int, accused: Person) -> Bool {
+  every other in 0..count {
+    other == accused or any ring: Ring { is_ring(answers, ring) and not ring.has(other) }
+  }
+}
+
 // A few of the rings that clear as many people as all of them do. Earlier ones win a tie.
 pub fn shortlist(rings: [Ring], count: Int) -> List<Ring> {
+  claim every ring in result { rings.has(ring) }
+  claim every person in 0..count {
+    result.all(ring => ring.has(person)) == rings.all(ring => ring.has(person))
+  }
+
   var chosen = List<Ring>()
   while most_telling(rings, suspects(chosen, count)) is some(ring) { chosen.push(ring) }
   chosen
@@ -201,6 +214,13 @@ pub fn shortlist(rings: [Ring], count: Int) -> List<Ring> {
 
 // The ring that would clear the most of these people, if any would clear one.
 pub fn most_telling(rings: [Ring], people: [Person]) -> Ring? {
+  claim match result {
+    some(ring) => rings.has(ring) and any person in people { not ring.has(person) }
+    none => every ring in rings {
+      every person in people { ring.has(person) }
+    }
+  }
+
   rings.filter(ring => count_cleared(ring, people) > 0).min_by(ring => -count_cleared(ring, people))
 }
 

@@ -47,10 +47,44 @@ pub fn Inquiry.new(take mystery: Mystery) -> Inquiry {
   Inquiry { mystery }
 }
 
+// This is how the page gets its inquiry, from moves that may have been tampered with.
 pub fn Inquiry.resume(take mystery: Mystery, moves: [Move]) -> Inquiry {
+  claim identical(result.mystery, old mystery)
+  claim follows_from(result, moves)
+
   var inquiry = Inquiry(mystery)
-  for move in moves { _ = inquiry.play(move) }
+  for at, move in moves {
+    invariant identical(inquiry.mystery, old mystery) and follows_from(inquiry, moves[..at])
+
+    _ = inquiry.play(move)
+  }
+
   inquiry
+}
+
+// The answers are just those that were asked for while the case was open, each pinned ring was
+// pinned by then, and the first accusation is the one that stands.
+spec fn follows_from(inquiry: Inquiry, moves: [Move]) -> Bool {
+  count = inquiry.size()
+  has_what_was_asked = every pair: Pair {
+    inquiry.answers.known.has(pair)
+      == (0 <= pair.low < pair.high < count and comes_in_time(:ask(pair), moves, count))
+  }
+
+  has_what_was_asked
+    and (every ring in inquiry.pinned { comes_in_time(:pin(ring), moves, count) })
+    and match inquiry.accusation {
+      some(made) => 0 <= made.person < count and comes_in_time(:accuse(made.person), moves, count)
+      none => is_open_after(moves, count)
+    }
+}
+
+spec fn comes_in_time(move: Move, moves: [Move], count: Int) -> Bool {
+  any at in 0..moves.size { moves[at] == move and is_open_after(moves[..at], count) }
+}
+
+spec fn is_open_after(moves: [Move], count: Int) -> Bool {
+  every move in moves { not (move is :accuse(person) and 0 <= person < count) }
 }
 
 // Returns false, and changes nothing, if the move isn't allowed or has already been made.
@@ -71,6 +105,21 @@ pub fn Inquiry.play(edit self, move: Move) -> Bool {
   claim if old @accusation is none and move is :accuse(person) and @mystery.day.has(person) {
     @accusation?.person == person
   }
+
+  // Nothing else closes the case or pins a ring, and a ring that the answers hold can be pinned.
+  claim if result and @accusation is some(made) {
+    move == :accuse(made.person) and 0 <= made.person < @size()
+  }
+
+  claim @pinned == old @pinned + if result and move is :pin(ring) { [ring] } else { [] }
+  claim if old @accusation is none and move is :pin(ring) and is_ring(@answers, ring) {
+    @has_pinned(ring)
+  }
+
+  // Only a new question or hint is counted, and then once.
+  claim @answers.size() == (old @answers).size() + Int(result and move is :ask(_))
+  claim @hints == old @hints + Int(result and move == :take_hint)
+  claim if move is :ask(pair) and (old @answers).known.has(pair) { not result }
 
   if @accusation is not none { return false }
   match move {

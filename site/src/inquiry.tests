@@ -71,6 +71,13 @@ test "an accusation closes the case" (move: Move) {
   expect inquiry.play(:accuse(2)) and not inquiry.play(move)
 }
 
+test "saved moves that come after the accusation can't turn a guess into a proof" {
+  proof_moves = (pairs_among(upper_ring) + pairs_among(lower_ring)).map(pair => Move.ask(pair))
+  moves = [Move.accuse(9), :ask(Pair(0, 1)), :accuse(0)] + proof_moves + [:take_hint, :accuse(0)]
+  inquiry = Inquiry.resume(Mystery.of(two_chains) else panic("it's fair"), moves)
+  expect inquiry.accusation?.verdict == :lucky and inquiry.cost() == 1
+}
+
 test "any saved moves can be resumed" (moves: List<Move>) {
   inquiry = Inquiry.resume(Mystery.of(two_chains) else panic("it's fair"), moves)
   expect inquiry.cost() <= moves.size

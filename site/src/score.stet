@@ -8,6 +8,12 @@ pub data Score { is_proved: Bool = false, made_par: Bool = false, sketch_fits: B
 // Without a proof there are no stars, or guessing at once would earn two.
 pub fn score_of(inquiry: Inquiry, sketch: Timeline, par: Int) -> Score {
   claim (result.stars() > 0) == (inquiry.accusation?.verdict == :proved)
+  claim result.is_proved == (inquiry.accusation?.verdict == :proved)
+  claim result.made_par == (result.is_proved and inquiry.answers.size() + inquiry.hints <= par)
+  claim result.sketch_fits
+    == (result.is_proved and every pair, met in inquiry.answers.known {
+      pair.high < sketch.size() and sketch.met(pair.low, pair.high) == met
+    })
 
   if inquiry.accusation?.verdict != :proved { return Score {} }
   Score {

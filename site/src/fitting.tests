@@ -1,5 +1,8 @@
-import ./answers { all_answers }
-import ./helpers { answers_from, random_answers }
+import random
+import ./answers { Pair, all_answers }
+import ./cases { CaseId }
+import ./dealer { deal }
+import ./helpers { answers_from, pairs_among, random_answers }
 import ./rings { find_rings }
 import ./timeline { Stay, Timeline }
 
@@ -31,4 +34,123 @@ test "the answers about any day of unbroken waits fit" (stays: [Stay; 7]) {
 test "answers that hold a ring never fit" (seed: u32) {
   answers = random_answers(6, seed)
   expect find_rings(answers, 6).is_empty() or not can_fit(answers, 6)
+}
+
+// The first model tries every wait for each person in turn. Only the order of the comings and
+// goings matters, and a wait may as well end when somebody arrives, so `count` minutes are enough.
+fn some_waits_fit(answers: Answers, count: Int, edit waits: List<Stay>) -> Bool {
+  person = waits.size
+  if person == count { return true }
+  said = List.filled_by(person, other => answers.get(other, person))
+  for to in 1..=count {
+    for from in 0..to {
+      wait = Stay { from, to }
+      if not agrees(wait, waits, said) { continue }
+      waits.push(wait)
+      if some_waits_fit(answers, count, edit waits) { return true }
+      _ = waits.pop()
+    }
+  }
+
+  false
+}
+
+fn agrees(wait: Stay, others: [Stay], said: [Bool?]) -> Bool {
+  for place, other in others {
+    if said[place] is some(met) and met != wait.overlaps(other) { return false }
+  }
+
+  true
+}
+
+fn model_fits(answers: Answers, count: Int) -> Bool {
+  var waits = List<Stay>()
+  some_waits_fit(answers, count, edit waits)
+}
+
+test "it agrees with trying every wait, however five people's pairs were answered or left unasked" {
+  set_time_limit(5m)
+  pairs = pairs_among([0, 1, 2, 3, 4])
+  for code in 0..3.pow(pairs.size) {
+    var answers = Answers {}
+    for place, pair in pairs {
+      digit = code / 3.pow(place) % 3
+      if digit > 0 { answers.known[pair] = digit == 1 }
+    }
+
+    expect can_fit(answers, 5) == model_fits(answers, 5)
+  }
+}
+
+// Six is the fewest who can be tangled without any ring, as the three arms are.
+test "it agrees with trying every wait for six people" {
+  set_time_limit(5m)
+  var ringless_tangles = 0
+  for seed in 0..1000 {
+    answers = random_answers(6, u32(seed))
+    fits = model_fits(answers, 6)
+    expect can_fit(answers, 6) == fits
+    if not fits and find_rings(answers, 6).is_empty() { ringless_tangles += 1 }
+  }
+
+  expect ringless_tangles >= 10
+}
+
+type Whereabouts = expected | waiting | gone
+
+// The second model is quick enough for a whole queue. It lets anyone come or go next, and gives up
+// on a day as soon as two people meet who didn't, or miss each other who met.
+fn day_can_go_on(
+  answers: Answers,
+  people: List<Whereabouts>,
+  edit tried: Set<List<Whereabouts>>,
+) -> Bool {
+  if people.all(person => person == :gone) { return true }
+  if tried.has(people) { return false }
+  tried.add(people)
+  for person, whereabouts in people {
+    if whereabouts == :gone { continue }
+    var is_contradicted = false
+    for other, theirs in people {
+      met = answers.get(person, other)
+      if whereabouts == :expected and theirs == :waiting and met == false { is_contradicted = true }
+      if whereabouts == :waiting and theirs == :expected and met == true { is_contradicted = true }
+    }
+
+    if is_contradicted { continue }
+    var next = people
+    next[person] = if whereabouts == :expected { :waiting } else { :gone }
+    if day_can_go_on(answers, next, edit tried) { return true }
+  }
+
+  false
+}
+
+fn some_day_fits(answers: Answers, count: Int) -> Bool {
+  var tried = Set<List<Whereabouts>>()
+  day_can_go_on(answers, List.filled(count, Whereabouts.expected), edit tried)
+}
+
+// More answers only make it harder to fit, so the model is needed just on each side of the change.
+test "as a case's questions are asked in any order, it stops fitting just when the model does" (
+  id: CaseId,
+  seed: u32,
+) {
+  set_time_limit(5m)
+  (truth, count) = (deal(id).truth, id.queue.people)
+  var rng = random.new(seed), questions = truth.known.keys(), answers = Answers {}
+  rng.shuffle(edit questions)
+  var is_hopeless = false
+  for pair in questions {
+    before = answers
+    answers.known[pair] = truth.known.get(pair) else panic("it's one of the keys")
+    if can_fit(answers, count) {
+      expect not is_hopeless
+    } else if not is_hopeless {
+      expect some_day_fits(before, count) and not some_day_fits(answers, count)
+      is_hopeless = true
+    }
+  }
+
+  expect is_hopeless
 }

@@ -6,6 +6,8 @@ import ./mystery { Mystery }
 import ./rings { Ring, are_same_people, is_ring, shortest_ring, singles_out }
 import ./timeline { Comeback, Stay, Timeline, day_length }
 
+part proofs/third_star
+
 // People come and go on the tick, so that each meeting lasts long enough to see in the replay.
 const tick = 10
 const last_tick = day_length / tick

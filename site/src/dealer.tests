@@ -1,9 +1,11 @@
 import codec
 import sha256
+import test_tabs { BrowserTab, open_tab }
 import ./cast { cast_for }
 import ./fitting { can_fit }
 import ./helpers { arrangements }
-import ./rings { is_ring }
+import ./playing { accuse, ask_among, text_of }
+import ./sketch { clashes }
 
 // can_fit doesn't use rings, so this checks the brief's rule by another road than the proof does.
 test "the meetings fit unbroken waits without the culprit, and without nobody else" (id: CaseId) {
@@ -70,4 +72,42 @@ test "rings of four can prove a case at the first two queues, and never at The G
       .filter(person => fours.all(ring => ring.has(person)))
     expect (uncleared == [mystery.culprit]) == (queue != :door)
   }
+}
+
+test "the drags that win the sketch's star leave no clash" (id: CaseId) {
+  mystery = deal(id)
+  expect clashes(winning_sketch(mystery), mystery.truth).is_empty()
+}
+
+// The keys can't move a bar's start alone, so it's shrunk, slid and then stretched.
+fn key_into_place(tab: BrowserTab, label: Str, from: Stay, to: Stay) {
+  tab.focus(label)
+  for _ in 0..(from.length() - 30) / 15 { tab.press("shift+left") }
+  for _ in 0..(to.from - from.from).abs() / 15 {
+    tab.press(if to.from < from.from { "left" } else { "right" })
+  }
+
+  for _ in 0..(to.length() - 30) / 15 { tab.press("shift+right") }
+}
+
+test "with every question asked, the keys alone win the sketch's star" with test_tabs {
+  set_time_limit(120s)
+  id = CaseId { queue: each(Queue.bakery, Queue.theater, Queue.door), number: 2 }
+  (mystery, names) = (deal(id), cast_for(id).map(character => "{character.title}"))
+  tab = open_tab("/?case={id.slug()}")
+  ask_among(tab, names.join(" "))
+  tab.click("Cut {names[mystery.culprit]}'s bar in two")
+
+  (start, goal) = (cut(first_sketch(names.size), mystery.culprit), winning_sketch(mystery))
+  for person, name in names {
+    for place, stay in start.stays_of(person) {
+      label = "{name}'s {if place == 0 { "stay" } else { "second stay" }}"
+      key_into_place(tab, label, stay, goal.stays_of(person)[place])
+    }
+  }
+
+  pairs = names.size * (names.size - 1) / 2
+  expect text_of(tab, ".fit") == "Fits {pairs} of {pairs} answers"
+  accuse(tab, names[mystery.culprit])
+  expect text_of(tab, ".earned b") == "Prove it | …and sketch it"
 }

@@ -1,5 +1,5 @@
 // Moves the sketch's bars by pointer or by keys. A drag only becomes a change once it's let go.
-import ./sketch { Bar, Grip, dragged, snapped, stay_at, step, with_stay }
+import ./sketch { Bar, Grip, moved, snapped, step }
 import ./timeline { Person, Timeline, day_length }
 
 data Drag { bar: Bar, grip: Grip, pointer: Int, start_x: F64, minutes: Int = 0 }
@@ -61,9 +61,4 @@ pub helper dragging(saved: Timeline, on.change: Timeline) {
     event.prevent_default()
     on.change(moved(saved, bar, if event.shift { :end } else { :whole }, minutes))
   }
-}
-
-fn moved(sketch: Timeline, bar: Bar, grip: Grip, minutes: Int) -> Timeline {
-  stay = stay_at(sketch, bar) else return sketch
-  with_stay(sketch, bar, dragged(stay, grip, minutes))
 }

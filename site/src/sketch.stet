@@ -37,7 +37,7 @@ pub fn stay_at(sketch: Timeline, bar: Bar) -> Stay? {
 }
 
 // A second bar that has been joined to the first in the meantime stays joined.
-pub fn with_stay(sketch: Timeline, bar: Bar, stay: Stay) -> Timeline {
+fn with_stay(sketch: Timeline, bar: Bar, stay: Stay) -> Timeline {
   var changed = sketch
   if not bar.is_second {
     changed.stays[bar.person] = stay
@@ -49,7 +49,7 @@ pub fn with_stay(sketch: Timeline, bar: Bar, stay: Stay) -> Timeline {
 }
 
 // A bar stops at the ends of the day, and one of its own ends can't pass the other.
-pub fn dragged(stay: Stay, grip: Grip, minutes: Int) -> Stay {
+fn dragged(stay: Stay, grip: Grip, minutes: Int) -> Stay {
   claim result.length() >= min(stay.length(), shortest_bar)
   claim match grip {
     :start => result.to == stay.to
@@ -66,6 +66,12 @@ pub fn dragged(stay: Stay, grip: Grip, minutes: Int) -> Stay {
       Stay { from: stay.from + shift, to: stay.to + shift }
     }
   }
+}
+
+// The sketch after one drag, or one press of a key.
+pub fn moved(sketch: Timeline, bar: Bar, grip: Grip, minutes: Int) -> Timeline {
+  stay = stay_at(sketch, bar) else return sketch
+  with_stay(sketch, bar, dragged(stay, grip, minutes))
 }
 
 // Makes the cut bar, if there is one, whole again.

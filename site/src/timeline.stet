@@ -56,9 +56,10 @@ pub fn Timeline.met(self, a: Person, b: Person) -> Bool {
   require @has(a) and @has(b) and a != b
   claim result
     == any minute in 0..day_length { is_present(self, a, minute) and is_present(self, b, minute) }
-  claim if @second_stay(a) is none and @second_stay(b) is none {
-    result == @stays[a].overlaps(@stays[b])
-  }
+  claim result
+    == (@stays[a].overlaps(@stays[b])
+      or (@second_stay(a) is some(second) and second.overlaps(@stays[b]))
+      or (@second_stay(b) is some(second) and second.overlaps(@stays[a])))
 
   for mine in @stays_of(a) {
     for theirs in @stays_of(b) {

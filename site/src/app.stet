@@ -26,8 +26,8 @@ view Case(id: CaseId) {
 
   <div class="page">
     <Masthead case={@case}/>
-    if @case.inquiry.accusation is some(made) {
-      <Ending case={@case} made={made}/>
+    if @case.inquiry.accusation is some(made) and @case.inquiry.solution() is some(mystery) {
+      <Ending case={@case} mystery={mystery} made={made}/>
     } else {
       <Board case={@case}/>
     }

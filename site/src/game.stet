@@ -12,9 +12,11 @@ pub helper game(case_id: CaseId) {
   live file = file_of(case_id)
   live moves = @file.moves
 
+  // Views get this from the inquiry's solution, and so only once the case is closed.
+  live mystery = deal(case_id)
+
   pub live id = case_id
   pub live queue = case_id.queue
-  pub live mystery = deal(case_id)
   pub live cast = cast_for(case_id)
   pub live inquiry = Inquiry.resume(@mystery, @moves)
 

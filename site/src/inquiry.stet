@@ -15,7 +15,8 @@ pub type Verdict = proved | lucky | wrong
 pub data Accusation { person: Person, verdict: Verdict, evidence: List<Ring> }
 
 pub type Inquiry {
-  pub readonly mystery: Mystery,
+  // This is private, so that nothing can show it before `solution` gives it out.
+  mystery: Mystery,
   pub readonly answers: Answers = Answers {},
   pub readonly pinned: List<Ring> = [],
   pub readonly hints: Int = 0,
@@ -174,6 +175,45 @@ pub proof fn proof_leaves_no_doubt(
   prove every ring in evidence { ring.has(any_case.culprit) } by {
     culprit_is_in_every_ring(any_case, answers, ring)
   }
+}
+
+// The hidden day and its culprit, once the case is closed.
+pub fn Inquiry.solution(self) -> Mystery? {
+  claim (result is none) == (@accusation is none)
+  claim if result is some(mystery) { identical(mystery, @mystery) }
+
+  if @accusation is none { none } else { @mystery }
+}
+
+// Two open cases, perhaps with different days and culprits, are the same in all that the page can
+// read of them.
+spec fn look_alike(one: Inquiry, other: Inquiry) -> Bool {
+  one.accusation is none
+    and one.size() == other.size()
+    and other.accusation is none
+    and identical(one.answers, other.answers)
+    and (one.pinned, one.hints, one.has_hint) == (other.pinned, other.hints, other.has_hint)
+}
+
+// The hidden day shows only in the answers. Two cases that look alike allow the same moves, and go
+// on looking alike until they answer a question differently, or are both closed.
+pub fn only_answers_tell_cases_apart(
+  take one: Inquiry,
+  take other: Inquiry,
+  move: Move,
+) -> ProofOnly<Bool> {
+  claim result
+
+  spec were_alike = look_alike(one, other)
+  is_allowed_alike = one.play(move) == other.play(move)
+  is_answered_differently =
+    move is :ask(pair) and one.answers.known.get(pair) != other.answers.known.get(pair)
+  are_closed = one.accusation is not none and other.accusation is not none
+  proof_only(
+    if were_alike {
+      is_allowed_alike and (look_alike(one, other) or is_answered_differently or are_closed)
+    }
+  )
 }
 
 pub fn Inquiry.size(self) -> Int { @mystery.size() }

@@ -1,6 +1,7 @@
 // Plays the day from start to end, with controls to pause and scrub.
 import icons { Icon }
 import ./game { game }
+import ./mystery { Mystery }
 import ./story { caption_at }
 import ./street { Street }
 import ./timeline { clock_time, day_length }
@@ -8,7 +9,7 @@ import ./timeline { clock_time, day_length }
 // The whole day takes 24 seconds.
 const time_per_minute = 50ms
 
-pub view Replay(case: game, edit minute: Int) {
+pub view Replay(case: game, mystery: Mystery, edit minute: Int) {
   var is_playing = not Window.matches_media("(prefers-reduced-motion: reduce)")
 
   task advance {
@@ -28,7 +29,7 @@ pub view Replay(case: game, edit minute: Int) {
   }
 
   <section class="panel replay" aria-label="Replay">
-    <Street case={case} minute={@minute}/>
+    <Street case={case} mystery={mystery} minute={@minute}/>
     <div class="controls">
       <button
         class="icon"
@@ -38,7 +39,7 @@ pub view Replay(case: game, edit minute: Int) {
         <Icon name={if @is_playing { icons.pause } else { icons.play }}/>
       </button>
       <b class="clock">{clock_time(@minute)}</b>
-      <p class="caption">{caption_at(case.mystery, case.cast, case.queue.prize, @minute)}</p>
+      <p class="caption">{caption_at(mystery, case.cast, case.queue.prize, @minute)}</p>
       <input
         type="range"
         aria-label="Time of day"

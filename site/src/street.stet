@@ -1,6 +1,7 @@
 // The street at one minute of the day. The style sheet walks people between their places.
 import math
 import ./game { game }
+import ./mystery { Mystery }
 import ./portrait { Head }
 import ./scenery { Figure, Lamp, Prize, Shop, Skyline }
 import ./story { heist_at, line_at }
@@ -8,9 +9,9 @@ import ./timeline { Person, day_length }
 
 const front_of_line = 255
 
-pub view Street(case: game, minute: Int) {
-  live heist = heist_at(case.mystery, minute)
-  live line = line_at(case.mystery.day, minute)
+pub view Street(case: game, mystery: Mystery, minute: Int) {
+  live heist = heist_at(mystery, minute)
+  live line = line_at(mystery.day, minute)
 
   // A phone shows only the middle 640 units, so everything that matters is between 0 and 640.
   <svg
@@ -27,8 +28,8 @@ pub view Street(case: game, minute: Int) {
     <Lamp x={730}/>
     <Shop queue={case.queue}>
       <g class="thief" class.peeking={@heist is :reaching | :holding}>
-        <path d="M-22 45C-22 10 22 10 22 45Z" fill={case.cast[case.mystery.culprit].coat}/>
-        <Head character={case.cast[case.mystery.culprit]}/>
+        <path d="M-22 45C-22 10 22 10 22 45Z" fill={case.cast[mystery.culprit].coat}/>
+        <Head character={case.cast[mystery.culprit]}/>
       </g>
       <g
         class="display"
@@ -39,7 +40,13 @@ pub view Street(case: game, minute: Int) {
       </g>
     </Shop>
     for person in 0..case.cast.size {
-      <Walker case={case} person={person} place={@line.find(person)} minute={minute}/>
+      <Walker
+        case={case}
+        mystery={mystery}
+        person={person}
+        place={@line.find(person)}
+        minute={minute}
+      />
     }
   </svg>
 }
@@ -59,16 +66,16 @@ view Sky(minute: Int) {
 
 // People come from the right. They go home the way they came, but the culprit ducks behind the
 // shop.
-view Walker(case: game, person: Person, place: Int?, minute: Int) {
-  live is_culprit = person == case.mystery.culprit
-  live has_prize = @is_culprit and minute >= case.mystery.absence.to
+view Walker(case: game, mystery: Mystery, person: Person, place: Int?, minute: Int) {
+  live is_culprit = person == mystery.culprit
+  live has_prize = @is_culprit and minute >= mystery.absence.to
   live is_gloating = @is_culprit and minute >= day_length
   live spacing = min(62, 360 / (case.cast.size - 2))
   live x = if @is_gloating {
     front_of_line
   } else if place is some(ahead) {
     front_of_line + ahead * @spacing
-  } else if @is_culprit and heist_at(case.mystery, minute) is :sneaking_in | :reaching {
+  } else if @is_culprit and heist_at(mystery, minute) is :sneaking_in | :reaching {
     -40
   } else {
     700

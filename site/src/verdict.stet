@@ -7,12 +7,13 @@ import ./cast { names_of }
 import ./evidence { RingCards }
 import ./game { game }
 import ./inquiry { Accusation }
+import ./mystery { Mystery }
 import ./rings { shortlist, suspects }
 import ./sketch { clashes }
 
-pub view Verdict(case: game, made: Accusation) {
+pub view Verdict(case: game, mystery: Mystery, made: Accusation) {
   live count = case.cast.size
-  live culprit = case.cast[case.mystery.culprit].title
+  live culprit = case.cast[mystery.culprit].title
 
   fn start_over() {
     Window.scroll_to("masthead")
@@ -41,7 +42,7 @@ pub view Verdict(case: game, made: Accusation) {
         }
         "These rings would have singled {@culprit} out."
       </p>
-      <RingCards rings={shortlist(case.mystery.rings, @count)} cast={case.cast}/>
+      <RingCards rings={shortlist(mystery.rings, @count)} cast={case.cast}/>
     }
     <Stars case={case}/>
     <footer>

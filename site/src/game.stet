@@ -20,11 +20,7 @@ pub helper game(case_id: CaseId) {
   pub live cast = cast_for(case_id)
   pub live inquiry = Inquiry.resume(@mystery, @moves)
 
-  pub live sketch = match @file.sketch {
-    some(saved) if is_sketch_for(saved, @queue.people) => saved
-    else => first_sketch(@queue.people)
-  }
-
+  pub live sketch = sketch_in(@file, @queue.people)
   pub live score = score_of(@inquiry, @sketch, @queue.par)
 
   // What the inquiry's cost is a count of.
@@ -34,18 +30,36 @@ pub helper game(case_id: CaseId) {
   pub fn play(move: Move) -> Bool {
     var trial = copy @inquiry
     if not trial.play(move) { return false }
-    stars = score_of(trial, @sketch, @queue.par).stars()
+    (dealt, par) = (@mystery, @queue.par)
     change_file(case_id, file => {
       file.moves.push(move)
-      if move is :accuse(_) { file.best_stars = max(stars, file.best_stars else 0) }
+      if move is :accuse(_) {
+        // The file may hold moves from another tab that this one hasn't heard of.
+        closed = Inquiry.resume(dealt, file.moves)
+        stars = score_of(closed, sketch_in(file, dealt.size()), par).stars()
+        file.best_stars = max(stars, file.best_stars else 0)
+      }
     })
 
     true
   }
 
-  pub fn redraw(sketch: Timeline) { change_file(case_id, file => file.sketch = copy sketch) }
+  // Once another tab has closed the case, the sketch has been scored and stays as it is.
+  pub fn redraw(sketch: Timeline) {
+    dealt = @mystery
+    change_file(case_id, file => {
+      if Inquiry.resume(dealt, file.moves).accusation is none { file.sketch = copy sketch }
+    })
+  }
 
   pub fn start_over() {
     change_file(case_id, file => file = CaseFile { best_stars: file.best_stars })
+  }
+}
+
+fn sketch_in(file: CaseFile, count: Int) -> Timeline {
+  match file.sketch {
+    some(saved) if is_sketch_for(saved, count) => saved
+    else => first_sketch(count)
   }
 }

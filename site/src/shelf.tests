@@ -93,3 +93,39 @@ test "the game can be played when nothing can be saved" {
   accuse(tab, "Ivo")
   expect text_of(tab, ".verdict h2") == "Proved. It was Ivo!"
 }
+
+// A tab that's frozen in the background doesn't hear of what the others save.
+test "a tab that missed another's moves earns only the stars that all the moves deserve" {
+  tab = open_tab("/")
+  gather_proof(tab)
+  other = open_tab("/", browser: "other")
+  gather_proof(other)
+  has_guessed = each(false, true)
+  if has_guessed { accuse(other, "Gus") } else { ask_among(other, "Cleo Edie Gus Hana Kofi Lola") }
+  tab.store(
+    :local,
+    "who-left-the-queue",
+    other.stored(:local, "who-left-the-queue"),
+    is_heard: false,
+  )
+
+  accuse(tab, "Ivo")
+  expect text_of(tab, ".earned b") == if has_guessed { "" } else { "Prove it" }
+  tab.click("The Bakery, case 1")
+  expect tab.count(css(".cases .earned")) == if has_guessed { 0 } else { 1 }
+}
+
+test "a tab that missed the accusation can't change the sketch that was scored" {
+  (tab, other) = (open_tab("/"), open_tab("/", browser: "other"))
+  choose(other, "Kofi Gus")
+  accuse(other, "Ivo")
+  tab.store(
+    :local,
+    "who-left-the-queue",
+    other.stored(:local, "who-left-the-queue"),
+    is_heard: false,
+  )
+  tab.click("Cut Gus's bar in two")
+  expect tab.stored(:local, "who-left-the-queue") == other.stored(:local, "who-left-the-queue")
+  expect text_of(tab, ".verdict h2") == "It was Ivo, but you didn't prove it."
+}

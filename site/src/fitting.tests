@@ -1,8 +1,11 @@
 import random
+import test_tabs { open_tab }
 import ./answers { Pair, all_answers }
 import ./cases { CaseId }
+import ./cast { cast_for }
 import ./dealer { deal }
 import ./helpers { answers_from, pairs_among, random_answers }
+import ./playing { choose, text_of }
 import ./rings { find_rings }
 import ./timeline { Stay, Timeline }
 
@@ -153,4 +156,19 @@ test "as a case's questions are asked in any order, it stops fitting just when t
   }
 
   expect is_hopeless
+}
+
+test "the page says that no waits fit from just the answer at which none do" with test_tabs {
+  id = CaseId { queue: each(:bakery, :theater, :door), number: 3 }
+  (truth, cast) = (deal(id).truth, cast_for(id))
+  tab = open_tab("/?case={id.slug()}")
+  var answers = Answers {}
+
+  // Going backward brings the last person in from the start.
+  for pair in truth.known.keys().reversed() {
+    choose(tab, "{cast[pair.low].title} {cast[pair.high].title}")
+    answers.known[pair] = truth.known.get(pair) else panic("it's one of the keys")
+    is_told = text_of(tab, ".advice b") == "No unbroken waits can fit these answers."
+    expect is_told != some_day_fits(answers, cast.size)
+  }
 }

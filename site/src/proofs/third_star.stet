@@ -19,7 +19,8 @@ pub fn sketch_star_can_be_won(id: CaseId, answers: Answers) -> Bool {
 }
 
 fn winning_sketch(mystery: Mystery) -> Timeline {
-  require 2 <= mystery.size() and has_room(mystery.day)
+  proved require 2 <= mystery.size() and has_room(mystery.day)
+  claim never panics
   claim is_tidied(mystery.day, result)
 
   (day, culprit) = (mystery.day, mystery.culprit)
@@ -63,7 +64,7 @@ spec fn is_in_steps(stay: Stay) -> Bool {
 // Who met whom depends only on the order of events. So each arrival can have one shortest bar's
 // worth of the day, and each stay can end at the next arrival.
 fn tidied(day: Timeline, stay: Stay) -> Stay {
-  require has_room(day) and arrivals_before(day, stay.from) < arrivals_before(day, stay.to)
+  proved require has_room(day) and arrivals_before(day, stay.from) < arrivals_before(day, stay.to)
 
   Stay {
     from: arrivals_before(day, stay.from) * shortest_bar,

@@ -52,8 +52,6 @@ pub fn all_answers(day: Timeline) -> Answers {
 
   var answers = Answers {}
   for high in 0..day.size() {
-    invariant are_complete(answers, high)
-
     for low in 0..high {
       invariant are_complete(answers, high)
       invariant every asked in 0..low { answers.known.has(Pair { low: asked, high }) }

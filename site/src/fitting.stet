@@ -34,10 +34,10 @@ pub fn can_fit(answers: Answers, count: Int, left_out: Int? = none) -> Bool {
 
   var can_arrive_first = List.filled(everyone + 1, false)
   can_arrive_first[0] = true
-  prove every waits: List<Stay> { came_first(0, everyone, waits) }
   for arrived in 0..everyone {
-    // Whatever waits fit, the search is still on their track.
     invariant can_arrive_first.size == everyone + 1
+
+    // Whatever waits fit, the search is still on their track.
     invariant every waits: List<Stay> {
       if fit(waits, answers, count, left_out) { is_on_track(can_arrive_first, arrived, waits) }
     }
@@ -48,7 +48,6 @@ pub fn can_fit(answers: Answers, count: Int, left_out: Int? = none) -> Bool {
     waiting = arrived & expecting
     spec before = can_arrive_first
     for next in 0..count {
-      invariant can_arrive_first.size == everyone + 1
       invariant every group in 0..=everyone {
         if before[group] { can_arrive_first[group] }
       }
@@ -92,7 +91,6 @@ fn group_where(count: Int, is_member: pure fn(Int) -> Bool) -> Group {
       is_in(group, other) == (other < person and is_member(other))
     }
 
-    proof adding(group, person, count)
     if is_member(person) { group = group | (1 << person) }
   }
 

@@ -45,7 +45,11 @@ pub proof fn ring_fits_no_waits(answers: Answers, ring: [Person], left_out: Pers
     place = first_to_leave(ring, waits, ring.size)
     before = if place == 0 { ring.size - 1 } else { place - 1 }
     after = if place == ring.size - 1 { 0 } else { place + 1 }
+
+    // Both neighbors overlap the one who leaves first.
     link_holds(answers, ring, left_out, waits, place, before)
+
+    // So both are there in that member's last minute.
     link_holds(answers, ring, left_out, waits, place, after)
 
     // The two neighbors lie across the ring from each other, so they never met.
@@ -110,10 +114,8 @@ pub fn find_rings(answers: Answers, count: Int) -> List<Ring> {
 
   found.sort_by(ring => ring.size)
   rings = found.filter(ring => is_ring(answers, ring))
-  prove every ring: Ring {
-    if is_walked(answers, count, ring) { rings.has(ring) }
-  }
 
+  // Every ring was found in the search's own order, and each other order has the same people.
   prove every ring: Ring {
     if are_among(answers, count) and is_ring(answers, ring) {
       any other in rings { are_same_people(other, ring) }
@@ -147,7 +149,6 @@ fn close_paths(answers: Answers, count: Int, path: [Person], edit found: List<Ri
 
   (start, last) = (path[0], path[path.size - 1])
   for next in start + 1..count {
-    invariant every ring in old found { found.has(ring) }
     invariant every ring: Ring {
       if is_walked(answers, count, ring) and goes_on_from(ring, path) and ring[path.size] < next {
         found.has(ring)

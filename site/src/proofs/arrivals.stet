@@ -51,7 +51,6 @@ proof fn within(a: Group, b: Group, count: Int) {
 
   claim a <= b
 
-  sharing(a, b, count)
   members(a & ~b, count)
   prove (a & ~b) == 0
 }
@@ -154,8 +153,6 @@ proof fn someone_comes_next(
 
     sharing(apart[next], waiting, count)
     members(apart[next] & waiting, count)
-    prove may_arrive(next, to_come, waiting, apart[next])
-    prove came_first(arrived | (1 << next), everyone, waits)
   } else {
     within(everyone, arrived, count)
   }

@@ -88,21 +88,6 @@ spec fn is_part_of(stay: Stay, day: Timeline) -> Bool {
 proof fn arrivals_grow(day: Timeline, stay: Stay, minute: Int) {
   require is_part_of(stay, day)
   claim (arrivals_before(day, stay.from) < arrivals_before(day, minute)) == (stay.from < minute)
-
-  count_grows(day.stays, stay.from, minute)
-  count_grows(day.stays, minute, stay.from)
-}
-
-proof fn count_grows(stays: [Stay], early: Int, late: Int) {
-  claim if early <= late {
-    stays.count(stay => stay.from < early) <= stays.count(stay => stay.from < late)
-  }
-
-  claim if early < late and stays.any(stay => stay.from == early) {
-    stays.count(stay => stay.from < early) < stays.count(stay => stay.from < late)
-  }
-
-  if stays.size > 0 { count_grows(stays[..stays.size - 1], early, late) }
 }
 
 spec fn stands_for(bar: Stay, stay: Stay, day: Timeline) -> Bool {
@@ -131,7 +116,5 @@ proof fn same_meetings(day: Timeline, sketch: Timeline) {
         (arrivals_before(day, stay.from) < arrivals_before(day, minute)) == (stay.from < minute)
       }
     }
-  } by {
-    arrivals_grow(day, stay, minute)
   }
 }

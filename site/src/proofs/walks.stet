@@ -14,13 +14,9 @@ proof fn walk_is_enough(answers: Answers, count: Int, ring: Ring, rings: [Ring])
   turned = turned_to(ring, start)
   turning_keeps_a_ring(answers, ring, start)
   members_differ(answers, count, turned)
-  if turned[1] < turned[turned.size - 1] {
-    prove is_walked(answers, count, turned)
-    prove rings.has(turned)
-  } else {
+  if turned[1] > turned[turned.size - 1] {
     flipping_keeps_a_ring(answers, turned)
     prove is_walked(answers, count, flipped(turned))
-    prove rings.has(flipped(turned))
     prove are_same_people(flipped(turned), ring)
   }
 }

@@ -25,30 +25,41 @@ It's written in Stet, whose pages are experimental. It has only been tried in Ch
 
 ## What's proved
 
+The proofs are about the rules, for calls that return. None of them says what a view draws.
+
 - Two people met exactly when their stays share a minute (timeline.stet).
-- No unbroken waits fit a ring, whatever its length (rings.stet).
-- In every case dealt, removing the culprit makes the meetings fit unbroken waits, and no waits fit after removing anyone else (mystery.stet). The dealer makes up days at random, and each is checked before it's dealt. The proof is that whatever passes the check is fair. That the dealer finds one is only tested.
-- Every answer is true, is gained only by asking for it, and is never lost during an inquiry. An open case takes any valid question or accusation, and a closed one takes no more moves (inquiry.stet).
-- An accusation is called proved only if rings in the collected answers clear everyone else, and then it's right in every case that could have given those answers. It's called wrong just when it names an innocent. That the search finds *all* the rings, so that no proof is overlooked, is only tested.
-- Only real rings are pinned, and they never clear the culprit. There are no stars without a proof.
+- No unbroken waits fit a ring, whatever its length, and the search finds every ring in the answers (rings.stet). That it lists each just once, shortest first, is only tested.
+- In every case dealt, removing the culprit makes the meetings fit unbroken waits, no waits fit after removing anyone else, and asking everything gives a proof (mystery.stet). Rings of four can prove each case of the first two queues, and none at The Green Door (dealer.stet). The dealer makes up days at random, and each is checked before it's dealt. The proof is that whatever passes the check is fair. That the dealer finds one is only tested.
+- Every answer is true, is gained only by asking for it, and is never lost during an inquiry. An open case takes any valid question, ring or accusation, and a closed one takes no more moves. A new question or hint is counted once (inquiry.stet).
+- A game that's resumed from any list of moves, even a tampered one, has just the answers that were asked for before its first accusation, and that accusation stands. Saving the moves and reading them back is only tested.
+- An accusation is called proved exactly when rings in the collected answers clear everyone else, so no proof is overlooked. It's then right in every case that could have given those answers. It's called wrong just when it names an innocent. Shortening the list of rings for the verdict leaves the same people cleared.
+- Only real rings are pinned, and they never clear the culprit.
+- There are no stars without a proof. With one, the second is earned just when questions and hints come to no more than par, and the third just when the sketch fits every answer (score.stet). Keeping a case's best stars is only tested.
 - The sketch's list of clashes has every answer that it gets wrong, and no others (sketch.stet).
+- In every case dealt, and whatever was asked, one cut and some drags in steps of 15 minutes make the sketch fit (proofs/third_star.stet). Turning the pointer and the keys into those drags is only tested.
+- When the solver says that no unbroken waits can fit some answers, none can (fitting.stet). That it says so *whenever* none can is only tested.
+- An inquiry gives out its hidden day only once it's closed. Until then, two cases that have given the same answers allow the same moves, and have the same rings and hint count (inquiry.stet). The compiler keeps the views from going round that: the day is a private field, and by package.stet only game.stet may deal a case or play a move. That game.stet doesn't pass the day on is only tested.
 
 ## What's only tested
 
-- The ring search is compared with trying every order. Dealt cases are checked again by a solver that knows nothing of rings (fitting.stet), which is also what tells the player that no unbroken waits can fit.
+- All 29,997 links deal a case, and their people and days match recorded fingerprints. That runs as native code, and six of them are compared with what the page deals.
+- The ring search is compared with trying every order of six people, and every group out of ten, with rings of each size from four to ten. Dealt cases are checked again by the solver, which knows nothing of rings.
+- The solver is compared with trying every wait, for all ways to answer or leave out five people's pairs, and for a thousand among six. On partly asked cases of full size, it and the page's advice are compared with a second model.
+- Two cases with the same people and different culprits are played side by side, at the smallest queue and the largest. While they give the same answers, their words match after every step, and their elements' classes, styles and labels at four points (secrecy.tests).
 - Following the hints proves each of the first twelve cases of each queue, and in most of them asks no more questions than par.
 - In the replay, two people stand together just if they said that they met.
-- Everything on the page: asking, dragging, tracing, accusing, the stars, saving, two tabs at once, a tampered save, and a phone's width.
+- Everything on the page: asking, dragging, tracing, accusing, the stars, saving, two tabs at once, a tab that missed another's moves, a tampered save, and a phone's width.
 
-The case is dealt in the browser, so nothing stops a player who digs for the answer with developer tools.
+The case is dealt in the browser, so nothing stops a player who digs for the answer with developer tools, or who edits the stars in their save.
 
 ## The code
 
-It's all in site/src. Saved games and links hold only a case's name and the moves, so changing how dealer.stet or cast.stet draws its numbers changes every case.
+It's all in site/src. Saved games and links hold only a case's name and the moves, so changing how dealer.stet or cast.stet draws its numbers changes every case, and fails the fingerprints in dealer.tests. That test takes about a minute.
 
 | Part | Files |
 |-|-|
 | Rules, with no vars or views | timeline, answers, rings, mystery, inquiry, score, sketch, trail, fitting |
+| Longer proofs | proofs/walks (part of rings), proofs/arrivals (fitting), proofs/third_star (dealer) |
 | Cases, hints and the replay's story | cases, dealer, cast, inspector, story |
 | State | shelf (what's saved), game (the open case), desk and dragging (what's half done) |
 | An open case | board, web, interview, tracing, sketchpad, evidence, lineup |

@@ -114,7 +114,9 @@ pub fn Inquiry.play(edit self, move: Move) -> Bool {
 
   claim @pinned == old @pinned + if result and move is :pin(ring) { [ring] } else { [] }
   claim if old @accusation is none and move is :pin(ring) and is_ring(@answers, ring) {
-    @has_pinned(ring)
+    any pinned in @pinned {
+      pinned.size == ring.size and every person in ring { pinned.has(person) }
+    }
   }
 
   // Only a new question or hint is counted, and then once.

@@ -1,7 +1,7 @@
-import test_tabs { css, open_blank_tab, open_tab }
+import test_tabs { BrowserTab, css, open_blank_tab, open_tab }
 import ./answers { Pair }
 import ./playing {
-  accuse, ask_among, choose, first_ring, gather_proof, text_of, times_of, trace_ring,
+  accuse, ask_among, choose, first_ring, gather_proof, second_ring, text_of, times_of, trace_ring,
 }
 
 with test_tabs
@@ -94,7 +94,13 @@ test "the game can be played when nothing can be saved" {
   expect text_of(tab, ".verdict h2") == "Proved. It was Ivo!"
 }
 
-// A tab that's frozen in the background doesn't hear of what the others save.
+// A tab that's frozen in the background doesn't hear of what the others save. To play that, `other`
+// is in a browser of its own, and its save is slipped in under `tab`.
+fn miss_saves(tab: BrowserTab, other: BrowserTab) {
+  key = "who-left-the-queue"
+  tab.store(:local, key, other.stored(:local, key), is_heard: false)
+}
+
 test "a tab that missed another's moves earns only the stars that all the moves deserve" {
   tab = open_tab("/")
   gather_proof(tab)
@@ -102,12 +108,7 @@ test "a tab that missed another's moves earns only the stars that all the moves 
   gather_proof(other)
   has_guessed = each(false, true)
   if has_guessed { accuse(other, "Gus") } else { ask_among(other, "Cleo Edie Gus Hana Kofi Lola") }
-  tab.store(
-    :local,
-    "who-left-the-queue",
-    other.stored(:local, "who-left-the-queue"),
-    is_heard: false,
-  )
+  miss_saves(tab, other)
 
   accuse(tab, "Ivo")
   expect text_of(tab, ".earned b") == if has_guessed { "" } else { "Prove it" }
@@ -119,13 +120,46 @@ test "a tab that missed the accusation can't change the sketch that was scored" 
   (tab, other) = (open_tab("/"), open_tab("/", browser: "other"))
   choose(other, "Kofi Gus")
   accuse(other, "Ivo")
-  tab.store(
-    :local,
-    "who-left-the-queue",
-    other.stored(:local, "who-left-the-queue"),
-    is_heard: false,
-  )
+  miss_saves(tab, other)
   tab.click("Cut Gus's bar in two")
   expect tab.stored(:local, "who-left-the-queue") == other.stored(:local, "who-left-the-queue")
+  expect text_of(tab, ".verdict h2") == "It was Ivo, but you didn't prove it."
+}
+
+test "a tab that missed another's sketching changes only the bar that it's asked to" {
+  (tab, other) = (open_tab("/"), open_tab("/", browser: "other"))
+  other.press_in("Gus's stay", "right")
+  other.click("Cut Ivo's bar in two")
+  miss_saves(tab, other)
+  tab.press_in("Cleo's stay", "right")
+  expect times_of(tab, "Cleo's stay") == "9:15 to 11:15"
+  expect times_of(tab, "Gus's stay") == "11:15 to 13:15"
+  expect times_of(tab, "Ivo's second stay") == "14:15 to 15:00"
+}
+
+test "a tab that still shows an old verdict can't wipe the fresh start that another has made" {
+  (tab, other) = (open_tab("/"), open_tab("/", browser: "other"))
+  accuse(tab, "Gus")
+  accuse(other, "Gus")
+  other.click("Start over")
+  ask_among(other, first_ring)
+  miss_saves(tab, other)
+  tab.click("Start over")
+  expect text_of(tab, ".tally b") == "6"
+}
+
+test "a tab that missed a fresh start can't close it on the strength of rings that are gone" {
+  (tab, other) = (open_tab("/"), open_tab("/", browser: "other"))
+  gather_proof(tab)
+  trace_ring(tab, first_ring)
+  trace_ring(tab, second_ring)
+  accuse(other, "Gus")
+  other.click("Start over")
+  choose(other, "Ivo Gus")
+  miss_saves(tab, other)
+  accuse(tab, "Ivo")
+  expect text_of(tab, ".verdict h2") == "" and text_of(tab, ".tally b") == "1"
+  expect tab.has_text(css(".caution"), "this is only a guess")
+  tab.click("Accuse Ivo")
   expect text_of(tab, ".verdict h2") == "It was Ivo, but you didn't prove it."
 }

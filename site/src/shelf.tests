@@ -6,6 +6,8 @@ import ./playing {
 
 with test_tabs
 
+const slot = "who-left-the-queue"
+
 test "the answers, rings, sketch and verdict outlast a reload" {
   tab = open_tab("/")
   ask_among(tab, first_ring)
@@ -81,7 +83,7 @@ test "a saved game that has been tampered with proves nothing" {
   moves: List<Move> = [:pin([4, 6, 1, 0]), :pin([4, 5, 3, 2]), :ask(Pair(3, 99)), :accuse(4)]
   var shelf = Shelf {}
   shelf.files["bakery-1"] = CaseFile { moves, sketch: Timeline { stays: [] } }
-  tab.store(:local, "who-left-the-queue", json.encode(shelf))
+  tab.store(:local, slot, json.encode(shelf))
   tab.visit("/")
   expect text_of(tab, ".verdict h2") == "It was Ivo, but you didn't prove it."
 }
@@ -97,8 +99,7 @@ test "the game can be played when nothing can be saved" {
 // A tab that's frozen in the background doesn't hear of what the others save. To play that, `other`
 // is in a browser of its own, and its save is slipped in under `tab`.
 fn miss_saves(tab: BrowserTab, other: BrowserTab) {
-  key = "who-left-the-queue"
-  tab.store(:local, key, other.stored(:local, key), is_heard: false)
+  tab.store(:local, slot, other.stored(:local, slot), is_heard: false)
 }
 
 test "a tab that missed another's moves earns only the stars that all the moves deserve" {
@@ -122,7 +123,7 @@ test "a tab that missed the accusation can't change the sketch that was scored" 
   accuse(other, "Ivo")
   miss_saves(tab, other)
   tab.click("Cut Gus's bar in two")
-  expect tab.stored(:local, "who-left-the-queue") == other.stored(:local, "who-left-the-queue")
+  expect tab.stored(:local, slot) == other.stored(:local, slot)
   expect text_of(tab, ".verdict h2") == "It was Ivo, but you didn't prove it."
 }
 
@@ -162,4 +163,73 @@ test "a tab that missed a fresh start can't close it on the strength of rings th
   expect tab.has_text(css(".caution"), "this is only a guess")
   tab.click("Accuse Ivo")
   expect text_of(tab, ".verdict h2") == "It was Ivo, but you didn't prove it."
+}
+
+// With only two people, steps often touch the same bar.
+table Who | title: Str {
+  gus     | "Gus"
+  ivo     | "Ivo"
+}
+
+type Step = ask(Who) | slide(Who) | stretch(Who) | cut(Who) | mend(Who) | accuse | start_over
+type Steps = List<Step> where it.size <= 5
+
+const every_step: List<Step> = [
+  :ask(:gus), :slide(:gus), :stretch(:gus), :cut(:gus), :mend(:gus), :accuse, :start_over,
+]
+
+// Returns false, and does nothing, if the page doesn't offer this step.
+fn take_step(tab: BrowserTab, step: Step) -> Bool {
+  if (step == :start_over) != (tab.count(css(".verdict")) > 0) { return false }
+  match step {
+    :ask(who) => choose(tab, "Kofi {who.title}")
+    :slide(who) => tab.press_in("{who.title}'s stay", "left")
+    :stretch(who) => tab.press_in("{who.title}'s stay", "shift+right")
+    :cut(who) | :mend(who) => {
+      is_cut = tab.count("{who.title}'s second stay") > 0
+      if is_cut != (step is :mend(_)) { return false }
+      tab.click("Cut {who.title}'s bar in two")
+    }
+    :accuse => accuse(tab, "Ivo")
+    :start_over => tab.click("Start over")
+  }
+
+  true
+}
+
+// All that the player would find on coming back: the words, the answers and the bars.
+fn after_reload(tab: BrowserTab) -> List<Text> {
+  tab.reload()
+  if tab.count(css(".verdict")) > 0 { return [text_of(tab, ".verdict")] }
+  bars = ["Gus's stay", "Gus's second stay", "Ivo's stay", "Ivo's second stay"]
+  [tab.screen()] + bars.filter(bar => tab.count(bar) > 0).map(bar => times_of(tab, bar))
+}
+
+fn asked_about(tab: BrowserTab) -> List<Who> {
+  Who.all.filter(
+    who => tab.count(css(".witness[aria-label={who.title}][aria-description*=Kofi]")) > 0
+  )
+}
+
+test "a step in a tab that missed some saves does just what it would in one that heard them" (
+  heard: Steps,
+  missed: Steps,
+) {
+  set_time_limit(5m)
+  (tab, other) = (open_tab("/"), open_tab("/", browser: "other"))
+  for step in heard { _ = take_step(other, step) }
+  (old_save, shown) = (other.stored(:local, slot), asked_about(other))
+  for step in missed { _ = take_step(other, step) }
+  (new_save, held) = (other.stored(:local, slot), asked_about(other))
+
+  for step in every_step {
+    tab.store(:local, slot, old_save)
+    other.store(:local, slot, new_save)
+    miss_saves(tab, other)
+    if not take_step(tab, step) { continue }
+
+    // An accusation rests on the answers that were on show, so it isn't made without them.
+    if step != :accuse or shown.all(who => held.has(who)) { _ = take_step(other, step) }
+    expect after_reload(tab) == after_reload(other)
+  }
 }

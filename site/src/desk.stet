@@ -2,7 +2,7 @@
 import ./answers { Pair }
 import ./game { game }
 import ./inspector { Hint, hint, telling_ring }
-import ./rings { Ring }
+import ./rings { Ring, is_ring }
 import ./timeline { Person }
 
 pub data Question { asked: Person, about: Person }
@@ -46,13 +46,16 @@ pub helper desk(case: game) {
   // A trail is pinned as soon as it's a new ring.
   pub fn trace(trail: List<Person>) {
     cleared = case.inquiry.suspects().filter(person => not trail.has(person))
-    @activity = if case.play(:pin(trail)) { :pinned(trail, cleared) } else { :tracing(trail) }
+    is_new_ring = is_ring(case.inquiry.answers, trail) and case.play(:pin(trail))
+    @activity = if is_new_ring { :pinned(trail, cleared) } else { :tracing(trail) }
   }
 
-  // Seeing the same hint again is free.
+  // Seeing the hint again is free until the next question or ring. It's paid for first, since that
+  // brings in any answers from another tab.
   pub fn take_hint() {
-    advice = hint(case.inquiry.answers, case.inquiry.suspects(), case.cast.size) else return
     _ = case.play(:take_hint)
+    advice = hint(case.inquiry.answers, case.inquiry.suspects(), case.cast.size)
+      else panic("asking everything gives a proof")
     @activity = :hinted(advice)
   }
 

@@ -1,10 +1,10 @@
 // Moves the sketch's bars by pointer or by keys. A drag only becomes a change once it's let go.
-import ./sketch { Bar, Grip, moved, snapped, step }
+import ./sketch { Bar, Grip, Stroke, moved, snapped, step }
 import ./timeline { Person, Timeline, day_length }
 
 data Drag { bar: Bar, grip: Grip, pointer: Int, start_x: F64, minutes: Int = 0 }
 
-pub helper dragging(saved: Timeline, on.change: Timeline) {
+pub helper dragging(saved: Timeline, on.change: Stroke) {
   // A press bubbles from an end to its bar and then to the track, which is the one that knows how
   // wide the day is. This carries what was hit up to there.
   var target: (Bar, Grip)? = none
@@ -41,10 +41,11 @@ pub helper dragging(saved: Timeline, on.change: Timeline) {
   }
 
   pub fn release(event: PointerEvent) {
-    if @drag?.pointer != event.id { return }
-    changed = copy @sketch
+    held = (copy @drag) else return
+    if held.pointer != event.id { return }
+    has_moved = @sketch != saved
     @drag = none
-    if changed != saved { on.change(changed) }
+    if has_moved { on.change(:drag(held.bar, held.grip, held.minutes)) }
   }
 
   pub fn cancel() { @drag = none }
@@ -59,6 +60,6 @@ pub helper dragging(saved: Timeline, on.change: Timeline) {
     }
 
     event.prevent_default()
-    on.change(moved(saved, bar, if event.shift { :end } else { :whole }, minutes))
+    on.change(:drag(bar, if event.shift { :end } else { :whole }, minutes))
   }
 }

@@ -1,11 +1,14 @@
 // The state of the case that's open. All of it is worked out from the case's id and its saved file.
+// That file may hold changes from another tab that this one hasn't heard of, so each change is made
+// to the file as `change_file` finds it, and never to this tab's copy.
 import ./cases { CaseId }
 import ./cast { cast_for }
 import ./dealer { deal }
 import ./inquiry { Inquiry, Move }
+import ./mystery { Mystery }
 import ./score { score_of }
 import ./shelf { CaseFile, change_file, file_of }
-import ./sketch { first_sketch, is_sketch_for }
+import ./sketch { Stroke, first_sketch, is_sketch_for, redrawn }
 import ./timeline { Timeline }
 
 pub helper game(case_id: CaseId) {
@@ -28,33 +31,42 @@ pub helper game(case_id: CaseId) {
 
   // Returns false if the rules don't allow the move.
   pub fn play(move: Move) -> Bool {
-    var trial = copy @inquiry
-    if not trial.play(move) { return false }
-    (dealt, par) = (@mystery, @queue.par)
+    (dealt, par, shown) = (@mystery, @queue.par, copy @inquiry.answers)
     change_file(case_id, file => {
+      var newest = Inquiry.resume(dealt, file.moves)
+
+      // If another tab has started over, the answers that an accusation rests on may be gone.
+      has_lost_answers = shown.known.any((pair, _) => not newest.answers.known.has(pair))
+      if move is :accuse(_) and has_lost_answers { return false }
+      if not newest.play(move) { return false }
       file.moves.push(move)
       if move is :accuse(_) {
-        // The file may hold moves from another tab that this one hasn't heard of.
-        closed = Inquiry.resume(dealt, file.moves)
-        stars = score_of(closed, sketch_in(file, dealt.size()), par).stars()
+        stars = score_of(newest, sketch_in(file, dealt.size()), par).stars()
         file.best_stars = max(stars, file.best_stars else 0)
       }
-    })
 
-    true
+      true
+    })
   }
 
-  // Once another tab has closed the case, the sketch has been scored and stays as it is.
-  pub fn redraw(sketch: Timeline) {
+  // Once the case is closed, the sketch has been scored and stays as it is.
+  pub fn redraw(stroke: Stroke) {
     dealt = @mystery
     change_file(case_id, file => {
-      if Inquiry.resume(dealt, file.moves).accusation is none { file.sketch = copy sketch }
+      if not is_closed(file, dealt) { file.sketch = redrawn(sketch_in(file, dealt.size()), stroke) }
     })
   }
 
   pub fn start_over() {
-    change_file(case_id, file => file = CaseFile { best_stars: file.best_stars })
+    dealt = @mystery
+    change_file(case_id, file => {
+      if is_closed(file, dealt) { file = CaseFile { best_stars: file.best_stars } }
+    })
   }
+}
+
+fn is_closed(file: CaseFile, mystery: Mystery) -> Bool {
+  Inquiry.resume(mystery, file.moves).accusation is not none
 }
 
 fn sketch_in(file: CaseFile, count: Int) -> Timeline {

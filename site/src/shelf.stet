@@ -24,9 +24,9 @@ pub live latest = CaseId.parse(@saved.value.latest) else first_case
 
 pub fn file_of(id: CaseId) -> CaseFile { @saved.value.files.get(id.slug()) else CaseFile {} }
 
-pub fn change_file(id: CaseId, change: pure fn(edit CaseFile)) {
+pub fn change_file<R: Owned>(id: CaseId, change: pure fn(edit CaseFile) -> R) -> R {
   @saved.change(shelf => {
-    change(edit shelf.files.get_or_insert(id.slug(), CaseFile {}))
     shelf.latest = id.slug()
+    change(edit shelf.files.get_or_insert(id.slug(), CaseFile {}))
   })
 }

@@ -165,6 +165,26 @@ test "a tab that missed a fresh start can't close it on the strength of rings th
   expect text_of(tab, ".verdict h2") == "It was Ivo, but you didn't prove it."
 }
 
+test "a tab that missed some answers gives the hint that follows from them" {
+  (tab, other) = (open_tab("/"), open_tab("/", browser: "other"))
+  ask_among(other, first_ring)
+  miss_saves(tab, other)
+  tab.click("Hint")
+  expect text_of(tab, ".speech p") == "Cleo, Edie, Lola and Ivo already make a ring."
+  expect text_of(tab, ".tally b") == "7"
+}
+
+test "a tab that missed a fresh start can ask a question from the old attempt again" {
+  (tab, other) = (open_tab("/"), open_tab("/", browser: "other"))
+  choose(tab, "Ivo Gus")
+  accuse(other, "Gus")
+  other.click("Start over")
+  miss_saves(tab, other)
+  choose(tab, "Ivo Gus")
+  tab.reload()
+  expect text_of(tab, ".tally b") == "1"
+}
+
 // With only two people, steps often touch the same bar.
 table Who | title: Str {
   gus     | "Gus"

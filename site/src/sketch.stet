@@ -11,6 +11,9 @@ pub data Bar { person: Person, is_second: Bool = false }
 
 pub type Grip = start | whole | end
 
+// One change to one person's bars.
+pub type Stroke = drag(bar: Bar, grip: Grip, minutes: Int) | cut(Person) | mend(Person)
+
 // An answer that the sketch gets wrong, with the minute on each person's bar at which to show it.
 pub data Clash { pair: Pair, met: Bool, low_at: Int, high_at: Int }
 
@@ -75,7 +78,7 @@ pub fn moved(sketch: Timeline, bar: Bar, grip: Grip, minutes: Int) -> Timeline {
 }
 
 // Makes the cut bar, if there is one, whole again.
-pub fn joined(sketch: Timeline) -> Timeline {
+fn joined(sketch: Timeline) -> Timeline {
   back = sketch.comeback else return sketch
   first = sketch.stays[back.person]
   whole = Stay { from: min(first.from, back.stay.from), to: max(first.to, back.stay.to) }
@@ -93,6 +96,33 @@ pub fn cut(sketch: Timeline, person: Person) -> Timeline {
   changed.stays[person] = Stay { from, to: gap }
   changed.comeback = Comeback { person, stay: Stay { from: gap + shortest_bar, to: from + length } }
   changed
+}
+
+// The sketch may be newer than the one that the player saw, so a cut or a mend that has already
+// been made isn't made again.
+pub fn redrawn(sketch: Timeline, stroke: Stroke) -> Timeline {
+  spec owner = match stroke {
+    :drag(bar, _, _) => bar.person
+    :cut(person) | :mend(person) => person
+  }
+
+  // Everyone else's bars stay as they are, except that a new cut mends the one before.
+  claim result.size() == sketch.size()
+  claim every other in 0..sketch.size() {
+    if other != owner and not (stroke is :cut(_) and sketch.second_stay(other) is not none) {
+      result.stays[other] == sketch.stays[other]
+        and result.second_stay(other) == sketch.second_stay(other)
+    }
+  }
+
+  claim if stroke is :cut(person) { result.second_stay(person) is not none }
+  claim if stroke is :mend(person) { result.second_stay(person) is none }
+
+  match stroke {
+    :drag(bar, grip, minutes) => moved(sketch, bar, grip, minutes)
+    :cut(person) => if sketch.second_stay(person) is none { cut(sketch, person) } else { sketch }
+    :mend(person) => if sketch.second_stay(person) is none { sketch } else { joined(sketch) }
+  }
 }
 
 pub fn clashes(sketch: Timeline, answers: Answers) -> List<Clash> {

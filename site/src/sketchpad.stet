@@ -4,7 +4,7 @@ import ./chart { Absence, Hours, LaneName, StayBar, percent, span_text }
 import ./dragging { dragging }
 import ./fitting { can_fit }
 import ./game { game }
-import ./sketch { Bar, Clash, Grip, clashes, cut, joined }
+import ./sketch { Bar, Clash, Grip, clashes }
 import ./timeline { Person, Stay, day_length }
 
 pub view Sketchpad(case: game) {
@@ -64,7 +64,7 @@ view Lane(case: game, hand: dragging, person: Person) {
       data-tip={
         if @is_cut { "Mend the bar" } else { "Suppose that {@character.title} left and came back" }
       }
-      on.click={case.redraw(if @is_cut { joined(case.sketch) } else { cut(case.sketch, person) })}
+      on.click={case.redraw(if @is_cut { :mend(person) } else { :cut(person) })}
     >
       <Icon name={icons.scissors}/>
     </button>

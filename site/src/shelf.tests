@@ -194,10 +194,6 @@ table Who | title: Str {
 type Step = ask(Who) | slide(Who) | stretch(Who) | cut(Who) | mend(Who) | accuse | start_over
 type Steps = List<Step> where it.size <= 5
 
-const every_step: List<Step> = [
-  :ask(:gus), :slide(:gus), :stretch(:gus), :cut(:gus), :mend(:gus), :accuse, :start_over,
-]
-
 // Returns false, and does nothing, if the page doesn't offer this step.
 fn take_step(tab: BrowserTab, step: Step) -> Bool {
   if (step == :start_over) != (tab.count(css(".verdict")) > 0) { return false }
@@ -234,22 +230,20 @@ fn asked_about(tab: BrowserTab) -> List<Who> {
 test "a step in a tab that missed some saves does just what it would in one that heard them" (
   heard: Steps,
   missed: Steps,
+  last: Step,
 ) {
   set_time_limit(5m)
   (tab, other) = (open_tab("/"), open_tab("/", browser: "other"))
   for step in heard { _ = take_step(other, step) }
-  (old_save, shown) = (other.stored(:local, slot), asked_about(other))
+  tab.store(:local, slot, other.stored(:local, slot))
   for step in missed { _ = take_step(other, step) }
-  (new_save, held) = (other.stored(:local, slot), asked_about(other))
+  miss_saves(tab, other)
 
-  for step in every_step {
-    tab.store(:local, slot, old_save)
-    other.store(:local, slot, new_save)
-    miss_saves(tab, other)
-    if not take_step(tab, step) { continue }
-
-    // An accusation rests on the answers that were on show, so it isn't made without them.
-    if step != :accuse or shown.all(who => held.has(who)) { _ = take_step(other, step) }
+  // An accusation rests on the answers that were on show, so it isn't made without them.
+  held = asked_about(other)
+  is_refused = last == :accuse and asked_about(tab).any(who => not held.has(who))
+  if take_step(tab, last) {
+    if not is_refused { _ = take_step(other, last) }
     expect after_reload(tab) == after_reload(other)
   }
 }

@@ -106,6 +106,20 @@ test "the lineup warns of a weak accusation, and can be left without making one"
   expect tab.has_text(css(".caution"), "Your rings clear everyone else. For another star")
 }
 
+test "the lineup doesn't ask for a cut that has been made, which the scissors would undo" {
+  tab = open_tab("/")
+  gather_proof(tab)
+  trace_ring(tab, first_ring)
+  trace_ring(tab, second_ring)
+  who = each("Ivo", "Gus")
+  tab.click("Cut {who}'s bar in two")
+  tab.click("Accuse")
+  tab.click("Suspect Ivo")
+  to_do = if who == "Ivo" { "make" } else { "cut Ivo's bar and make" }
+  expect text_of(tab, ".caution")
+    == "Your rings clear everyone else. For another star, first {to_do} your sketch fit every answer."
+}
+
 test "on a phone, the next case and a fresh start both open at the top" {
   tab = open_tab("/")
   tab.resize(360, 560)

@@ -87,3 +87,38 @@ test "hints lead to a ring, and each costs one question however often it's shown
   expect text_of(tab, ".rings li") == "Cleo, Edie, Lola, Ivo"
   expect text_of(tab, ".tally b") == "8"
 }
+
+test "a trail that another tab's answer turns into a ring is offered for pinning" {
+  (tab, other) = (open_tab("/"), open_tab("/"))
+  trace_ring(tab, first_ring)
+  ask_among(other, first_ring)
+  expect text_of(tab, ".speech p") == "Ivo, Lola, Edie and Cleo already make a ring."
+  tab.click("Pin this ring")
+  expect text_of(tab, ".rings li") == "Ivo, Lola, Edie, Cleo"
+}
+
+test "a ring that clears nobody new sends the player looking only while there's more to find" {
+  tab = open_tab("/")
+  ask_among(tab, "Cleo Edie Gus Hana Ivo Kofi Lola")
+  trace_ring(tab, first_ring)
+  trace_ring(tab, "Ivo Lola Hana Cleo")
+  trace_ring(tab, "Ivo Lola Edie Gus")
+  trace_ring(tab, "Ivo Lola Hana Gus")
+  expect text_of(tab, ".speech")
+    == "That's a ring! The culprit is in it, but it clears nobody new. Look for one that leaves out a suspect."
+  trace_ring(tab, second_ring)
+  trace_ring(tab, "Ivo Kofi Edie Gus")
+  expect text_of(tab, ".speech")
+    == "That's a ring! The culprit is in it, but you already have your proof. Accuse Ivo."
+}
+
+test "an open trail asks for another person only while there's one to add" {
+  tab = open_tab("/")
+  choose(tab, "Lola Gus")
+  trace_ring(tab, "Lola Edie Hana Ivo Kofi Gus")
+  expect text_of(tab, ".speech")
+    == "Gus and Lola never met, so the loop isn't closed. Add another person."
+  choose(tab, "Gus Cleo Gus")
+  expect text_of(tab, ".speech")
+    == "Gus and Lola never met, so the loop isn't closed. Choose someone again to drop them."
+}

@@ -4,7 +4,7 @@ import ./desk { Question, desk }
 import ./game { game }
 import ./inspector { Hint }
 import ./portrait { Portrait }
-import ./tracing { AskButton, Tracing }
+import ./tracing { AskButton, RingToPin, Tracing }
 
 pub view Interview(case: game, work: desk) {
   match work.activity {
@@ -22,10 +22,12 @@ pub view Interview(case: game, work: desk) {
     :pinned(_, cleared) => <p>
       <b>"That's a ring!"</b>
       " The culprit is in it, "
-      if cleared.is_empty() {
-        "but it clears nobody new. Look for one that leaves out a suspect."
-      } else {
+      if not cleared.is_empty() {
         "which clears {names_of(cleared, case.cast)}."
+      } else if case.inquiry.suspects() is [only] {
+        "but you already have your proof. Accuse {case.cast[only].title}."
+      } else {
+        "but it clears nobody new. Look for one that leaves out a suspect."
       }
     </p>
   }
@@ -37,10 +39,7 @@ view HintText(case: game, work: desk, hint: Hint) {
       <p><b>"Try this question."</b> " It's the likeliest to lead to a new ring."</p>
       <AskButton case={case} work={work} pair={pair}/>
     }
-    :trace(ring) => {
-      <p><b>"{names_of(ring, case.cast)}"</b> " already make a ring."</p>
-      <button on.click={work.trace(ring)}>"Pin this ring"</button>
-    }
+    :trace(ring) => <RingToPin case={case} work={work} ring={ring}/>
     :accuse(person) => <p><b>"You have your proof."</b> " Accuse {case.cast[person].title}."</p>
   }
 }

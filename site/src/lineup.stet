@@ -57,6 +57,8 @@ view Caution(case: game, accused: Person) {
     "You haven't cleared {names_of(others, case.cast)}. Unless your answers hold rings that do, this is only a guess."
   } else if clashes(case.sketch, case.inquiry.answers).is_empty() {
     "Your rings clear everyone else, and your sketch fits every answer."
+  } else if case.sketch.second_stay(accused) is not none {
+    "Your rings clear everyone else. For another star, first make your sketch fit every answer."
   } else {
     "Your rings clear everyone else. For another star, first cut {case.cast[accused].title}'s bar and make your sketch fit every answer."
   }

@@ -3,6 +3,7 @@ import ./answers { Pair }
 import ./cast { names_of }
 import ./desk { Question, desk }
 import ./game { game }
+import ./rings { Ring }
 import ./trail { review }
 
 pub view Tracing(case: game, work: desk) {
@@ -13,7 +14,11 @@ pub view Tracing(case: game, work: desk) {
       <b>"Choose four or more people, in order round a loop."</b>
       " Each must have met their two neighbors in it, and none of the others."
     </p>
-    :ring => <p><b>"You've already pinned this ring."</b> " Choose someone again to drop them."</p>
+    :ring if case.inquiry.has_pinned(work.trail) => <p>
+      <b>"You've already pinned this ring."</b> " Choose someone again to drop them."
+    </p>
+    // The last answer came from another tab.
+    :ring => <RingToPin case={case} work={work} ring={work.trail}/>
     :broken(pair) => <p>
       <b>"{both(pair)} never met,"</b>
       " so they can't be neighbors. Choose someone again to drop them."
@@ -23,7 +28,13 @@ pub view Tracing(case: game, work: desk) {
       " which cuts across the loop. Choose someone again to drop them."
     </p>
     :open(pair) => <p>
-      <b>"{both(pair)} never met,"</b> " so the loop isn't closed. Add another person."
+      <b>"{both(pair)} never met,"</b>
+      " so the loop isn't closed. "
+      if work.trail.size < case.cast.size {
+        "Add another person."
+      } else {
+        "Choose someone again to drop them."
+      }
     </p>
     :unasked(pairs) => {
       <p>
@@ -33,6 +44,11 @@ pub view Tracing(case: game, work: desk) {
       if pairs.first() is some(pair) { <AskButton case={case} work={work} pair={pair}/> }
     }
   }
+}
+
+pub view RingToPin(case: game, work: desk, ring: Ring) {
+  <p><b>"{names_of(ring, case.cast)}"</b> " already make a ring."</p>
+  <button on.click={work.trace(ring)}>"Pin this ring"</button>
 }
 
 pub view AskButton(case: game, work: desk, pair: Pair) {

@@ -1,5 +1,5 @@
 import test_tabs { BrowserTab, css, open_tab }
-import ./playing { ask_among, choose, first_ring, text_of, times_of }
+import ./playing { ask_among, choose, first_ring, text_of, times_of, trace_ring }
 
 with test_tabs
 
@@ -56,6 +56,17 @@ test "a clash goes while the bar is still held, and Escape puts the bar back" {
   tab.pointer_up()
   expect times_of(tab, "Cleo's stay") == "9:00 to 11:00"
   expect text_of(tab, ".fit") == "Fits 0 of 1 answer"
+}
+
+test "an Escape that puts a bar back keeps the trail, and the next one drops it" {
+  tab = open_tab("/")
+  trace_ring(tab, "Ivo Lola Edie")
+  start_drag(tab, "Cleo", 10.0, 13.0)
+  tab.press("escape")
+  tab.pointer_up()
+  expect times_of(tab, "Cleo's stay") == "9:00 to 11:00" and tab.count(css(".mark.place")) == 3
+  tab.press("escape")
+  expect tab.count(css(".mark.place")) == 0
 }
 
 test "a touch that's interrupted leaves the bar where it was" {

@@ -1,5 +1,5 @@
-import test_tabs { css, open_tab }
-import ./playing { accuse, choose, text_of, witness }
+import test_tabs { css, open_tab, role, wait }
+import ./playing { accuse, choose, text_of, trace_ring, witness }
 
 with test_tabs
 
@@ -31,6 +31,33 @@ test "a first choice is dropped by choosing them again, or by Escape" {
   tab.press("escape")
   expect text_of(tab, ".witness[aria-pressed=true] .name") == ""
   expect text_of(tab, ".tally b") == "0"
+}
+
+test "Escape backs out of one thing at a time" {
+  tab = open_tab("/")
+  match each("question", "trail", "hint") {
+    "question" => choose(tab, "Ivo")
+    "trail" => trace_ring(tab, "Ivo Lola")
+    else => tab.click("Hint")
+  }
+
+  under_way = text_of(tab, ".speech")
+  match each("Accuse", "How to play", "The Bakery, case 1", "a tooltip", "a drag") {
+    "a tooltip" => {
+      tab.hover("Cut Gus's bar in two")
+      wait(1s)
+      expect tab.is_visible(role(:tooltip))
+    }
+    "a drag" => {
+      tab.point_at("Cleo's stay", 50.0, 10.0)
+      tab.pointer_down()
+      tab.point_at("Cleo's stay", 200.0, 10.0)
+    }
+    dialog => tab.click(dialog)
+  }
+
+  tab.press("escape")
+  expect tab.count(css("dialog")) == 0 and text_of(tab, ".speech") == under_way
 }
 
 test "a chosen person's answers are marked on the others, and the rest stay hidden" {

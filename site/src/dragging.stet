@@ -50,6 +50,12 @@ pub helper dragging(saved: Timeline, on.change: Stroke) {
 
   pub fn cancel() { @drag = none }
 
+  // An Escape that puts a bar back does nothing else.
+  pub fn escape(event: KeyEvent) {
+    if @drag is not none { event.stop_propagation() }
+    cancel()
+  }
+
   // Left and Right move a bar, and with Shift they change its length.
   pub fn nudge(bar: Bar, event: KeyEvent) {
     if event.alt or event.ctrl or event.meta { return }

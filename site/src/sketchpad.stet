@@ -11,7 +11,7 @@ pub view Sketchpad(case: game) {
   live hand = dragging(case.sketch, on.change: case.redraw(value))
   live wrong = clashes(@hand.sketch, case.inquiry.answers)
 
-  <section class="panel" aria-label="Sketch" on.keydown.escape={@hand.cancel()}>
+  <section class="panel" aria-label="Sketch" on.keydown.escape={@hand.escape(event)}>
     <header>
       <h2>"Your sketch"</h2>
       <p class="fit" class.has-clash={not @wrong.is_empty()}>

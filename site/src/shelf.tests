@@ -60,6 +60,17 @@ test "closing the eighth case lists eight more" {
   expect tab.count(css(".cases a")) == 32
 }
 
+test "a case that was begun from a friend's link can be found again in the list" {
+  tab = open_tab("/?case=door-343")
+  tab.click("Hint")
+  tab.visit("/?case=bakery-1")
+  choose(tab, "Ivo Gus")
+  tab.click("The Bakery, case 1")
+  expect text_of(tab, `[aria-label="The Green Door"] a b`) == "1 | 2 | 3 | 4 | 5 | 6 | 7 | 8 | 343"
+  tab.click("The Green Door, case 343, begun")
+  expect text_of(tab, ".tally") == "1 asked or hinted, par 37"
+}
+
 test "a link to the case can be copied" {
   tab = open_tab("/")
   accuse(tab, "Gus")

@@ -71,6 +71,22 @@ test "a case that was begun from a friend's link can be found again in the list"
   expect text_of(tab, ".tally") == "1 asked or hinted, par 37"
 }
 
+test "any case that has been worked on is listed once, with how far it has got" (id: CaseId) {
+  tab = open_tab("/?case={id.slug()}")
+  name = tab.texts(css(".witness .name"))[0]
+  work = each("hint", "sketch", "accusation")
+  match work {
+    "hint" => tab.click("Hint")
+    "sketch" => tab.press_in("{name}'s stay", "right")
+    else => accuse(tab, name)
+  }
+
+  tab.visit("/?case=bakery-1")
+  tab.click("The Bakery, case 1")
+  progress = if work == "accusation" { "0 stars" } else { "begun" }
+  expect tab.count("{id.queue.title}, case {id.number}, {progress}") == 1
+}
+
 test "a link to the case can be copied" {
   tab = open_tab("/")
   accuse(tab, "Gus")

@@ -18,8 +18,7 @@ pub view Casebook(current: CaseId, on.close) {
           <small>"{queue.people} people, par {queue.par}"</small>
         </header>
         <div class="cases">
-          for number in 1..=count_listed(queue) {
-            id = CaseId { queue, number }
+          for id in cases_listed(queue) key id.number {
             <CaseLink id={id} is_current={id == current} on.open={on.close()}/>
           }
         </div>
@@ -29,8 +28,15 @@ pub view Casebook(current: CaseId, on.close) {
   </dialog.Dialog>
 }
 
+// The sets come first, and then any later case that was reached by a link and worked on.
+fn cases_listed(queue: Queue) -> List<CaseId> {
+  var ids = Set.of(shelf.filed_cases.filter(id => id.queue == queue))
+  for number in 1..=count_in_sets(queue) { ids.add(CaseId { queue, number }) }
+  ids.keys().sorted_by(id => id.number)
+}
+
 // Closing the last case of a set shows another set.
-fn count_listed(queue: Queue) -> CaseNumber {
+fn count_in_sets(queue: Queue) -> CaseNumber {
   var count: CaseNumber = cases_in_a_set
   while file_of(CaseId { queue, number: count }).best_stars is not none {
     count = CaseNumber.of(count + cases_in_a_set) else break
@@ -43,7 +49,7 @@ view CaseLink(id: CaseId, is_current: Bool, on.open) {
   live file = file_of(id)
   live progress = match @file.best_stars {
     some(stars) => stars.with_noun("star", "stars")
-    none => if @file.moves.is_empty() { "new" } else { "begun" }
+    none => if @file.moves.is_empty() and @file.sketch is none { "new" } else { "begun" }
   }
 
   <a

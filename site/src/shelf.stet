@@ -22,6 +22,8 @@ live saved = storage.slot("who-left-the-queue", Shelf {})
 
 pub live latest = CaseId.parse(@saved.value.latest) else first_case
 
+pub live filed_cases = @saved.value.files.keys().filter_map(slug => CaseId.parse(slug))
+
 pub fn file_of(id: CaseId) -> CaseFile { @saved.value.files.get(id.slug()) else CaseFile {} }
 
 pub fn change_file<R: Owned>(id: CaseId, change: pure fn(edit CaseFile) -> R) -> R {

@@ -71,7 +71,8 @@ test "a case that was begun from a friend's link can be found again in the list"
   expect text_of(tab, ".tally") == "1 asked or hinted, par 37"
 }
 
-test "any case that has been worked on is listed once, with how far it has got" (id: CaseId) {
+test "any case that has been worked on is listed once, with how far it has got" {
+  id = CaseId { queue: each(:bakery, :theater, :door), number: each(1, 8, 9, 343, 9999) }
   tab = open_tab("/?case={id.slug()}")
   name = tab.texts(css(".witness .name"))[0]
   work = each("hint", "sketch", "accusation")

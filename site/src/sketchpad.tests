@@ -37,6 +37,14 @@ test "a bar is dragged by its middle or by either end, and is drawn at its times
   expect (bar.width - lane.width / 2.0).abs() < 1.5
 }
 
+test "on a phone, the shortest bar still slides by its middle" {
+  tab = open_tab("/")
+  tab.resize(360, 740)
+  for _ in 0..6 { tab.press_in("Gus's stay", "shift+left") }
+  drag(tab, "Gus", 11.25, 13.25)
+  expect times_of(tab, "Gus's stay") == "13:00 to 13:30"
+}
+
 test "dragging an empty part of a track moves nothing, even just after a drag" {
   tab = open_tab("/")
   drag(tab, "Edie", 11.0, 12.0)

@@ -1,5 +1,6 @@
 import test_tabs { BrowserTab, css, open_tab }
 import ./playing { ask_among, choose, first_ring, text_of, times_of, trace_ring }
+import ./timeline { clock_time }
 
 with test_tabs
 
@@ -43,6 +44,37 @@ test "on a phone, the shortest bar still slides by its middle" {
   for _ in 0..6 { tab.press_in("Gus's stay", "shift+left") }
   drag(tab, "Gus", 11.25, 13.25)
   expect times_of(tab, "Gus's stay") == "13:00 to 13:30"
+}
+
+test "at any width, by mouse or by finger, a bar's middle slides it and its ends stretch it" {
+  set_time_limit(120s)
+  tab = open_tab("/")
+  tab.resize(each(320, 390, 1280), 800)
+  (length, is_finger) = (each(30, 45, 120), each(false, true))
+  hour = tab.bounding_box(track("Gus")).width / 8.0
+
+  // Each part is tried on another person's bar, and is dragged an hour to the right or the left.
+  for (name, from, part, moves_from, moves_to) in [
+    ("Gus", 120, 0.0, -60, 0), ("Hana", 180, 0.5, 60, 60), ("Ivo", 240, 1.0, 0, 60),
+  ] {
+    bar = "{name}'s stay"
+    for _ in 0..(120 - length) / 15 { tab.press_in(bar, "shift+left") }
+    x = 1.0 + (tab.bounding_box(bar).width - 2.0) * part
+    to_x = if moves_from < 0 { x - hour } else { x + hour }
+    if is_finger {
+      tab.finger_down(bar, x, 10.0)
+      tab.finger_move(bar, to_x, 10.0)
+      tab.finger_up()
+    } else {
+      tab.point_at(bar, x, 10.0)
+      tab.pointer_down()
+      tab.point_at(bar, to_x, 10.0)
+      tab.pointer_up()
+    }
+
+    expect times_of(tab, bar)
+      == "{clock_time(from + moves_from)} to {clock_time(from + length + moves_to)}"
+  }
 }
 
 test "dragging an empty part of a track moves nothing, even just after a drag" {

@@ -13,7 +13,9 @@
 .grip { position: absolute; inset-block: -4px; width: min(1rem, 6px + 25%); cursor: ew-resize }
 .grip-start { left: -6px }
 .grip-end { right: -6px }
-.grip::after { content: ""; position: absolute; inset-block: 32%; width: 2px; border-radius: 1px; background: #fffa }
+
+/* On a short bar the marks lie over its middle, so they mustn't take the press. */
+.grip::after { content: ""; position: absolute; inset-block: 32%; width: 2px; border-radius: 1px; background: #fffa; pointer-events: none }
 .grip-start::after { left: 10px }
 .grip-end::after { right: 10px }
 

@@ -96,6 +96,13 @@ test "pointing at someone picks out their lines, which a screen reader gets in w
   expect tab.attribute(witness("Ivo"), "aria-description") == "Met Gus and Kofi. Never met Edie."
 }
 
+test "the keys alone find out what par means" {
+  tab = open_tab("/")
+  tab.press_in("How to play", "tab")
+  wait(1s)
+  expect tab.texts(role(:tooltip)) == ["Prove it in 19 questions and hints, or fewer, for a star"]
+}
+
 test "the largest case fits a phone, before and after the accusation" {
   tab = open_tab("/?case=door-1")
   tab.resize(360, 740)

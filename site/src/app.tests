@@ -103,6 +103,18 @@ test "the keys alone find out what par means" {
   expect tab.texts(role(:tooltip)) == ["Prove it in 19 questions and hints, or fewer, for a star"]
 }
 
+test "on every screen, whatever has a tooltip can be reached by Tab" {
+  tab = open_tab("/")
+  match each("board", "help", "ending") {
+    "help" => tab.click("How to play")
+    "ending" => accuse(tab, "Ivo")
+    else => tab.click("Hint")
+  }
+
+  tips = tab.count(css("[data-tip]"))
+  expect tips > 0 and tab.count(css(`[data-tip]:is(button, a[href], [tabindex="0"])`)) == tips
+}
+
 test "the largest case fits a phone, before and after the accusation" {
   tab = open_tab("/?case=door-1")
   tab.resize(360, 740)

@@ -17,6 +17,7 @@ pub view Board(case: game) {
         <h2>"Who met whom"</h2>
         <p
           class="tally"
+          tabindex="0"
           data-tip="Prove it in {case.queue.par} questions and hints, or fewer, for a star"
         >
           <b>{case.inquiry.cost()}</b> " {case.cost_label}, par {case.queue.par}"

@@ -68,6 +68,7 @@ view FixedLane(stays: List<Stay>, character: Character) {
           stay={stay}
           character={character}
           role="img"
+          tabindex="0"
           aria-label="{character.title}, {span_text(stay)}"
           data-tip={span_text(stay)}
         ></StayBar>

@@ -124,6 +124,11 @@ pub fn Inquiry.play(edit self, move: Move) -> Bool {
   claim @hints == old @hints + Int(result and move == :take_hint)
   claim if move is :ask(pair) and (old @answers).known.has(pair) { not result }
 
+  // The page shows a hint either way, so it's refused, and free, only while the last one is still
+  // up.
+  claim if old @accusation is none and move == :take_hint { result == not old @has_hint }
+  claim if result { @has_hint == (move == :take_hint) }
+
   if @accusation is not none { return false }
   match move {
     :ask(pair) => {
@@ -230,6 +235,9 @@ pub fn Inquiry.has_pinned(self, people: [Person]) -> Bool {
 // Those whom no pinned ring has cleared.
 pub fn Inquiry.suspects(self) -> List<Person> {
   claim result.has(@mystery.culprit)
+
+  // The page reads this while the case is open, so not even its order may depend on the hidden day.
+  claim result == suspects(@pinned, @size())
 
   prove every ring in @pinned { ring.has(@mystery.culprit) } by {
     culprit_is_in_every_ring(@mystery, @answers, ring)

@@ -24,5 +24,7 @@ pub fn score_of(inquiry: Inquiry, sketch: Timeline, par: Int) -> Score {
 }
 
 pub fn Score.stars(self) -> Int {
+  claim result == Int(@is_proved) + Int(@made_par) + Int(@sketch_fits)
+
   [@is_proved, @made_par, @sketch_fits].count(is_earned => is_earned)
 }

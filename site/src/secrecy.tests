@@ -10,10 +10,12 @@ import ./rings { find_rings }
 
 with test_tabs
 
-// A test can't ask for an element's attributes, so these are the ones that the views set.
+// A test can't ask for an element's attributes, so these are the ones whose values an open case's
+// views work out. Add to them when a view works out another.
 const attributes = [
   "class", "style", "title", "disabled", "aria-label", "aria-description", "aria-pressed",
   "aria-valuenow", "aria-valuetext", "data-tip", "data-pair", "d", "fill", "transform", "x1", "x2",
+  "y1", "y2", "cx", "cy", "x", "y",
 ]
 
 // Adds a line for each element inside the one at `path`. Each question to the browser takes time,
@@ -57,7 +59,7 @@ fn compare_elements(twins: (Twin, Twin)) {
 }
 
 test "an open case's page depends on the hidden day only through the answers" {
-  set_time_limit(5m)
+  set_time_limit(10m)
   (one, other) = each(
     (CaseId { queue: :bakery, number: 480 }, CaseId { queue: :bakery, number: 969 }),
     (CaseId { queue: :door, number: 343 }, CaseId { queue: :door, number: 507 }),

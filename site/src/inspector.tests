@@ -20,7 +20,7 @@ fn follow_hints(id: CaseId) -> Inquiry {
   inquiry
 }
 
-test "the hints prove every case, and make par in most" {
+test "the hints prove every case, and in most ask no more questions than par" {
   set_time_limit(120s)
   queue = each(Queue.bakery, Queue.theater, Queue.door)
   games = List.filled_by(12, i => follow_hints(CaseId { queue, number: i + 1 }))

@@ -23,6 +23,9 @@ pub fn ask_among(tab: BrowserTab, names: Str) {
   }
 }
 
+// Asks questions such as "Ada-Bruno Ada-Cleo".
+pub fn ask_pairs(tab: BrowserTab, pairs: Str) { choose(tab, pairs.replace("-", " ")) }
+
 pub fn text_of(tab: BrowserTab, selector: Str) -> Text { tab.texts(css(selector)).join(" | ") }
 
 // The times of a bar in the sketch, such as "Ivo's stay".

@@ -46,6 +46,21 @@ pub spec fn waits_fit(waits: [Stay], answers: Answers, left_out: Person) -> Bool
   }
 }
 
+// Some unbroken waits for `count` people agree with each answer that isn't about `left_out`.
+pub spec fn have_a_fit(answers: Answers, count: Int, left_out: Person?) -> Bool {
+  any waits: List<Stay> { waits.size == count and waits_fit(waits, answers, left_out else -1) }
+}
+
+// Even without this person no unbroken waits fit, so somebody else must have left the queue.
+pub spec fn is_cleared(person: Person, answers: Answers, count: Int) -> Bool {
+  not have_a_fit(answers, count, person)
+}
+
+// What counts as a proof. It's about the answers alone, however the code searches them.
+pub spec fn clear_all_but(answers: Answers, count: Int, accused: Person) -> Bool {
+  every other in 0..count { other == accused or is_cleared(other, answers, count) }
+}
+
 // What asking everybody about everybody would tell.
 pub fn all_answers(day: Timeline) -> Answers {
   claim are_truthful(result, day) and are_complete(result, day.size())

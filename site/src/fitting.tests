@@ -4,7 +4,7 @@ import ./answers { Pair, all_answers }
 import ./cases { CaseId }
 import ./cast { cast_for }
 import ./dealer { deal }
-import ./helpers { answers_from, pairs_among, random_answers }
+import ./helpers { answers_from, pairs_among, random_answers, some_day_fits }
 import ./playing { choose, text_of }
 import ./rings { find_rings }
 import ./timeline { Stay, Timeline }
@@ -39,7 +39,7 @@ test "answers that hold a ring never fit" (seed: u32) {
   expect find_rings(answers, 6).is_empty() or not can_fit(answers, 6)
 }
 
-// The first model tries every wait for each person in turn. Only the order of the comings and
+// This model tries every wait for each person in turn. Only the order of the comings and
 // goings matters, and a wait may as well end when somebody arrives, so `count` minutes are enough.
 fn some_waits_fit(answers: Answers, count: Int, edit waits: List<Stay>) -> Bool {
   person = waits.size
@@ -97,41 +97,6 @@ test "it agrees with trying every wait for six people" {
   }
 
   expect ringless_tangles >= 10
-}
-
-type Whereabouts = expected | waiting | gone
-
-// The second model is quick enough for a whole queue. It lets anyone come or go next, and gives up
-// on a day as soon as two people meet who didn't, or miss each other who met.
-fn day_can_go_on(
-  answers: Answers,
-  people: List<Whereabouts>,
-  edit tried: Set<List<Whereabouts>>,
-) -> Bool {
-  if people.all(person => person == :gone) { return true }
-  if tried.has(people) { return false }
-  tried.add(people)
-  for person, whereabouts in people {
-    if whereabouts == :gone { continue }
-    var is_contradicted = false
-    for other, theirs in people {
-      met = answers.get(person, other)
-      if whereabouts == :expected and theirs == :waiting and met == false { is_contradicted = true }
-      if whereabouts == :waiting and theirs == :expected and met == true { is_contradicted = true }
-    }
-
-    if is_contradicted { continue }
-    var next = people
-    next[person] = if whereabouts == :expected { :waiting } else { :gone }
-    if day_can_go_on(answers, next, edit tried) { return true }
-  }
-
-  false
-}
-
-fn some_day_fits(answers: Answers, count: Int) -> Bool {
-  var tried = Set<List<Whereabouts>>()
-  day_can_go_on(answers, List.filled(count, Whereabouts.expected), edit tried)
 }
 
 // More answers only make it harder to fit, so the model is needed just on each side of the change.

@@ -1,6 +1,6 @@
 // One player's work on a case: the questions asked, the rings pinned up, and the accusation.
 import json { Json }
-import ./answers { Answers, Pair, are_truthful }
+import ./answers { Answers, Pair, are_truthful, clear_all_but }
 import ./mystery { Mystery, culprit_is_in_every_ring }
 import ./rings { Ring, find_rings, hold_a_proof, is_ring, misses_no_ring, singles_out, suspects }
 import ./timeline { Person }
@@ -158,6 +158,7 @@ pub fn Inquiry.play(edit self, move: Move) -> Bool {
 fn judge(person: Person, answers: Answers, mystery: Mystery) -> Accusation {
   require are_truthful(answers, mystery.day)
   claim is_just(result, answers, mystery)
+  claim (result.verdict == :proved) == clear_all_but(answers, mystery.size(), person)
 
   evidence = find_rings(answers, mystery.size())
   if singles_out(evidence, mystery.size(), person) {

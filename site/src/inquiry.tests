@@ -1,6 +1,7 @@
+import random
 import ./cases { CaseId }
 import ./dealer { deal }
-import ./helpers { pairs_among, two_chains }
+import ./helpers { model_clears, pairs_among, two_chains }
 
 const upper_ring: Ring = [0, 1, 2, 3]
 const lower_ring: Ring = [0, 4, 5, 6]
@@ -28,6 +29,32 @@ test "with any one of those answers missing, the right name is only a lucky gues
 }
 
 expect verdict_on(0, []) == :lucky
+
+// More answers only clear more people, so the model is needed just on each side of the change.
+test "as questions are asked in any order, it's proved just when the model clears all the others" (
+  id: CaseId,
+  seed: u32,
+) {
+  set_time_limit(5m)
+  (mystery, count) = (deal(id), id.queue.people)
+  others = List.filled_by(count, person => person).filter(person => person != mystery.culprit)
+  var rng = random.new(seed), questions = mystery.truth.known.keys(), inquiry = Inquiry(mystery)
+  rng.shuffle(edit questions)
+  var is_proved = false
+  for pair in questions {
+    before = inquiry.answers
+    expect inquiry.play(:ask(pair))
+    if judge(mystery.culprit, inquiry.answers, mystery).verdict != :proved {
+      expect not is_proved
+    } else if not is_proved {
+      expect others.any(other => not model_clears(before, count, other))
+      expect others.all(other => model_clears(inquiry.answers, count, other))
+      is_proved = true
+    }
+  }
+
+  expect is_proved
+}
 
 // No case that's dealt has a longer ring than this one's.
 test "a ring of seven counts as evidence" {

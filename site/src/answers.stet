@@ -18,6 +18,16 @@ pub fn Answers.get(self, a: Person, b: Person) -> Bool? { @known.get(Pair(a, b))
 
 pub fn Answers.size(self) -> Int { @known.size }
 
+pub fn Answers.mentions(self, person: Person) -> Bool { @known.any((pair, _) => pair.has(person)) }
+
+pub fn Answers.without_person(self, person: Person) -> Answers {
+  Answers { known: @known.filter((pair, _) => not pair.has(person)) }
+}
+
+pub fn Answers.without_pair(self, pair: Pair) -> Answers {
+  Answers { known: @known.filter((other, _) => other != pair) }
+}
+
 // Every answer is about two different people out of the first `count`.
 pub spec fn are_among(answers: Answers, count: Int) -> Bool {
   every pair, _ in answers.known { 0 <= pair.low < pair.high < count }

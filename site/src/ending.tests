@@ -22,7 +22,7 @@ test "the right name with one ring is a guess, and earns nothing" {
   ask_among(tab, first_ring)
   accuse(tab, "Ivo")
   expect text_of(tab, ".verdict h2") == "It was Ivo, but you didn't prove it."
-  expect tab.has_text(css(".reason"), "No ring in your answers cleared Cleo, Edie and Lola.")
+  expect tab.has_text(css(".reason"), "Your answers didn't clear Cleo, Edie and Lola.")
   expect text_of(tab, ".earned b") == ""
 }
 

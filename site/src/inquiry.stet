@@ -1,8 +1,9 @@
 // One player's work on a case: the questions asked, the rings pinned up, and the accusation.
 import json { Json }
-import ./answers { Answers, Pair, are_truthful, clear_all_but }
+import ./answers { Answers, Pair, are_truthful, clear_all_but, is_cleared }
+import ./fitting { can_fit }
 import ./mystery { Mystery, culprit_is_in_every_ring }
-import ./rings { Ring, find_rings, hold_a_proof, is_ring, misses_no_ring, singles_out, suspects }
+import ./rings { Ring, find_rings, hold_a_proof, is_ring, misses_no_ring, suspects }
 import ./timeline { Person }
 
 // A game is saved as its moves and never as its answers, so no saved text can forge evidence.
@@ -11,8 +12,14 @@ pub Move is Json
 
 pub type Verdict = proved | lucky | wrong
 
-// `evidence` is every ring in the answers, whether or not the player had pinned it.
-pub data Accusation { person: Person, verdict: Verdict, evidence: List<Ring> }
+pub data Accusation {
+  person: Person,
+  verdict: Verdict,
+  // Every ring in the answers, whether or not the player had pinned it.
+  evidence: List<Ring>,
+  // The other people whom the answers don't clear.
+  uncleared: List<Person>,
+}
 
 pub type Inquiry {
   // This is private, so that nothing can show it before `solution` gives it out.
@@ -29,17 +36,20 @@ pub type Inquiry {
   claim if @accusation is some(made) { is_just(made, @answers, @mystery) }
 
 // Only an innocent's accusation is called wrong. It's called proved just when the answers that were
-// collected hold a proof, and then the evidence, which is all of their rings, clears everyone else.
+// collected clear everyone else, and so whenever they hold a proof by rings.
 spec fn is_just(made: Accusation, answers: Answers, mystery: Mystery) -> Bool {
-  is_cleared_by_evidence = every other in 0..mystery.size() {
-    other == made.person or any ring in made.evidence { not ring.has(other) }
+  count = mystery.size()
+  names_the_uncleared = every other: Person {
+    made.uncleared.has(other)
+      == (0 <= other < count and other != made.person and not is_cleared(other, answers, count))
   }
 
   (every ring in made.evidence { is_ring(answers, ring) })
     and misses_no_ring(made.evidence, answers)
-    and (made.verdict == :proved) == hold_a_proof(answers, mystery.size(), made.person)
+    and names_the_uncleared
+    and (made.verdict == :proved) == clear_all_but(answers, count, made.person)
+    and (made.verdict == :proved or not hold_a_proof(answers, count, made.person))
     and (made.verdict == :wrong) == (made.person != mystery.culprit)
-    and (made.verdict == :proved) == is_cleared_by_evidence
 }
 
 pub fn Inquiry.new(take mystery: Mystery) -> Inquiry {
@@ -158,31 +168,28 @@ pub fn Inquiry.play(edit self, move: Move) -> Bool {
 fn judge(person: Person, answers: Answers, mystery: Mystery) -> Accusation {
   require are_truthful(answers, mystery.day)
   claim is_just(result, answers, mystery)
-  claim (result.verdict == :proved) == clear_all_but(answers, mystery.size(), person)
 
-  evidence = find_rings(answers, mystery.size())
-  if singles_out(evidence, mystery.size(), person) {
-    proof proof_leaves_no_doubt(answers, evidence, person, mystery)
-    return Accusation { person, verdict: :proved, evidence }
+  count = mystery.size()
+  var uncleared = List<Person>()
+  for other in 0..count {
+    if other != person and can_fit(answers, count, left_out: other) { uncleared.push(other) }
   }
 
-  Accusation { person, verdict: if person == mystery.culprit { :lucky } else { :wrong }, evidence }
+  verdict: Verdict = if uncleared.is_empty() {
+    :proved
+  } else if person == mystery.culprit {
+    :lucky
+  } else {
+    :wrong
+  }
+
+  Accusation { person, verdict, evidence: find_rings(answers, count), uncleared }
 }
 
 // If the answers prove an accusation, it's right in every case that could have given those answers.
-pub proof fn proof_leaves_no_doubt(
-  answers: Answers,
-  evidence: [Ring],
-  accused: Person,
-  any_case: Mystery,
-) {
-  require every ring in evidence { is_ring(answers, ring) }
-  require are_truthful(answers, any_case.day) and singles_out(evidence, any_case.size(), accused)
+pub proof fn proof_leaves_no_doubt(answers: Answers, accused: Person, any_case: Mystery) {
+  require are_truthful(answers, any_case.day) and clear_all_but(answers, any_case.size(), accused)
   claim accused == any_case.culprit
-
-  prove every ring in evidence { ring.has(any_case.culprit) } by {
-    culprit_is_in_every_ring(any_case, answers, ring)
-  }
 }
 
 // The hidden day and its culprit, once the case is closed.

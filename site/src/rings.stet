@@ -193,8 +193,8 @@ pub fn singles_out(rings: [Ring], count: Int, person: Person) -> Bool {
   suspects(rings, count).all(suspect => suspect == person)
 }
 
-// What counts as a proof: for each other person, the answers hold a ring that leaves them out. This
-// is about the answers alone, whatever a search finds in them.
+// A proof by rings: for each other person, the answers hold a ring that leaves them out. This is
+// about the answers alone, whatever a search finds in them.
 pub spec fn hold_a_proof(answers: Answers, count: Int, accused: Person) -> Bool {
   every other in 0..count {
     other == accused or any ring: Ring { is_ring(answers, ring) and not ring.has(other) }

@@ -8,7 +8,7 @@ import ./evidence { RingCards }
 import ./game { game }
 import ./inquiry { Accusation }
 import ./mystery { Mystery }
-import ./rings { shortlist, suspects }
+import ./rings { shortlist }
 import ./sketch { clashes }
 
 pub view Verdict(case: game, mystery: Mystery, made: Accusation) {
@@ -37,8 +37,7 @@ pub view Verdict(case: game, mystery: Mystery, made: Accusation) {
     } else {
       <p class="reason">
         if made.verdict == :lucky {
-          left = suspects(made.evidence, @count).filter(person => person != made.person)
-          "No ring in your answers cleared {names_of(left, case.cast)}. "
+          "Your answers didn't clear {names_of(made.uncleared, case.cast)}. "
         }
         "These rings would have singled {@culprit} out."
       </p>

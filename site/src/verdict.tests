@@ -45,3 +45,20 @@ test "answers that hold no whole ring can prove it" {
   tab.click("The Bakery, case 1")
   expect tab.is_visible("The Bakery, case 1, 2 stars")
 }
+
+test "a lucky guess names those whom the answers don't clear" {
+  tab = open_with_ring_and("Ada-Hana")
+  accuse(tab, "Hana")
+  expect text_of(tab, ".verdict h2") == "It was Hana, but you didn't prove it."
+  expect text_of(tab, ".reason")
+    == "Your answers didn't clear Cleo, Dev and Finn. These rings would have singled Hana out."
+  expect text_of(tab, ".earned b") == ""
+}
+
+test "a lucky guess doesn't name those whom a tangle clears" {
+  tab = open_tab("/?case=door-3")
+  ask_pairs(tab, "{nearly_tangled} Ada-Edie")
+  accuse(tab, "Hana")
+  expect text_of(tab, ".reason")
+    == "Your answers didn't clear Ada, Bruno, Edie and Ivo. These rings would have singled Hana out."
+}

@@ -25,6 +25,9 @@ html, body { background: var(--night) }
 
 .board { display: grid; grid-template-columns: minmax(0, 5fr) minmax(0, 6fr); gap: 1rem }
 
+/* Tangles make the verdict too tall for the real day's chart to stretch beside it. */
+.board:has(.tangles) { align-items: start }
+
 .panel {
   display: flex;
   flex-direction: column;

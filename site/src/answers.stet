@@ -58,7 +58,9 @@ pub spec fn waits_fit(waits: [Stay], answers: Answers, left_out: Person) -> Bool
 
 // Some unbroken waits for `count` people agree with each answer that isn't about `left_out`.
 pub spec fn have_a_fit(answers: Answers, count: Int, left_out: Person?) -> Bool {
-  any waits: List<Stay> { waits.size == count and waits_fit(waits, answers, left_out else -1) }
+  any waits: List<Stay> {
+    waits.size == count and waits_fit(waits, answers, left_out else -1)
+  }
 }
 
 // Even without this person no unbroken waits fit, so somebody else must have left the queue.

@@ -101,5 +101,8 @@ pub fn some_day_fits(answers: Answers, count: Int) -> Bool {
 
 // By that model, no unbroken waits fit the answers that aren't about this person.
 pub fn model_clears(answers: Answers, count: Int, person: Int) -> Bool {
-  not some_day_fits(Answers { known: answers.known.filter((pair, _) => not pair.has(person)) }, count)
+  not some_day_fits(
+    Answers { known: answers.known.filter((pair, _) => not pair.has(person)) },
+    count,
+  )
 }

@@ -1,4 +1,4 @@
-// How the accusation turned out, and the rings that show why.
+// How the accusation turned out, and the evidence that shows why.
 import browser
 import icons { Icon }
 import widgets/toasts
@@ -6,6 +6,7 @@ import ./cases { CaseId }
 import ./cast { names_of }
 import ./evidence { RingCards }
 import ./game { game }
+import ./grounds { Grounds }
 import ./inquiry { Accusation }
 import ./mystery { Mystery }
 import ./rings { shortlist }
@@ -29,11 +30,7 @@ pub view Verdict(case: game, mystery: Mystery, made: Accusation) {
       }
     </h2>
     if made.verdict == :proved {
-      <p class="reason">"Only {@culprit} is in all of these rings from your answers."</p>
-      <RingCards
-        rings={shortlist(case.inquiry.pinned + copy made.evidence, @count)}
-        cast={case.cast}
-      />
+      <Grounds case={case} made={made}/>
     } else {
       <p class="reason">
         if made.verdict == :lucky {

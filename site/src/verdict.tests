@@ -1,5 +1,7 @@
 import test_tabs { BrowserTab, css, open_tab }
-import ./playing { accuse, ask_among, ask_pairs, text_of, trace_ring }
+import ./cast { cast_for }
+import ./helpers { pairs_among }
+import ./playing { accuse, ask_among, ask_pairs, choose, gather_proof, text_of, trace_ring }
 
 with test_tabs
 
@@ -61,4 +63,75 @@ test "a lucky guess doesn't name those whom a tangle clears" {
   accuse(tab, "Hana")
   expect text_of(tab, ".reason")
     == "Your answers didn't clear Ada, Bruno, Edie and Ivo. These rings would have singled Hana out."
+}
+
+test "a proof by rings alone shows no tangle" {
+  tab = open_tab("/")
+  gather_proof(tab)
+  accuse(tab, "Ivo")
+  expect text_of(tab, ".reason") == "Only Ivo is in all of these rings from your answers."
+  expect tab.count(css(".tangles")) == 0
+}
+
+test "the verdict shows the ring, and one tangle for the three whom the ring leaves" {
+  tab = open_with_ring_and("Ada-Edie")
+  accuse(tab, "Hana")
+  expect tab.is_visible("This ring from your answers clears Ada, Bruno, Edie, Ivo, June and Lola.")
+  expect text_of(tab, ".rings li") == "Cleo, Finn, Dev, Hana"
+  expect tab.texts(css(".tangles p")) == [
+    "This tangle clears Cleo, Dev and Finn.",
+    "Met: Ada–Bruno, Ada–Edie, Bruno–Hana, Edie–Ivo, Hana–Ivo.",
+    "Never met: Ada–Ivo, Bruno–Ivo, Edie–Hana.",
+  ]
+  expect text_of(tab, ".tangles .name") == "Ada | Bruno | Hana | Ivo | Edie"
+  expect tab.count(css(".tangles .portrait")) == 5
+}
+
+// Reads one kind of line out of a tangle's picture, by the names at its ends.
+fn lines_drawn(tab: BrowserTab, card: Str, kind: Str) -> Text {
+  names = tab.texts(css("{card} .name"))
+  seats = pairs_among(List.filled_by(names.size, place => place))
+  joined =
+    seats.filter(pair => tab.count(css("{card} .{kind}[data-pair='{pair.low} {pair.high}']")) == 1)
+  joined.map(pair => [names[pair.low], names[pair.high]].sorted().join("–")).sorted().join(", ")
+}
+
+test "tangles alone can clear everyone else, and each is drawn just as it's described" {
+  tab = open_with_tangles_alone()
+  accuse(tab, "Ivo")
+  expect tab.count(css(".rings")) == 0 and not tab.has_text(css(".reason"), "ring")
+  var named = Set<Text>()
+  for place in 1..=tab.count(css(".tangles li")) {
+    card = ".tangles li:nth-child({place})"
+    (words, members) = (tab.texts(css("{card} p")), tab.texts(css("{card} .name")))
+    expect words[1] == "Met: {lines_drawn(tab, card, "met")}."
+    expect words[2] == "Never met: {lines_drawn(tab, card, "apart")}."
+    for name in "Cleo Edie Gus Hana Ivo Kofi Lola".words() {
+      expect words[0].contains(name) != members.has(name)
+      if words[0].contains(name) { named.add(name) }
+    }
+  }
+
+  expect named.keys().sorted() == ["Cleo", "Edie", "Gus", "Hana", "Kofi", "Lola"]
+}
+
+// Of 4,000 proofs with no question to spare, this one had the most to draw.
+test "even a tangle of nine people can be read on a small phone" {
+  cast = cast_for(CaseId { queue: :door, number: 254 })
+  tab = open_tab("/?case=door-254")
+  for pair in "01 02 13 23 14 05 15 25 35 45 06 46 07 17 47 67 28 38 68 09 39 59 69".words() {
+    for digit in pair.bytes { choose(tab, cast[digit - '0'].title) }
+  }
+
+  tab.resize(320, 640)
+  accuse(tab, cast[5].title)
+  expect tab.count(css(".tangles .member:nth-of-type(9)")) > 0
+  expect not tab.overflows_horizontally(css("html, .tangles li"))
+  (faces, names) =
+    (tab.bounding_boxes(css(".member .portrait")), tab.bounding_boxes(css(".member .name")))
+  expect faces.all(face => face.width >= 36.0 and faces.count(other => other.overlaps(face)) == 1)
+  for place, name in names {
+    expect name.height >= 16.0 and names.count(other => other.overlaps(name)) == 1
+    expect faces.all(face => face == faces[place] or not face.overlaps(name))
+  }
 }

@@ -96,7 +96,7 @@ test "the lineup warns of a weak accusation, and can be left without making one"
   expect text_of(tab, ".caution") == "One of your own rings clears Gus."
   expect text_of(tab, ".people .cleared") == "Gus | Hana | Kofi"
   tab.click("Suspect Ivo")
-  expect tab.has_text(css(".caution"), "You haven't cleared Cleo, Edie and Lola.")
+  expect tab.has_text(css(".caution"), "No pinned ring clears Cleo, Edie and Lola.")
   tab.click("Keep asking")
 
   trace_ring(tab, second_ring)

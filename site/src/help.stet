@@ -40,7 +40,7 @@ pub view Help(on.close) {
       </li>
       <li>
         <b>"Accuse"</b>
-        " the one person who is in every ring. You earn a star if rings in your answers prove it, a second if you kept to par, and a third if your sketch fits every answer once the culprit's bar is cut."
+        " the one person whom your answers don't clear. They clear someone when no unbroken waits fit even with that person left out, whether or not a whole ring shows it. You earn a star if they clear everyone else, a second if you kept to par, and a third if your sketch fits every answer once the culprit's bar is cut."
       </li>
     </ol>
     <footer><button class="primary" on.click={on.close()}>"Got it"</button></footer>

@@ -54,7 +54,7 @@ view Caution(case: game, accused: Person) {
   if not suspects.has(accused) {
     "One of your own rings clears {case.cast[accused].title}."
   } else if not others.is_empty() {
-    "You haven't cleared {names_of(others, case.cast)}. Unless your answers hold rings that do, this is only a guess."
+    "No pinned ring clears {names_of(others, case.cast)}. Unless your answers rule them out anyway, this is only a guess."
   } else if clashes(case.sketch, case.inquiry.answers).is_empty() {
     "Your rings clear everyone else, and your sketch fits every answer."
   } else if case.sketch.second_stay(accused) is not none {

@@ -65,6 +65,24 @@ test "a lucky guess doesn't name those whom a tangle clears" {
     == "Your answers didn't clear Ada, Bruno, Edie and Ivo. These rings would have singled Hana out."
 }
 
+test "while the case is open, nothing says that a tangle has cleared anyone" {
+  tab = open_with_ring_and(each("Ada-Edie", "Ada-Hana"))
+  expect text_of(tab, ".witness:not(:has(.stamp)) .name") == "Cleo | Dev | Finn | Hana"
+  tab.click("Hint")
+  expect text_of(tab, ".speech b") == "Try this question."
+  expect text_of(tab, ".tally") == "16 asked or hinted, par 37"
+  tab.click("Accuse")
+  tab.click("Suspect Hana")
+  expect text_of(tab, ".caution")
+    == "No pinned ring clears Cleo, Dev and Finn. Unless your answers rule them out anyway, this is only a guess."
+}
+
+test "the help says that a proof needn't be made of rings" {
+  tab = open_tab("/")
+  tab.click("How to play")
+  expect tab.has_text(css(".help"), "whether or not a whole ring shows it")
+}
+
 test "a proof by rings alone shows no tangle" {
   tab = open_tab("/")
   gather_proof(tab)

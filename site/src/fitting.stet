@@ -1,9 +1,10 @@
 // Decides whether any unbroken waits at all could fit some answers. It knows nothing of rings, so
 // it also notices a tangle whose ring hasn't been asked about in full.
-import ./answers { Answers, waits_fit }
-import ./timeline { Stay }
+import ./answers { Answers, are_among, have_a_fit, waits_fit }
+import ./timeline { Stay, day_length }
 
 part proofs/arrivals
+part proofs/departures
 
 // A set of people, with one bit for each.
 type Group = Int
@@ -22,6 +23,9 @@ pub fn can_fit(answers: Answers, count: Int, left_out: Int? = none) -> Bool {
     every waits: List<Stay> { not fit(waits, answers, count, left_out) }
   }
 
+  // And it says so whenever none do.
+  claim if are_among(answers, count) { result == have_a_fit(answers, count, left_out) }
+
   met = List.filled_by(
     count,
     person => group_where(count, other => answers.get(person, other) == true),
@@ -34,12 +38,17 @@ pub fn can_fit(answers: Answers, count: Int, left_out: Int? = none) -> Bool {
 
   var can_arrive_first = List.filled(everyone + 1, false)
   can_arrive_first[0] = true
+  proof nobody_can_come_first(everyone, answers, count)
   for arrived in 0..everyone {
     invariant can_arrive_first.size == everyone + 1
 
     // Whatever waits fit, the search is still on their track.
     invariant every waits: List<Stay> {
       if fit(waits, answers, count, left_out) { is_on_track(can_arrive_first, arrived, waits) }
+    }
+
+    invariant every group in 0..=everyone {
+      if can_arrive_first[group] { can_come_first(group, everyone, answers, count) }
     }
 
     if not can_arrive_first[arrived] { continue }
@@ -58,7 +67,12 @@ pub fn can_fit(answers: Answers, count: Int, left_out: Int? = none) -> Bool {
         }
       }
 
+      invariant every group in 0..=everyone {
+        if can_arrive_first[group] { can_come_first(group, everyone, answers, count) }
+      }
+
       if (to_come & (1 << next)) != 0 and (apart[next] & waiting) == 0 {
+        proof arrival_is_possible(answers, met, apart, everyone, arrived, expecting, next)
         can_arrive_first[arrived | (1 << next)] = true
       }
     }
@@ -72,6 +86,7 @@ pub fn can_fit(answers: Answers, count: Int, left_out: Int? = none) -> Bool {
     }
   }
 
+  proof a_whole_day_fits(everyone, answers, count, left_out)
   can_arrive_first[everyone]
 }
 

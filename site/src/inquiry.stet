@@ -1,9 +1,11 @@
 // One player's work on a case: the questions asked, the rings pinned up, and the accusation.
 import json { Json }
-import ./answers { Answers, Pair, are_truthful, clear_all_but, is_cleared }
+import ./answers { Answers, Pair, are_truthful, clear_all_but, is_cleared, waits_fit }
 import ./fitting { can_fit }
 import ./mystery { Mystery, culprit_is_in_every_ring }
-import ./rings { Ring, find_rings, hold_a_proof, is_ring, misses_no_ring, suspects }
+import ./rings {
+  Ring, find_rings, hold_a_proof, is_ring, misses_no_ring, rings_are_enough, suspects,
+}
 import ./timeline { Person }
 
 // A game is saved as its moves and never as its answers, so no saved text can forge evidence.
@@ -167,14 +169,24 @@ pub fn Inquiry.play(edit self, move: Move) -> Bool {
 // Whether it's proved is decided from the answers alone. The hidden day only tells luck from error.
 fn judge(person: Person, answers: Answers, mystery: Mystery) -> Accusation {
   require are_truthful(answers, mystery.day)
-  claim is_just(result, answers, mystery)
+  claim result.person == person and is_just(result, answers, mystery)
 
   count = mystery.size()
   var uncleared = List<Person>()
   for other in 0..count {
+    invariant every earlier: Person {
+      uncleared.has(earlier)
+        == (0 <= earlier < other and earlier != person and not is_cleared(earlier, answers, count))
+    }
+
     if other != person and can_fit(answers, count, left_out: other) { uncleared.push(other) }
   }
 
+  prove if clear_all_but(answers, count, person) { person == mystery.culprit } by {
+    proof_leaves_no_doubt(answers, person, mystery)
+  }
+
+  proof rings_are_enough(answers, count, person)
   verdict: Verdict = if uncleared.is_empty() {
     :proved
   } else if person == mystery.culprit {
@@ -190,6 +202,10 @@ fn judge(person: Person, answers: Answers, mystery: Mystery) -> Accusation {
 pub proof fn proof_leaves_no_doubt(answers: Answers, accused: Person, any_case: Mystery) {
   require are_truthful(answers, any_case.day) and clear_all_but(answers, any_case.size(), accused)
   claim accused == any_case.culprit
+
+  // Everyone else's real waits fit the answers, so the culprit is never cleared.
+  prove waits_fit(any_case.day.stays, answers, any_case.culprit)
+  prove not is_cleared(any_case.culprit, answers, any_case.size())
 }
 
 // The hidden day and its culprit, once the case is closed.

@@ -1,6 +1,6 @@
 // A ring is four or more people, each of whom met their two neighbors in it and nobody else in it.
 // They can't all have waited just once, so whoever left the queue is in every ring.
-import ./answers { Answers, Pair, are_among, waits_fit }
+import ./answers { Answers, Pair, are_among, clear_all_but, is_cleared, waits_fit }
 import ./timeline { Person, Stay }
 
 part proofs/walks
@@ -198,6 +198,21 @@ pub fn singles_out(rings: [Ring], count: Int, person: Person) -> Bool {
 pub spec fn hold_a_proof(answers: Answers, count: Int, accused: Person) -> Bool {
   every other in 0..count {
     other == accused or any ring: Ring { is_ring(answers, ring) and not ring.has(other) }
+  }
+}
+
+// Each ring clears everyone who's outside it, so a proof by rings is a proof.
+pub proof fn rings_are_enough(answers: Answers, count: Int, accused: Person) {
+  claim if hold_a_proof(answers, count, accused) { clear_all_but(answers, count, accused) }
+
+  prove every other in 0..count {
+    every ring: Ring {
+      if is_ring(answers, ring) and not ring.has(other) { is_cleared(other, answers, count) }
+    }
+  } by {
+    prove every waits: List<Stay> { not waits_fit(waits, answers, other) } by {
+      ring_fits_no_waits(answers, ring, other, waits)
+    }
   }
 }
 

@@ -1,6 +1,6 @@
 import test_tabs { css, open_tab }
 import ./cast { Character }
-import ./playing { ask_among, choose, first_ring, second_ring, text_of, trace_ring }
+import ./playing { ask_among, choose, first_ring, gather_proof, second_ring, text_of, trace_ring }
 
 with test_tabs
 
@@ -72,6 +72,20 @@ test "the page says when the answers hold a ring that would clear someone, but n
   expect text_of(tab, ".beckons") == "Trace a ring" and tab.count(css(".glow")) == 0
   trace_ring(tab, first_ring)
   expect text_of(tab, ".beckons") == ""
+}
+
+test "the hint is free once the pinned rings leave one suspect, and not before" {
+  tab = open_tab("/")
+  gather_proof(tab)
+  trace_ring(tab, first_ring)
+  has_both = each(true, false)
+  if has_both { trace_ring(tab, second_ring) }
+  tab.click("Hint")
+  expect (text_of(tab, ".speech b") == "You have your proof.") == has_both
+  tally = if has_both { "12 asked, par 19" } else { "13 asked or hinted, par 19" }
+  expect text_of(tab, ".tally") == tally
+  tab.reload()
+  expect text_of(tab, ".tally") == tally
 }
 
 test "hints lead to a ring, and each costs one question however often it's shown" {

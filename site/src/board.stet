@@ -33,6 +33,7 @@ pub view Board(case: game) {
 
 view Tools(case: game, work: desk) {
   var is_accusing = false
+  live has_one_suspect = case.inquiry.suspects().size == 1
 
   <div class="tools">
     <div class="segmented" role="group" aria-label="What choosing people does">
@@ -47,14 +48,14 @@ view Tools(case: game, work: desk) {
         <Icon name={icons.pentagon}/>"Trace a ring"
       </button>
     </div>
-    <button class="ghost" data-tip="A hint counts as a question" on.click={work.take_hint()}>
+    <button
+      class="ghost"
+      data-tip={if @has_one_suspect { "This hint is free" } else { "A hint counts as a question" }}
+      on.click={work.take_hint()}
+    >
       <Icon name={icons.lightbulb}/>"Hint"
     </button>
-    <button
-      class="accuse"
-      class.primary={case.inquiry.suspects().size == 1}
-      on.click={@is_accusing = true}
-    >
+    <button class="accuse" class.primary={@has_one_suspect} on.click={@is_accusing = true}>
       <Icon name={icons.gavel}/>"Accuse"
     </button>
   </div>

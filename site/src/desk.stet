@@ -50,8 +50,8 @@ pub helper desk(case: game) {
     @activity = if is_new_ring { :pinned(trail, cleared) } else { :tracing(trail) }
   }
 
-  // Seeing the hint again is free until the next question or ring. It's paid for first, since that
-  // brings in any answers from another tab.
+  // The inquiry refuses the move when the hint is free. It's played first, since that brings in any
+  // answers from another tab.
   pub fn take_hint() {
     _ = case.play(:take_hint)
     advice = hint(case.inquiry.answers, case.inquiry.suspects(), case.cast.size)

@@ -137,8 +137,11 @@ pub fn Inquiry.play(edit self, move: Move) -> Bool {
   claim if move is :ask(pair) and (old @answers).known.has(pair) { not result }
 
   // The page shows a hint either way, so it's refused, and free, only while the last one is still
-  // up.
-  claim if old @accusation is none and move == :take_hint { result == not old @has_hint }
+  // up, or once the pinned rings leave one suspect and it has nothing to tell.
+  claim if old @accusation is none and move == :take_hint {
+    result == (not old @has_hint and suspects(@pinned, @size()).size != 1)
+  }
+
   claim if result { @has_hint == (move == :take_hint) }
 
   if @accusation is not none { return false }
@@ -153,7 +156,7 @@ pub fn Inquiry.play(edit self, move: Move) -> Bool {
       @pinned.push(ring)
     }
     :take_hint => {
-      if @has_hint { return false }
+      if @has_hint or @suspects().size == 1 { return false }
       @hints += 1
     }
     :accuse(person) => {

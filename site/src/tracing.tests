@@ -80,6 +80,7 @@ test "the hint is free once the pinned rings leave one suspect, and not before" 
   trace_ring(tab, first_ring)
   has_both = each(true, false)
   if has_both { trace_ring(tab, second_ring) }
+  expect (tab.attribute("Hint", "data-tip") == "This hint is free") == has_both
   tab.click("Hint")
   expect (text_of(tab, ".speech b") == "You have your proof.") == has_both
   tally = if has_both { "12 asked, par 19" } else { "13 asked or hinted, par 19" }

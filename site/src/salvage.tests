@@ -1,6 +1,10 @@
 // Damages the save, and checks what's kept and what the player is told.
+import json
 import test_tabs { BrowserTab, css, open_tab }
+import ./answers { Pair }
+import ./helpers { two_chains }
 import ./playing { accuse, choose, gather_proof, text_of }
+import ./shelf { CaseFile }
 
 with test_tabs
 
@@ -51,4 +55,51 @@ test "a save that can't be read at all starts afresh with a notice, and its text
   expect tab.stored(:local, "{slot}.unread") == damaged
   tab.reload()
   expect text_of(tab, ".tally") == "1 asked, par 19" and notice_in(tab) == ""
+}
+
+table Damage       | record: Str {
+  unknown_move     | `{"moves":["oops"]}`
+  half_a_question  | `{"moves":[{"ask":{"low":1}}]}`
+  half_a_character | `{"moves":["\ud800"]}`
+  repeated_field   | `{"moves":[],"moves":[]}`
+  backward_stay    | `{"sketch":{"stays":[{"from":90,"to":30}]}}`
+  wordy_stars      | `{"best_stars":"two"}`
+  endless_stars    | `{"best_stars":99999999999999999999}`
+  no_record        | "null"
+}
+
+// How each of The Bakery's first cases is damaged, if it is.
+type Damages = List<Damage?> where it.size <= 4
+
+// When the tab comes upon the damage.
+type Discovery = on_opening | on_hearing | on_saving
+
+test "whichever cases are damaged, and whenever that's found, just those are lost and named" (
+  damages: Damages,
+  discovery: Discovery,
+) {
+  set_time_limit(2m)
+  records = List.filled_by(damages.size, i => {
+    file = CaseFile { moves: [:ask(Pair(i, 6)), :take_hint], sketch: two_chains, best_stars: i }
+    "\"bakery-{i + 1}\":"
+      + if damages[i] is some(damage) { "{damage.record}" } else { json.encode(file) }
+  })
+
+  text = `{"files":{` + records.join(",") + `}}`
+  tab = open_tab("/?case=theater-1")
+  tab.store(:local, slot, text, is_heard: discovery == :on_hearing)
+  if discovery == :on_opening { tab.reload() }
+  is_damaged = damages.any(damage => damage is not none)
+  expect (notice_in(tab) != "") == (is_damaged and discovery != :on_saving)
+
+  ask_a_question(tab)
+  for i, record in records {
+    expect save_in(tab).contains(record) == (damages[i] is none)
+    expect notice_in(tab).contains("The Bakery's case {i + 1}") == (damages[i] is not none)
+  }
+
+  expect tab.count(css("[data-kind=warning]")) == Int(is_damaged)
+  expect (tab.stored(:local, "{slot}.unread") == text) == is_damaged
+  tab.reload()
+  expect text_of(tab, ".tally b") == "1" and notice_in(tab) == ""
 }

@@ -67,6 +67,9 @@ dialog { background: var(--paper); color: var(--ink) }
 dialog h2 { font-size: 1.6rem }
 dialog footer { display: flex; justify-content: end; gap: 0.5rem; margin-top: 1rem }
 
+/* The notice of a damaged save names every case that was lost, however many. */
+[data-kind="warning"] { align-items: start; max-height: 50dvh; overflow-y: auto }
+
 .tools { display: flex; flex-wrap: wrap; align-items: center; gap: 0.5rem }
 
 .accuse { margin-left: auto }

@@ -16,6 +16,12 @@ view Page() {
   var resumed = shelf.latest
   live id = CaseId.parse(router.query("case") else "") else @resumed
 
+  task report_damage {
+    restart on shelf.damage_notice
+
+    if shelf.damage_notice is some(notice) { toasts.show(notice, kind: :warning, duration: 0s) }
+  }
+
   <Case key={@id.slug()} id={@id}/>
   <tooltips.Tooltips/>
   <toasts.ToastList/>

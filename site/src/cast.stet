@@ -49,9 +49,12 @@ pub fn cast_for(id: CaseId) -> Cast {
   rng.sample(Character.all, id.queue.people).sorted_by(character => character.title)
 }
 
-// "Ada", "Ada and Bruno", or "Ada, Bruno and Cleo".
 pub fn names_of(people: [Int], cast: [Character]) -> Text {
-  names = people.map(person => "{cast[person].title}")
+  listed(people.map(person => "{cast[person].title}"))
+}
+
+// "Ada", "Ada and Bruno", or "Ada, Bruno and Cleo".
+pub fn listed(names: [Text]) -> Text {
   if names.size < 2 { return names.join("") }
   "{names[..names.size - 1].join(", ")} and {names[names.size - 1]}"
 }

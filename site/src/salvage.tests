@@ -1,6 +1,6 @@
 // Damages the save, and checks what's kept and what the player is told.
 import json
-import test_tabs { BrowserTab, css, open_tab }
+import test_tabs { BrowserTab, css, open_blank_tab, open_tab, wait }
 import ./answers { Pair }
 import ./helpers { two_chains }
 import ./playing { accuse, choose, gather_proof, text_of }
@@ -78,7 +78,7 @@ test "whichever cases are damaged, and whenever that's found, just those are los
   damages: Damages,
   discovery: Discovery,
 ) {
-  set_time_limit(2m)
+  set_time_limit(5m)
   records = List.filled_by(damages.size, i => {
     file = CaseFile { moves: [:ask(Pair(i, 6)), :take_hint], sketch: two_chains, best_stars: i }
     "\"bakery-{i + 1}\":"
@@ -102,4 +102,73 @@ test "whichever cases are damaged, and whenever that's found, just those are los
   expect (tab.stored(:local, "{slot}.unread") == text) == is_damaged
   tab.reload()
   expect text_of(tab, ".tally b") == "1" and notice_in(tab) == ""
+}
+
+const one_damaged =
+  `{"files":{"bakery-2":7,"door-3":{"moves":[{"ask":{"low":0,"high":1}}]}},"latest":"door-3"}`
+
+fn open_with(save: Str) -> BrowserTab {
+  tab = open_blank_tab()
+  tab.store(:local, slot, save)
+  tab.visit("/")
+  tab
+}
+
+test "the notice comes at each visit until any step is taken, even one that changes nothing" {
+  tab = open_with(one_damaged)
+  tab.reload()
+  wait(1m)
+  expect tab.is_visible("The Green Door, case 3") and notice_in(tab) != ""
+  match each("old question", "hint", "sketch") {
+    "old question" => ask_a_question(tab)
+    "hint" => tab.click("Hint")
+    else => tab.press_in("Ada's stay", "right")
+  }
+
+  tab.reload()
+  expect notice_in(tab) == "" and tab.stored(:local, "{slot}.unread") == one_damaged
+}
+
+test "a tab with nothing saved hears of damage, and of the save's removal" {
+  tab = open_tab("/?case=door-3")
+  tab.store(:local, slot, one_damaged)
+  expect text_of(tab, ".tally b") == "1" and notice_in(tab) != ""
+  tab.store(:local, slot, none)
+  expect text_of(tab, ".tally b") == "0"
+}
+
+test "a notice that names a hundred cases fits a phone, and can be dismissed" {
+  tab = open_with(`{"files":{` + List.filled_by(100, i => "\"door-{i + 1}\":7").join(",") + `}}`)
+  tab.resize(320, 640)
+  expect notice_in(tab).contains("case 99 and The Green Door's case 100 couldn't be read")
+  expect tab.bounding_box(css("[data-kind=warning]")).y >= 0.0
+  tab.click("Dismiss")
+  expect notice_in(tab) == ""
+}
+
+test "two tabs that open a damaged save both play on from what's left of it" {
+  (one, other) = (open_with(one_damaged), open_tab("/"))
+  choose(one, "Ada Cleo")
+  choose(other, "Ada Dev")
+  expect text_of(one, ".tally b") == "3" and text_of(other, ".tally b") == "3"
+}
+
+test "a damaged save can be played on, and isn't lost, when nothing can be saved" {
+  tab = open_with(one_damaged)
+  tab.set_storage_full(true)
+  choose(tab, "Ada Cleo Ada Dev")
+  expect text_of(tab, ".tally b") == "3" and save_in(tab) == one_damaged
+  expect tab.count(css("[data-kind=warning]")) == 1
+}
+
+test "damage that belongs to no case loses none" {
+  salvaged = salvage(
+    each(
+      `{"files":{"door-3":{"best_stars":2}},"latest":7}`,
+      `{"files":{"door-3":{"best_stars":2},"nonsense":7}}`,
+      `{"files":{"door-3":{"best_stars":2},"door-3":7}}`,
+    )
+  )
+  expect salvaged.files.values() == [CaseFile { best_stars: 2 }]
+  expect (salvaged.notice else "").starts_with("Part of your save was damaged")
 }

@@ -10,8 +10,7 @@ import ./rings { find_rings }
 
 with test_tabs
 
-// A test can't ask for an element's attributes, so these are the ones whose values an open case's
-// views work out. Add to them when a view works out another.
+// A page test can only ask for an attribute by name, so test/twins.py compares all the others.
 const attributes = [
   "class", "style", "title", "disabled", "aria-label", "aria-description", "aria-pressed",
   "aria-valuenow", "aria-valuetext", "data-tip", "data-pair", "d", "fill", "transform", "x1", "x2",

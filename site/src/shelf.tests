@@ -116,6 +116,28 @@ test "a saved game that has been tampered with proves nothing" {
   expect text_of(tab, ".verdict h2") == "It was Ivo, but you didn't prove it."
 }
 
+test "an old save is judged by today's rules, and keeps the stars that it recorded" {
+  // The first paid for a hint after its proof, and the second was called a guess.
+  (questions, last_moves, tally) = each(
+    (
+      "46 14 16 04 06 01 45 34 35 24 25 23",
+      `{"pin":[4,6,1,0]},{"pin":[4,5,3,2]},"take_hint",`,
+      "12 asked, par 19",
+    ),
+    ("02 03 04 12 13 16 24 35 45 46 56 06 14 25 34", "", "15 asked, par 19"),
+  )
+  asks = questions.words()
+    .list()
+    .map(pair => json.fill(`{"ask":{"low":?,"high":?}}`, pair[0] - '0', pair[1] - '0'))
+  moves = asks.join(",") + "," + last_moves + `{"accuse":4}`
+  tab = open_blank_tab()
+  tab.store(:local, slot, `{"files":{"bakery-1":{"moves":[` + moves + `],"best_stars":0}}}`)
+  tab.visit("/")
+  expect text_of(tab, ".earned small") == "from your answers | {tally}"
+  tab.click("The Bakery, case 1")
+  expect tab.is_visible("The Bakery, case 1, 0 stars")
+}
+
 test "the game can be played when nothing can be saved" {
   tab = open_tab("/")
   tab.set_storage_full(true)

@@ -5,7 +5,7 @@ A detective puzzle, in one page of HTML and SVG. People drifted in and out of a 
 1. **Ask.** Choose two people to learn whether they were ever there together.
 2. **Sketch.** Drag the time bars to fit the answers, or use the arrow keys, with Shift to stretch. The scissors cut one person's bar in two.
 3. **Trace rings.** A ring is a loop of four or more people who each met their two neighbors and nobody across it. They can't all have waited just once, so a ring clears everyone outside it.
-4. **Accuse** the one person who is in every ring, and watch the day replay.
+4. **Accuse** the one person whom your answers don't clear, and watch the day replay.
 
 There are three queues, of 7, 8 and 10 people. Games are saved in the browser, and an address such as `?case=door-3` always deals the same case.
 
@@ -13,22 +13,20 @@ It's written in Stet, whose pages are experimental. It has only been tried in Ch
 
     stet run --watch                  # serves it at http://127.0.0.1:8080
     stet prove --thorough
-    stet test --thorough --scripts    # some of the tests need Chromium
+    stet test --thorough --scripts    # needs Chromium, and Python 3.10 or later
     stet release                      # writes the site to site/dist
-
-## Open questions for the owner
-
-- **Should any airtight set of answers count as a proof?** Only whole rings do. Answers can rule out everyone else before the rings are complete, and that accusation is called a guess and earns nothing. With questions in random order, such a moment came in 6% of 300 cases at The Bakery, 16% at The Box Office and 51% at The Green Door. fitting.stet could judge these, but the verdict would have no rings to show.
-- **Should a case earn stars once its solution has been shown?** It does. A player can accuse anyone, read the rings, start over and ask just those questions. The stars in a save can be edited too. Counting only the first attempt would stop the first of these, and only a server could stop the second.
-- **Should every hint cost a question?** Even "You have your proof" does, though the page already shows that, so it can cost the par star.
 
 ## Choices where the brief is silent
 
-- **A proof is made of rings.** An accusation is proved when, for each other person, the collected answers hold a ring that leaves that person out. Every pair in such a ring has to have been asked, and the player needn't have traced it. Answers that rule someone out in a subtler way don't count, and every case can be proved by rings alone.
+- **Any airtight answers are a proof.** The collected answers *clear* a person when, with that person left out, no unbroken waits fit the rest. An accusation is proved exactly when they clear everyone else, and a lucky guess names the others whom they don't. Every case can be proved by rings alone, and the player needn't have traced them.
+- **A proved verdict shows rings, and tangles for those whom no whole ring clears.** A *tangle* is some collected answers that no unbroken waits fit, with none to spare. Each names all whom it clears beyond the rings, so two may name the same person, but each clears someone whom no other does. They aren't always the smallest or the fewest that would do.
+- **An open case goes by pinned rings alone,** in its stamps, suspects, hints and lineup. Nothing says that a tangle has cleared someone.
 - **There's one accusation.** The right name without a proof is a lucky guess, and earns nothing. A proof earns a star, keeping to par a second, and a sketch that fits every answer a third. A closed case can be started over, and keeps its best stars.
-- **A hint counts as a question.** Asking a question again is free, and so is seeing the hint again before the next question or ring.
+- **A case that's started over can still earn stars,** though its solution has been shown, since that's how a newcomer learns. A player who edits their save cheats only themselves.
+- **A hint counts as a question.** Asking a question again is free, and so is seeing the hint again before the next question or ring. So is "You have your proof", once the pinned rings leave one suspect.
 - **Tabs share each case.** A step in a tab that has missed another's saves is applied to the newest save. Such a tab can't start over a case that's open again, and its accusation isn't made if answers that it showed are gone.
-- **The list of cases** has eight for each queue, eight more whenever the last is closed, and any other case that has been worked on. If the save can't be read, the page starts afresh without a word, and keeps the old text under another key.
+- **The list of cases** has eight for each queue, eight more whenever the last is closed, and any other case that has been worked on. Its stars are those recorded at the accusation, while a saved case that's opened is judged by today's rules.
+- **Only a case that can't be read starts afresh,** without its moves, sketch or stars. If the save can't be split into cases at all, they all do. A notice says what was lost as soon as the page finds out, and stays until it's dismissed. It comes again at each visit until the player's next move or change to a sketch, which saves what's left, and keeps the old text under the key `who-left-the-queue.unread`.
 - **A stay doesn't include the minute at which it ends,** so bars that only touch didn't meet.
 
 ## What's proved
@@ -38,26 +36,28 @@ The proofs are about the rules, for calls that return. None of them says what a 
 - Two people met exactly when their stays share a minute (timeline.stet).
 - No unbroken waits fit a ring, whatever its length, and the search finds every ring in the answers (rings.stet). That it lists each just once, shortest first, is only tested.
 - In every case dealt, removing the culprit makes the meetings fit unbroken waits, no waits fit after removing anyone else, and asking everything gives a proof (mystery.stet). Rings of four can prove each case of the first two queues, and none at The Green Door (dealer.stet). The dealer makes up days at random, and each is checked before it's dealt. The proof is that whatever passes the check is fair. That the dealer finds one is only tested.
-- Every answer is true, is gained only by asking for it, and is never lost during an inquiry. An open case takes any valid question, ring or accusation, and a closed one takes no more moves. A new question or hint is counted once, and a hint is free only if no question or ring has come since the last (inquiry.stet).
+- Every answer is true, is gained only by asking for it, and is never lost during an inquiry. An open case takes any valid question, ring or accusation, and a closed one takes no more moves. A new question or hint is counted once, and a hint is free just when the pinned rings leave one suspect, or no question or ring has come since the last (inquiry.stet).
 - A game that's resumed from any list of moves, even a tampered one, has just the answers that were asked for before its first accusation, and that accusation stands. That it keeps its hints and pinned rings, and saving the moves and reading them back, are only tested.
-- An accusation is called proved exactly when rings in the collected answers clear everyone else, so no proof is overlooked. It's then right in every case that could have given those answers. It's called wrong just when it names an innocent. Shortening the list of rings for the verdict leaves the same people cleared.
+- An accusation is called proved exactly when the collected answers clear everyone else, and so whenever their rings do. It's then right in every case that could have given those answers. It's called wrong just when it names an innocent, and its list of others who aren't cleared is exact. Shortening the list of rings for the verdict leaves the same people cleared.
+- Each tangle is made of the answers that the search was given, fits no unbroken waits, has no answer to spare, and by itself clears those whom it names. Between them, the tangles clear each person they were sought for who can be cleared, and none could be dropped (tangles.stet). That the verdict gives the search the player's answers, and the people whom the rings leave, is only tested.
 - Only real rings are pinned, and they never clear the culprit. The suspects are just those who are in every pinned ring.
 - There are no stars without a proof. With one, the second is earned just when questions and hints come to no more than par, and the third just when the sketch fits every answer (score.stet). Keeping a case's best stars is only tested.
 - The sketch's list of clashes has every answer that it gets wrong, and no others. A drag, a cut or a mend leaves everyone else's bars alone, except that a new cut mends the one before (sketch.stet).
 - In every case dealt, and whatever was asked, one cut and some drags in steps of 15 minutes make the sketch fit (proofs/third_star.stet). Turning the pointer and the keys into those drags is only tested.
-- When the solver says that no unbroken waits can fit some answers, none can (fitting.stet). That it says so *whenever* none can is only tested.
+- The solver says that no unbroken waits can fit some answers exactly when none can (fitting.stet).
 - An inquiry gives out its hidden day only once it's closed. Until then, two cases that have given the same answers allow the same moves, and have the same rings, suspects and hint count (inquiry.stet). The compiler keeps the views from going round that: the day is a private field, and by package.stet only game.stet may deal a case or play a move. That game.stet doesn't pass the day on is only tested.
 
 ## What's only tested
 
 - All 29,997 links deal a case, and their people and days match recorded fingerprints. That runs as native code, and six of them are compared with what the page deals.
 - The ring search is compared with trying every order of six people, and every group out of ten, with rings of each size from four to ten. Dealt cases are checked again by the solver, which knows nothing of rings.
-- The solver is compared with trying every wait, for all ways to answer or leave out five people's pairs, and for a thousand among six. On partly asked cases of full size, it and the page's advice are compared with a second model.
-- Two cases with the same people and different culprits are played side by side, at the smallest queue and the largest. While they give the same answers, their words match after every step, and their elements' classes, styles, labels and positions at four points (secrecy.tests). It compares a fixed list of attributes, so a leak through a new one would pass.
+- The solver is compared with trying every wait, for all ways to answer or leave out five people's pairs, and for a thousand among six. On partly asked cases of full size, it, the verdict, the tangles and the page's advice are compared with a second model.
+- Two cases with the same people and different culprits are played side by side, at the smallest queue and the largest. While they give the same answers, their words match after every step, and their elements' classes, styles, labels and positions at four points (secrecy.tests). A script plays them on the built site too, and compares the whole document, with every attribute, after each step (test/twins.py). A leak that shows only in other cases, or in a state that these steps don't reach, such as the middle of a drag, would pass.
 - Following the hints proves each of the first twelve cases of each queue, and in most of them asks no more questions than par, not counting the hints themselves.
 - In the replay, two people stand together just if they said that they met.
 - A step in a tab that missed another's saves is compared with the same step in one that heard them (shelf.tests), and the page's advice with the state of the game (advice.tests).
-- Everything on the page: asking, dragging, tracing, accusing, the stars, saving, two tabs at once, a tampered save, and a phone's width.
+- A damaged save loses just the cases that can't be read, and the notice names those (salvage.tests).
+- Everything on the page: asking, dragging, tracing, accusing, the tangles' pictures, the stars, saving, two tabs at once, a tampered save, and a phone's width.
 
 The case is dealt in the browser, so nothing stops a player who digs for the answer with developer tools, or who edits the stars in their save.
 
@@ -67,12 +67,12 @@ It's all in site/src. Saved games and links hold only a case's name and the move
 
 | Part | Files |
 |-|-|
-| Rules, with no vars or views | timeline, answers, rings, mystery, inquiry, score, sketch, trail, fitting |
-| Longer proofs | proofs/walks (part of rings), proofs/arrivals (fitting), proofs/third_star (dealer) |
+| Rules, with no vars or views | timeline, answers, rings, mystery, inquiry, score, sketch, trail, fitting, tangles |
+| Longer proofs | proofs/walks (part of rings), proofs/arrivals and proofs/departures (fitting), proofs/third_star (dealer) |
 | Cases, hints and the replay's story | cases, dealer, cast, inspector, story |
-| State | shelf (what's saved), game (the open case), desk and dragging (what's half done) |
+| State | shelf and salvage (what's saved), game (the open case), desk and dragging (what's half done) |
 | An open case | board, web, interview, tracing, sketchpad, evidence, lineup |
-| A closed case | ending, verdict, replay, street |
+| A closed case | ending, verdict, grounds, replay, street |
 | Shared views | app, masthead, casebook, help, chart, portrait, scenery |
 
 It uses Stet's look, icons, dialog, toasts and tooltips. These parts were left:

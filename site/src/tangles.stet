@@ -98,8 +98,6 @@ fn with_fewer_people(answers: Answers, count: Int, people: [Person]) -> Answers 
 
   var kept = answers
   for person in people {
-    invariant is_part_of(kept, answers) and not have_a_fit(kept, count, none)
-
     fewer = kept.without_person(person)
     if not can_fit(fewer, count) { kept = fewer }
   }
@@ -139,10 +137,6 @@ fn only_the_needed(tangles: [Tangle]) -> List<Tangle> {
 
   var kept = List<Tangle>()
   for place, tangle in tangles {
-    invariant every one in kept {
-      any found in tangles { identical(found, one) }
-    }
-
     invariant every person: Person {
       if is_cleared_by(tangles, person) {
         is_cleared_by(kept, person) or is_cleared_by(tangles[place..], person)

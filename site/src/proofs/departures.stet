@@ -145,12 +145,10 @@ proof fn arrival_is_possible(
   sharing(arrived, expecting, count)
   adding(arrived, next, count)
   sharing(apart[next], waiting, count)
-  members(apart[next] & waiting, count)
   prove every person in 0..count {
     if expects(person, arrived, everyone, answers, count) { is_in(expecting, person) }
   } by {
     sharing(met[person], to_come, count)
-    members(met[person] & to_come, count)
   }
 
   prove every waits: List<Stay> {

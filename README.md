@@ -16,17 +16,30 @@ It's written in Stet, whose pages are experimental. It has only been tried in Ch
     stet test --thorough --scripts    # needs Chromium, and Python 3.10 or later
     stet release                      # writes the site to site/dist
 
+## Cold cases
+
+Each queue also has 40 *cold cases*, with days of their own, at addresses such as `?case=cold-door-1`. One opens with true answers on file for all but 6, 7 or 8 pairs, and you get three questions. Choosing two people only offers a missing question, and another press spends it. Hearing a known answer is free. The second star is for a proof without hints, in place of par.
+
+Reasoning is always enough. A *filling* supplies every missing answer so that rings clear all but one person, without whom the meetings fit unbroken waits. A *sure way* chooses each question from the answers so far, and ends with rings clearing all but one person, in every filling that agrees with those answers. A *sure question* begins a sure way within the questions left. In every cold case:
+
+- There's a sure way in three questions, and none in two.
+- The fillings have at least two different culprits.
+- At most a fifth of the sets of three missing questions would prove the real case, by rings or tangles.
+
+A hint spends no question. It gives the first of these that applies: "You have your proof", a ring to pin, "No questions left", a sure question, or a missing question with the warning that none is sure. All but the first and third forfeit the second star. The verdict of a lucky or wrong accusation shows a sure way from the file, as it really would have gone. Starting over restores the file and the three questions.
+
 ## Choices where the brief is silent
 
 - **Any airtight answers are a proof.** The collected answers *clear* a person when, with that person left out, no unbroken waits fit the rest. An accusation is proved exactly when they clear everyone else, and a lucky guess names the others whom they don't. Every case can be proved by rings alone, and the player needn't have traced them.
 - **A proved verdict shows rings, and tangles for those whom no whole ring clears.** A *tangle* is some collected answers that no unbroken waits fit, with none to spare. Each names all whom it clears beyond the rings, so two may name the same person, but each clears someone whom no other does. They aren't always the smallest or the fewest that would do.
 - **An open case goes by pinned rings alone,** in its stamps, suspects, hints and lineup. Nothing says that a tangle has cleared someone.
-- **There's one accusation.** The right name without a proof is a lucky guess, and earns nothing. A proof earns a star, keeping to par a second, and a sketch that fits every answer a third. A closed case can be started over, and keeps its best stars.
+- **There's one accusation.** The right name without a proof is a lucky guess, and earns nothing. A proof earns a star, keeping to par (or in a cold case, taking no hint) a second, and a sketch that fits every answer a third. A closed case can be started over, and keeps its best stars.
 - **A case that's started over can still earn stars,** though its solution has been shown, since that's how a newcomer learns. A player who edits their save cheats only themselves.
-- **A hint counts as a question.** Asking a question again is free, and so is seeing the hint again before the next question or ring. So is "You have your proof", once the pinned rings leave one suspect.
+- **In an ordinary case, a hint counts as a question.** Asking a question again is free, and so is seeing the hint again before the next question or ring. So is "You have your proof", once the pinned rings leave one suspect.
 - **Tabs share each case.** A step in a tab that has missed another's saves is applied to the newest save. Such a tab can't start over a case that's open again, and its accusation isn't made if answers that it showed are gone.
-- **The list of cases** has eight for each queue, eight more whenever the last is closed, and any other case that has been worked on. Its stars are those recorded at the accusation, while a saved case that's opened is judged by today's rules.
+- **The list of cases** has eight for each queue, eight more whenever the last is closed, and any other case that has been worked on. Cold cases are listed apart in the same way, up to 40. Its stars are those recorded at the accusation, while a saved case that's opened is judged by today's rules.
 - **Only a case that can't be read starts afresh,** without its moves, sketch or stars. If the save can't be split into cases at all, they all do. A notice says what was lost as soon as the page finds out, and stays until it's dismissed. It comes again at each visit until the player's next move or change to a sketch, which saves what's left, and keeps the old text under the key `who-left-the-queue.unread`.
+- **An address that names no case** opens the case that was last worked on, or else the first, and says that there's no such case. An empty `?case=` counts as having no case in it, and says nothing.
 - **A stay doesn't include the minute at which it ends,** so bars that only touch didn't meet.
 
 ## What's proved

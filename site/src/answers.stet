@@ -28,6 +28,24 @@ pub fn Answers.without_pair(self, pair: Pair) -> Answers {
   Answers { known: @known.filter((other, _) => other != pair) }
 }
 
+pub fn Answers.with_answer(self, pair: Pair, met: Bool) -> Answers {
+  var more = self
+  more.known[pair] = met
+  more
+}
+
+// The pairs of `count` people that have no answer, in alphabetical order.
+pub fn Answers.missing(self, count: Int) -> List<Pair> {
+  var pairs = List<Pair>()
+  for low in 0..count {
+    for high in low + 1..count {
+      if not @known.has(Pair { low, high }) { pairs.push(Pair { low, high }) }
+    }
+  }
+
+  pairs
+}
+
 // Every answer is about two different people out of the first `count`.
 pub spec fn are_among(answers: Answers, count: Int) -> Bool {
   every pair, _ in answers.known { 0 <= pair.low < pair.high < count }

@@ -106,3 +106,22 @@ pub fn model_clears(answers: Answers, count: Int, person: Int) -> Bool {
     count,
   )
 }
+
+// Reads pairs such as "Cleo-Gus Edie-Hana", of the people in bakery-1.
+pub fn first_pairs(text: Str) -> List<Pair> {
+  names = ["Cleo", "Edie", "Gus", "Hana", "Ivo", "Kofi", "Lola"]
+  text.words().list().map(word => {
+    people = word.split('-').list().map(name => names.find(name) else panic("nobody is {name}"))
+    Pair(people[0], people[1])
+  })
+}
+
+// With the day of bakery-1, a file that lacks these makes a good cold case.
+pub const good_gaps = first_pairs("Cleo-Gus Cleo-Ivo Cleo-Lola Edie-Hana Edie-Kofi Hana-Lola")
+
+// One that lacks these can be proved in three questions, but only by luck.
+pub const unsure_gaps = first_pairs("Edie-Kofi Gus-Hana Gus-Ivo Gus-Lola Hana-Kofi Ivo-Kofi")
+
+pub fn all_but(truth: Answers, gaps: [Pair]) -> Answers {
+  Answers { known: truth.known.filter((pair, _) => not gaps.has(pair)) }
+}

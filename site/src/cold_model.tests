@@ -1,5 +1,5 @@
-// A slow model of what makes a good cold case, written from its definitions. It uses the ring search
-// and the solver, which are proved exact, and nothing from sure_ways.stet.
+// A slow model of what makes a good cold case, written from its definitions. It uses the ring
+// search and the solver, which are proved exact, and nothing from sure_ways.stet.
 import ./answers { Answers, Pair }
 import ./fitting { can_fit }
 import ./helpers { all_but, groups, pairs_among }

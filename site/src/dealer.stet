@@ -2,6 +2,7 @@
 // an unfair one.
 import random { Rng }
 import ./cases { CaseId, Queue }
+import ./cold_files { recipe_for }
 import ./mystery { Mystery }
 import ./rings { Ring, are_same_people, is_ring, shortest_ring, singles_out }
 import ./timeline { Comeback, Stay, Timeline, day_length }
@@ -18,10 +19,14 @@ pub fn deal(id: CaseId) -> Mystery {
   claim result.size() == id.queue.people
   claim can_be_proved_by_fours(result) == (id.queue != :door)
 
-  var rng = random.new(id.seed())
+  deal_from(recipe_for(id)?.seed else id.seed(), id.queue)
+}
+
+fn deal_from(seed: Int, queue: Queue) -> Mystery {
+  var rng = random.new(seed)
   loop {
-    mystery = Mystery.of(propose_day(edit rng, id.queue.people)) else continue
-    if is_lively(mystery) and is_hard_enough(mystery, id.queue) { return mystery }
+    mystery = Mystery.of(propose_day(edit rng, queue.people)) else continue
+    if is_lively(mystery) and is_hard_enough(mystery, queue) { return mystery }
   }
 }
 

@@ -1,9 +1,12 @@
 import codec
+import json
 import sha256
 import test_tabs { BrowserTab, open_tab }
 import ./cast { cast_for }
+import ./cold_files { Recipe }
+import ./cold_model { is_good_cold_case }
 import ./fitting { can_fit }
-import ./helpers { arrangements }
+import ./helpers { arrangements, cold_cases }
 import ./playing { accuse, ask_among, text_of }
 import ./sketch { clashes }
 
@@ -111,3 +114,47 @@ test "with every question asked, the keys alone win the sketch's star" with test
   accuse(tab, names[mystery.culprit])
   expect text_of(tab, ".earned b") == "Prove it | …and sketch it"
 }
+
+fn recipe_of(id: CaseId) -> Recipe { recipe_for(id) else panic("it's a cold case") }
+
+test "every cold case lacks its queue's number of answers, and is a good one by the model" {
+  set_time_limit(5m)
+  id = each(cold_cases)
+  (mystery, gaps) = (deal(id), recipe_of(id).gaps)
+  expect Set.of(gaps).size == [6, 7, 8][Int(id.queue)]
+  expect gaps.all(pair => mystery.truth.known.has(pair)) and is_good_cold_case(mystery, gaps)
+}
+
+test "every cold case has a day of its own" {
+  last_ordinary = CaseId { queue: :door, number: 9999 }
+  expect cold_cases.all(id => recipe_of(id).seed > last_ordinary.seed())
+  expect Set.of(cold_cases.map(id => deal(id).day.stays)).size == 120
+}
+
+// As with the fingerprints above, a change would spoil saved games and shared links.
+test "every cold link has the same people, day and file as it always has" {
+  cases = cold_cases.map(id => "{describe(id)} {json.encode(recipe_of(id).gaps)}")
+  expect codec.hex(sha256.sha256(cases.join("\n")))
+    == "8a88a94c81147c5b0c4480866db6d6503bef2b20d3bd66dc45e9c56bdfac53c1"
+}
+
+// The line of cold_files.txt for a cold case. Every pair is as likely to be drawn as any other, so
+// that the search itself doesn't make the gaps point at the culprit.
+fn find_cold_case(id: CaseId) -> Text {
+  // These are beyond the seed of any ordinary case.
+  var seed = 1_000_000 + id.seed() * 1000
+  loop {
+    mystery = deal_from(seed, id.queue)
+    var rng = random.stream(seed, 1)
+    for _ in 0..200 {
+      gaps = rng.sample(mystery.truth.known.keys(), id.queue.gaps)
+      if is_good_cold_case(mystery, gaps) {
+        return "{id.slug()} {seed} {gaps.map(pair => "{pair.low}{pair.high}").sorted().join(" ")}"
+      }
+    }
+
+    seed += 1
+  }
+}
+
+expect find_cold_case(cold_cases[0]) == "cold-bakery-1 1015000 03 14 15 26 35 36"

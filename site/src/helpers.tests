@@ -1,5 +1,6 @@
 import random
 import ./answers { Answers, Pair }
+import ./cases { CaseId, Queue }
 import ./timeline { Comeback, Stay, Timeline }
 
 // Reads answers such as "0+1 0-2", which says that 0 met 1 and never met 2.
@@ -125,3 +126,7 @@ pub const unsure_gaps = first_pairs("Edie-Kofi Gus-Hana Gus-Ivo Gus-Lola Hana-Ko
 pub fn all_but(truth: Answers, gaps: [Pair]) -> Answers {
   Answers { known: truth.known.filter((pair, _) => not gaps.has(pair)) }
 }
+
+pub const cold_cases = Queue.all.flat_map(
+  queue => List.filled_by(40, i => CaseId { queue, number: i + 1, is_cold: true })
+)

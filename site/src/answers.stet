@@ -51,6 +51,10 @@ pub spec fn are_among(answers: Answers, count: Int) -> Bool {
   every pair, _ in answers.known { 0 <= pair.low < pair.high < count }
 }
 
+pub spec fn is_part_of(part: Answers, whole: Answers) -> Bool {
+  every pair, met in part.known { whole.known.get(pair) == met }
+}
+
 // Everybody has been asked about everybody.
 pub spec fn are_complete(answers: Answers, count: Int) -> Bool {
   every high in 0..count {

@@ -1,6 +1,6 @@
 // One player's work on a case: the questions asked, the rings pinned up, and the accusation.
 import json { Json }
-import ./answers { Answers, Pair, are_truthful, clear_all_but, is_cleared, waits_fit }
+import ./answers { Answers, Pair, are_truthful, clear_all_but, is_cleared, is_part_of, waits_fit }
 import ./fitting { can_fit }
 import ./mystery { Mystery, culprit_is_in_every_ring }
 import ./rings {
@@ -23,9 +23,13 @@ pub data Accusation {
   uncleared: List<Person>,
 }
 
+pub const cold_questions = 3
+
 pub type Inquiry {
   // This is private, so that nothing can show it before `solution` gives it out.
   mystery: Mystery,
+  // The answers that a cold case opens with. This is none in an ordinary case.
+  pub readonly on_file: Answers? = none,
   pub readonly answers: Answers = Answers {},
   pub readonly pinned: List<Ring> = [],
   pub readonly hints: Int = 0,
@@ -34,6 +38,10 @@ pub type Inquiry {
   pub readonly accusation: Accusation? = none,
 }
   claim are_truthful(@answers, @mystery.day)
+  // A cold case has its whole file, and never more than three answers beyond it.
+  claim if @on_file is some(file) {
+    is_part_of(file, @answers) and file.size() <= @answers.size() <= file.size() + 3
+  }
   claim every ring in @pinned { is_ring(@answers, ring) }
   claim if @accusation is some(made) { is_just(made, @answers, @mystery) }
 
@@ -54,20 +62,32 @@ spec fn is_just(made: Accusation, answers: Answers, mystery: Mystery) -> Bool {
     and (made.verdict == :wrong) == (made.person != mystery.culprit)
 }
 
-pub fn Inquiry.new(take mystery: Mystery) -> Inquiry {
-  claim result.answers.size() == 0
+// `gaps` is given for a cold case, whose file has the answer for every other pair.
+pub fn Inquiry.new(take mystery: Mystery, gaps: List<Pair>? = none) -> Inquiry {
+  claim has_file(result, gaps) and identical(result.answers, result.on_file else Answers {})
+  claim result.pinned.is_empty() and result.hints == 0
 
-  Inquiry { mystery }
+  missing = gaps else return Inquiry { mystery }
+  file = Answers { known: mystery.truth.known.filter((pair, _) => not missing.has(pair)) }
+  Inquiry { mystery, on_file: file, answers: file }
+}
+
+spec fn has_file(inquiry: Inquiry, gaps: List<Pair>?) -> Bool {
+  missing = gaps else return inquiry.on_file is none
+  inquiry.on_file is some(file) and every pair: Pair {
+    file.known.has(pair) == (0 <= pair.low < pair.high < inquiry.size() and not missing.has(pair))
+  }
 }
 
 // This is how the page gets its inquiry, from moves that may have been tampered with.
-pub fn Inquiry.resume(take mystery: Mystery, moves: [Move]) -> Inquiry {
-  claim identical(result.mystery, old mystery)
+pub fn Inquiry.resume(take mystery: Mystery, moves: [Move], gaps: List<Pair>? = none) -> Inquiry {
+  claim identical(result.mystery, old mystery) and has_file(result, gaps)
   claim follows_from(result, moves)
 
-  var inquiry = Inquiry(mystery)
+  var inquiry = Inquiry(mystery, gaps: gaps)
   for at, move in moves {
     invariant identical(inquiry.mystery, old mystery) and follows_from(inquiry, moves[..at])
+    invariant has_file(inquiry, gaps)
 
     _ = inquiry.play(move)
   }
@@ -75,13 +95,17 @@ pub fn Inquiry.resume(take mystery: Mystery, moves: [Move]) -> Inquiry {
   inquiry
 }
 
-// The answers are just those that were asked for while the case was open, each pinned ring was
-// pinned by then, and the first accusation is the one that stands.
+// The answers are just those on file and those that were asked for while the case was open, unless
+// the questions ran out. Each pinned ring was pinned by then, and the first accusation stands.
 spec fn follows_from(inquiry: Inquiry, moves: [Move]) -> Bool {
   count = inquiry.size()
   has_what_was_asked = every pair: Pair {
-    inquiry.answers.known.has(pair)
-      == (0 <= pair.low < pair.high < count and comes_in_time(:ask(pair), moves, count))
+    was_asked = 0 <= pair.low < pair.high < count and comes_in_time(:ask(pair), moves, count)
+    if inquiry.answers.known.has(pair) {
+      was_asked or (inquiry.on_file is some(file) and file.known.has(pair))
+    } else {
+      not was_asked or inquiry.questions_left() == 0
+    }
   }
 
   has_what_was_asked
@@ -104,15 +128,16 @@ spec fn is_open_after(moves: [Move], count: Int) -> Bool {
 pub fn Inquiry.play(edit self, move: Move) -> Bool {
   claim if not result { identical(self, old self) }
   claim if old @accusation is not none { not result }
-  claim identical(@mystery, old @mystery)
+  claim identical(@mystery, old @mystery) and identical(@on_file, old @on_file)
 
   // An answer is only ever gained by asking for it, and is never lost.
   claim every pair, _ in @answers.known { (old @answers).known.has(pair) or move == :ask(pair) }
   claim every pair, met in (old @answers).known { @answers.known.get(pair) == met }
 
-  // While the case is open, anyone can be asked about anyone else, and anyone can be accused.
+  // While the case is open, anyone can be asked about anyone else, until a cold case's questions
+  // run out, and anyone can be accused.
   claim if old @accusation is none and move is :ask(pair) and 0 <= pair.low < pair.high < @size() {
-    @answers.known.has(pair)
+    @answers.known.has(pair) or old @questions_left() == 0
   }
 
   claim if old @accusation is none and move is :accuse(person) and @mystery.day.has(person) {
@@ -148,7 +173,7 @@ pub fn Inquiry.play(edit self, move: Move) -> Bool {
   match move {
     :ask(pair) => {
       is_valid = 0 <= pair.low < pair.high < @size()
-      if not is_valid or @answers.known.has(pair) { return false }
+      if not is_valid or @answers.known.has(pair) or @questions_left() == 0 { return false }
       @answers.known[pair] = @mystery.day.met(pair.low, pair.high)
     }
     :pin(ring) => {
@@ -224,6 +249,7 @@ spec fn look_alike(one: Inquiry, other: Inquiry) -> Bool {
   one.accusation is none
     and one.size() == other.size()
     and other.accusation is none
+    and identical(one.on_file, other.on_file)
     and identical(one.answers, other.answers)
     and (one.pinned, one.hints, one.has_hint) == (other.pinned, other.hints, other.has_hint)
 }
@@ -251,7 +277,18 @@ pub fn only_answers_tell_cases_apart(
 
 pub fn Inquiry.size(self) -> Int { @mystery.size() }
 
-// A hint costs as much as a question.
+// This is none in an ordinary case, which has no limit.
+pub fn Inquiry.questions_left(self) -> Int? {
+  claim match @on_file {
+    some(file) => result == file.size() + 3 - @answers.size()
+    none => result is none
+  }
+
+  file = try @on_file
+  cold_questions - (@answers.size() - file.size())
+}
+
+// In an ordinary case, a hint costs as much as a question.
 pub fn Inquiry.cost(self) -> Int { @answers.size() + @hints }
 
 pub fn Inquiry.has_pinned(self, people: [Person]) -> Bool {

@@ -1,7 +1,7 @@
 import random
-import ./cases { CaseId }
+import ./cases { CaseId, first_case }
 import ./dealer { deal }
-import ./helpers { model_clears, pairs_among, two_chains }
+import ./helpers { good_gaps, model_clears, pairs_among, two_chains }
 
 const upper_ring: Ring = [0, 1, 2, 3]
 const lower_ring: Ring = [0, 4, 5, 6]
@@ -108,4 +108,29 @@ test "saved moves that come after the accusation can't turn a guess into a proof
 test "any saved moves can be resumed" (moves: List<Move>) {
   inquiry = Inquiry.resume(Mystery.of(two_chains) else panic("it's fair"), moves)
   expect inquiry.cost() <= moves.size
+}
+
+fn cold_after(moves: [Move]) -> Inquiry { Inquiry.resume(deal(first_case), moves, gaps: good_gaps) }
+
+test "a cold case opens with its file collected, nothing pinned and three questions" {
+  var inquiry = cold_after([])
+  expect inquiry.answers.size() == 15 and inquiry.answers.missing(7) == good_gaps
+  expect inquiry.suspects().size == 7 and inquiry.questions_left() == 3
+  expect not inquiry.play(:ask(Pair(0, 1))) and inquiry.questions_left() == 3
+  for ring in find_rings(inquiry.answers, 7) { expect inquiry.play(:pin(ring)) }
+  expect inquiry.suspects() == [2, 4]
+}
+
+type Place = Int where 0 <= it < 6
+
+test "of any saved questions, a cold case answers just the first three that were missing" (
+  places: List<Place>,
+) {
+  asked = places.map(place => good_gaps[place])
+  var inquiry = cold_after(asked.flat_map(pair => [Move.ask(Pair(0, 1)), :take_hint, :ask(pair)]))
+  var answered = Set.of(asked).keys()
+  answered.truncate(3)
+  expect inquiry.answers.missing(7) == good_gaps.filter(pair => not answered.has(pair))
+  expect inquiry.questions_left() == 3 - answered.size
+  expect inquiry.play(:accuse(4))
 }

@@ -1,15 +1,11 @@
 // A tangle is some answers that no unbroken waits fit, and from which none can be spared. Like a
 // ring, it clears everyone who's outside it.
-import ./answers { Answers, Pair, are_among, have_a_fit, is_cleared, waits_fit }
+import ./answers { Answers, Pair, are_among, have_a_fit, is_cleared, is_part_of, waits_fit }
 import ./fitting { can_fit }
 import ./timeline { Person, Stay }
 
 // `cleared` is who's outside it, of the people whom it was found for.
 pub data Tangle { answers: Answers, cleared: List<Person> }
-
-spec fn is_part_of(part: Answers, whole: Answers) -> Bool {
-  every pair, met in part.known { whole.known.get(pair) == met }
-}
 
 // Some unbroken waits fit every answer but this one.
 spec fn is_needed(needed: Pair, answers: Answers, count: Int) -> Bool {

@@ -54,7 +54,8 @@ pub helper desk(case: game) {
   // answers from another tab.
   pub fn take_hint() {
     _ = case.play(:take_hint)
-    advice = hint(case.inquiry.answers, case.inquiry.suspects(), case.cast.size)
+    left = case.inquiry.questions_left()
+    advice = hint(case.inquiry.answers, case.inquiry.suspects(), case.cast.size, questions_left: left)
       else panic("asking everything gives a proof")
     @activity = :hinted(advice)
   }

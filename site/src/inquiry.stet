@@ -2,6 +2,7 @@
 import json { Json }
 import ./answers { Answers, Pair, are_truthful, clear_all_but, is_cleared, is_part_of, waits_fit }
 import ./fitting { can_fit }
+import ./inspector { telling_ring }
 import ./mystery { Mystery, culprit_is_in_every_ring }
 import ./rings {
   Ring, find_rings, hold_a_proof, is_ring, misses_no_ring, rings_are_enough, suspects,
@@ -162,9 +163,9 @@ pub fn Inquiry.play(edit self, move: Move) -> Bool {
   claim if move is :ask(pair) and (old @answers).known.has(pair) { not result }
 
   // The page shows a hint either way, so it's refused, and free, only while the last one is still
-  // up, or once the pinned rings leave one suspect and it has nothing to tell.
+  // up, or when it has nothing to tell.
   claim if old @accusation is none and move == :take_hint {
-    result == (not old @has_hint and suspects(@pinned, @size()).size != 1)
+    result == (not old @has_hint and not has_nothing_to_hint(old self))
   }
 
   claim if result { @has_hint == (move == :take_hint) }
@@ -181,7 +182,7 @@ pub fn Inquiry.play(edit self, move: Move) -> Bool {
       @pinned.push(ring)
     }
     :take_hint => {
-      if @has_hint or @suspects().size == 1 { return false }
+      if @has_hint or @is_hint_free() { return false }
       @hints += 1
     }
     :accuse(person) => {
@@ -192,6 +193,25 @@ pub fn Inquiry.play(edit self, move: Move) -> Bool {
 
   @has_hint = move == :take_hint
   true
+}
+
+// The pinned rings leave one suspect, or no question is left and no ring would clear a suspect.
+spec fn has_nothing_to_hint(inquiry: Inquiry) -> Bool {
+  left = suspects(inquiry.pinned, inquiry.size())
+  left.size == 1
+    or (inquiry.questions_left() == 0 and every ring: Ring {
+      if is_ring(inquiry.answers, ring) {
+        every person in left { ring.has(person) }
+      }
+    })
+}
+
+// All that a hint would say is "You have your proof" or "No questions left".
+pub fn Inquiry.is_hint_free(self) -> Bool {
+  claim result == has_nothing_to_hint(self)
+
+  left = @suspects()
+  left.size == 1 or (@questions_left() == 0 and telling_ring(@answers, left, @size()) is none)
 }
 
 // Whether it's proved is decided from the answers alone. The hidden day only tells luck from error.

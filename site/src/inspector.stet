@@ -1,19 +1,36 @@
 // Suggests what to do next. It's given only what the player knows, so it can't peek at the day.
 import ./answers { Answers, Pair }
 import ./rings { Ring, count_cleared, find_rings, most_telling, shortest_ring }
+import ./sure_ways { sure_question }
 import ./timeline { Person }
 import ./trail { crossings, links }
 
-pub type Hint = accuse(Person) | trace(Ring) | ask(Pair)
+pub type Hint =
+  | accuse(Person)
+  | trace(Ring)
+  | ask(Pair)
+  // A cold case has these three in place of `ask`.
+  | sure(Pair)
+  | unsure(Pair)
+  | out_of_questions
 
 // Longer rings are too unlikely to be worth planning for.
 const longest_hunch = 5
 
-// This is none only if there's nothing left to ask, which can't be in a fair case.
-pub fn hint(answers: Answers, suspects: [Person], count: Int) -> Hint? {
+// This is none only if there's nothing left to ask, which can't be in a fair case. Only a cold case
+// has `questions_left`.
+pub fn hint(
+  answers: Answers,
+  suspects: [Person],
+  count: Int,
+  questions_left: Int? = none,
+) -> Hint? {
   if suspects is [only] { return :accuse(only) }
   if telling_ring(answers, suspects, count) is some(ring) { return :trace(ring) }
-  :ask(try best_question(answers, suspects, count))
+  left = questions_left else return :ask(try best_question(answers, suspects, count))
+  if left == 0 { return :out_of_questions }
+  if sure_question(answers, count, left) is some(pair) { return :sure(pair) }
+  :unsure(try best_question(answers, suspects, count))
 }
 
 // The ring in the answers that would clear the most suspects, if one would clear any.

@@ -39,6 +39,15 @@ view HintText(case: game, work: desk, hint: Hint) {
       <p><b>"Try this question."</b> " It's the likeliest to lead to a new ring."</p>
       <AskButton case={case} work={work} pair={pair}/>
     }
+    :sure(pair) => {
+      <p><b>"This is a sure question."</b> " Whatever the answer, a proof stays in reach."</p>
+      <AskButton case={case} work={work} pair={pair}/>
+    }
+    :unsure(pair) => {
+      <p><b>"No question is sure now."</b> " This one is worth a try."</p>
+      <AskButton case={case} work={work} pair={pair}/>
+    }
+    :out_of_questions => <p><b>"No questions left."</b> " You can still pin, sketch and accuse."</p>
     :trace(ring) => <RingToPin case={case} work={work} ring={ring}/>
     :accuse(person) => <p><b>"You have your proof."</b> " Accuse {case.cast[person].title}."</p>
   }

@@ -3,13 +3,21 @@ import ./answers { are_truthful }
 import ./inquiry { Inquiry }
 import ./timeline { Timeline }
 
-pub data Score { is_proved: Bool = false, made_par: Bool = false, sketch_fits: Bool = false }
+// A thrifty proof keeps to par, or in a cold case takes no hints.
+pub data Score { is_proved: Bool = false, is_thrifty: Bool = false, sketch_fits: Bool = false }
 
 // Without a proof there are no stars, or guessing at once would earn two.
 pub fn score_of(inquiry: Inquiry, sketch: Timeline, par: Int) -> Score {
   claim (result.stars() > 0) == (inquiry.accusation?.verdict == :proved)
   claim result.is_proved == (inquiry.accusation?.verdict == :proved)
-  claim result.made_par == (result.is_proved and inquiry.answers.size() + inquiry.hints <= par)
+  claim result.is_thrifty
+    == (result.is_proved
+      and if inquiry.on_file is none {
+        inquiry.answers.size() + inquiry.hints <= par
+      } else {
+        inquiry.hints == 0
+      })
+
   claim result.sketch_fits
     == (result.is_proved and every pair, met in inquiry.answers.known {
       pair.high < sketch.size() and sketch.met(pair.low, pair.high) == met
@@ -18,13 +26,13 @@ pub fn score_of(inquiry: Inquiry, sketch: Timeline, par: Int) -> Score {
   if inquiry.accusation?.verdict != :proved { return Score {} }
   Score {
     is_proved: true,
-    made_par: inquiry.cost() <= par,
+    is_thrifty: if inquiry.on_file is none { inquiry.cost() <= par } else { inquiry.hints == 0 },
     sketch_fits: are_truthful(inquiry.answers, sketch),
   }
 }
 
 pub fn Score.stars(self) -> Int {
-  claim result == Int(@is_proved) + Int(@made_par) + Int(@sketch_fits)
+  claim result == Int(@is_proved) + Int(@is_thrifty) + Int(@sketch_fits)
 
-  [@is_proved, @made_par, @sketch_fits].count(is_earned => is_earned)
+  [@is_proved, @is_thrifty, @sketch_fits].count(is_earned => is_earned)
 }

@@ -13,7 +13,7 @@ test "par counts questions and hints, and the sketch has to fit every answer" {
   expect score_of(closed_after(twelve + [:take_hint]), two_chains, 12)
     == Score { is_proved: true, sketch_fits: true }
   expect score_of(closed_after(twelve), first_sketch(7), 12)
-    == Score { is_proved: true, made_par: true }
+    == Score { is_proved: true, is_thrifty: true }
 }
 
 expect score_of(closed_after([]), two_chains, 12).stars() == 0

@@ -67,7 +67,7 @@ view Stars(case: game) {
 
   <ul class="stars">
     <Star is_earned={case.score.is_proved} label="Prove it">"from your answers"</Star>
-    <Star is_earned={case.score.made_par} label="…within par">
+    <Star is_earned={case.score.is_thrifty} label="…within par">
       "{case.inquiry.cost()} {case.cost_label}, par {case.queue.par}"
     </Star>
     <Star is_earned={case.score.sketch_fits} label="…and sketch it">

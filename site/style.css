@@ -12,6 +12,7 @@
   --gold: #f4bb45;
   --met: #1d7a6e;
   --apart: #a9705f;
+  --missing: #6236b8;
   --clash: #c92f2f;
   --font-heading: "Iowan Old Style", "Palatino Linotype", Palatino, Georgia, serif;
   --font-size: 0.9375rem;
@@ -72,6 +73,7 @@ dialog footer { display: flex; justify-content: end; gap: 0.5rem; margin-top: 1r
 
 .tools { display: flex; flex-wrap: wrap; align-items: center; gap: 0.5rem }
 
+.hint-price { color: var(--faint); font-size: 0.8rem; text-align: center }
 .accuse { margin-left: auto }
 .tools .beckons[aria-pressed="false"] { background: var(--gold); color: var(--ink) }
 
@@ -118,6 +120,7 @@ dialog footer { display: flex; justify-content: end; gap: 0.5rem; margin-top: 1r
 
 @media (max-width: 28rem) {
   .tools svg { display: none }
+  .speech:has(button) { flex-direction: column; align-items: stretch; gap: 0.4rem }
 }
 
 @media (prefers-reduced-motion: reduce) {

@@ -6,7 +6,7 @@ import ./game { game }
 import ./interview { Interview }
 import ./lineup { Lineup }
 import ./sketchpad { Sketchpad }
-import ./web { Web }
+import ./web { MissingPairs, Web }
 
 pub view Board(case: game) {
   live work = desk(case)
@@ -15,15 +15,10 @@ pub view Board(case: game) {
     <section class="panel" aria-label="Witnesses">
       <header>
         <h2>"Who met whom"</h2>
-        <p
-          class="tally"
-          tabindex="0"
-          data-tip="Prove it in {case.queue.par} questions and hints, or fewer, for a star"
-        >
-          <b>{case.inquiry.cost()}</b> " {case.cost_label}, par {case.queue.par}"
-        </p>
+        <Tally case={case}/>
       </header>
       <Web case={case} work={@work}/>
+      if case.id.is_cold { <MissingPairs case={case} work={@work}/> }
       <div class="speech" role="status"><Interview case={case} work={@work}/></div>
       <Tools case={case} work={@work}/>
     </section>
@@ -31,9 +26,34 @@ pub view Board(case: game) {
   </main>
 }
 
+view Tally(case: game) {
+  if case.inquiry.questions_left() is some(left) {
+    <p class="tally" tabindex="0" data-tip="Prove it without hints for a star">
+      <b>{left}</b> " {if left == 1 { "question" } else { "questions" }} left"
+    </p>
+  } else {
+    <p
+      class="tally"
+      tabindex="0"
+      data-tip="Prove it in {case.queue.par} questions and hints, or fewer, for a star"
+    >
+      <b>{case.inquiry.cost()}</b> " {case.cost_label}, par {case.queue.par}"
+    </p>
+  }
+}
+
 view Tools(case: game, work: desk) {
   var is_accusing = false
   live has_one_suspect = case.inquiry.suspects().size == 1
+  live hint_price = if case.inquiry.is_hint_free() {
+    "This hint is free"
+  } else if not case.id.is_cold {
+    "A hint counts as a question"
+  } else if case.inquiry.hints == 0 {
+    "A hint spends no question, but forfeits the second star"
+  } else {
+    "The second star is forfeit, so more hints cost nothing"
+  }
 
   <div class="tools">
     <div class="segmented" role="group" aria-label="What choosing people does">
@@ -48,16 +68,15 @@ view Tools(case: game, work: desk) {
         <Icon name={icons.pentagon}/>"Trace a ring"
       </button>
     </div>
-    <button
-      class="ghost"
-      data-tip={if @has_one_suspect { "This hint is free" } else { "A hint counts as a question" }}
-      on.click={work.take_hint()}
-    >
+    <button class="ghost" data-tip={@hint_price} on.click={work.take_hint()}>
       <Icon name={icons.lightbulb}/>"Hint"
     </button>
     <button class="accuse" class.primary={@has_one_suspect} on.click={@is_accusing = true}>
       <Icon name={icons.gavel}/>"Accuse"
     </button>
   </div>
+
+  // A finger gets no tooltip, and one hint is enough to lose a cold case's star.
+  if case.id.is_cold { <p class="hint-price">"{@hint_price}."</p> }
   if @is_accusing { <Lineup case={case} on.close={@is_accusing = false}/> }
 }

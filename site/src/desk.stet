@@ -1,24 +1,35 @@
 // What the player is in the middle of. None of it is saved.
-import ./answers { Pair }
+import ./answers { Answers, Pair }
 import ./game { game }
 import ./inspector { Hint, hint, telling_ring }
 import ./rings { Ring, is_ring }
+import ./shelf
 import ./timeline { Person }
 
 pub data Question { asked: Person, about: Person }
+
+pub fn Question.of(pair: Pair) -> Question { Question { asked: pair.low, about: pair.high } }
+
+pub fn Question.pair(self) -> Pair { Pair(@asked, @about) }
 
 pub type Activity =
   | idle
   // The first of the two people in a question has been chosen.
   | asking(Person)
-  | answered(Question)
+  // Both have been. Its answer is shown, or if a cold case lacks that, the question is offered.
+  | posed(Question)
   | tracing(List<Person>)
   // A ring has just been pinned, and cleared these people.
   | pinned(ring: Ring, cleared: List<Person>)
   | hinted(Hint)
 
 pub helper desk(case: game) {
-  pub var activity = Activity.idle
+  var doing = Activity.idle
+  var hinted_from = Answers {}
+
+  // Once another tab has spent a question, the one that was hinted may no longer be sure.
+  live is_hint_stale = case.id.is_cold and @hinted_from != case.inquiry.answers
+  pub live activity: Activity = if @doing is :hinted(_) and @is_hint_stale { :idle } else { @doing }
 
   pub live picked: Person? = if @activity is :asking(person) { person } else { none }
   pub live is_tracing = @activity is :tracing(_)
@@ -32,22 +43,30 @@ pub helper desk(case: game) {
       :tracing(trail) if trail.has(person) => trace(trail.filter(other => other != person))
       :tracing(trail) => trace(trail + [person])
       :asking(asked) if asked == person => put_down()
-      :asking(asked) => ask(Question { asked, about: person })
-      else => @activity = :asking(person)
+      :asking(asked) => pose(Question { asked, about: person })
+      else => @doing = :asking(person)
     }
+  }
+
+  // In a cold case this makes no move, even for an answer that's on show, since another tab may
+  // have started over and the move would then spend a question.
+  pub fn pose(question: Question) {
+    if not case.id.is_cold { return ask(question) }
+    shelf.catch_up()
+    @doing = :posed(question)
   }
 
   // Asking again is free, and just shows the same answer.
   pub fn ask(question: Question) {
-    _ = case.play(:ask(Pair(question.asked, question.about)))
-    if @is_tracing { trace(copy @trail) } else { @activity = :answered(question) }
+    _ = case.play(:ask(question.pair()))
+    if @is_tracing { trace(copy @trail) } else { @doing = :posed(question) }
   }
 
   // A trail is pinned as soon as it's a new ring.
   pub fn trace(trail: List<Person>) {
     cleared = case.inquiry.suspects().filter(person => not trail.has(person))
     is_new_ring = is_ring(case.inquiry.answers, trail) and case.play(:pin(trail))
-    @activity = if is_new_ring { :pinned(trail, cleared) } else { :tracing(trail) }
+    @doing = if is_new_ring { :pinned(trail, cleared) } else { :tracing(trail) }
   }
 
   // The inquiry refuses the move when the hint is free. It's played first, since that brings in any
@@ -55,10 +74,15 @@ pub helper desk(case: game) {
   pub fn take_hint() {
     _ = case.play(:take_hint)
     left = case.inquiry.questions_left()
-    advice = hint(case.inquiry.answers, case.inquiry.suspects(), case.cast.size, questions_left: left)
-      else panic("asking everything gives a proof")
-    @activity = :hinted(advice)
+    advice = hint(
+      case.inquiry.answers,
+      case.inquiry.suspects(),
+      case.cast.size,
+      questions_left: left,
+    ) else panic("asking everything gives a proof")
+    @hinted_from = case.inquiry.answers
+    @doing = :hinted(advice)
   }
 
-  pub fn put_down() { @activity = :idle }
+  pub fn put_down() { @doing = :idle }
 }

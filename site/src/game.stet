@@ -1,8 +1,10 @@
 // The state of the case that's open. All of it is worked out from the case's id and its saved file.
 // That file may hold changes from another tab that this one hasn't heard of, so each change is made
 // to the file as `change_file` finds it, and never to this tab's copy.
+import ./answers { Pair }
 import ./cases { CaseId }
 import ./cast { cast_for }
+import ./cold_files { recipe_for }
 import ./dealer { deal }
 import ./inquiry { Inquiry, Move }
 import ./mystery { Mystery }
@@ -17,23 +19,31 @@ pub helper game(case_id: CaseId) {
 
   // Views get this from the inquiry's solution, and so only once the case is closed.
   live mystery = deal(case_id)
+  live gaps = recipe_for(case_id)?.gaps
 
   pub live id = case_id
   pub live queue = case_id.queue
   pub live cast = cast_for(case_id)
-  pub live inquiry = Inquiry.resume(@mystery, @moves)
+  pub live inquiry = Inquiry.resume(@mystery, @moves, gaps: @gaps)
 
   pub live sketch = sketch_in(@file, @queue.people)
   pub live score = score_of(@inquiry, @sketch, @queue.par)
+
+  // The pairs that a cold case still has no answer for. An ordinary case doesn't list its own.
+  pub live missing: List<Pair> = if case_id.is_cold {
+    @inquiry.answers.missing(@queue.people)
+  } else {
+    []
+  }
 
   // What the inquiry's cost is a count of.
   pub live cost_label = if @inquiry.hints == 0 { "asked" } else { "asked or hinted" }
 
   // Returns false if the rules don't allow the move.
   pub fn play(move: Move) -> Bool {
-    (dealt, par, shown) = (@mystery, @queue.par, copy @inquiry.answers)
+    (dealt, lacking, par, shown) = (@mystery, @gaps, @queue.par, copy @inquiry.answers)
     change_file(case_id, file => {
-      var newest = Inquiry.resume(dealt, file.moves)
+      var newest = Inquiry.resume(dealt, file.moves, gaps: lacking)
 
       // If another tab has started over, the answers that an accusation rests on may be gone.
       has_lost_answers = shown.known.any((pair, _) => not newest.answers.known.has(pair))
@@ -65,6 +75,7 @@ pub helper game(case_id: CaseId) {
   }
 }
 
+// The first accusation closes a case, whatever was on file.
 fn is_closed(file: CaseFile, mystery: Mystery) -> Bool {
   Inquiry.resume(mystery, file.moves).accusation is not none
 }

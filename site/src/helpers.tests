@@ -127,6 +127,8 @@ pub fn all_but(truth: Answers, gaps: [Pair]) -> Answers {
   Answers { known: truth.known.filter((pair, _) => not gaps.has(pair)) }
 }
 
-pub const cold_cases = Queue.all.flat_map(
-  queue => List.filled_by(40, i => CaseId { queue, number: i + 1, is_cold: true })
-)
+pub const cold_cases = Queue.all.flat_map(queue => List.filled_by(40, i => CaseId {
+  queue,
+  number: i + 1,
+  is_cold: true,
+}))

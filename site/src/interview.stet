@@ -8,6 +8,11 @@ import ./tracing { AskButton, RingToPin, Tracing }
 
 pub view Interview(case: game, work: desk) {
   match work.activity {
+    :idle if case.inquiry.questions_left() == 0 => <OutOfQuestions/>
+    :idle if case.id.is_cold => <p>
+      <b>"Choose two people"</b>
+      " to hear what's on file, which is free, or to consider a missing question."
+    </p>
     :idle => <p>
       <b>"Choose two people"</b>
       " to ask whether they were ever in the queue together. Everyone answers that truthfully."
@@ -16,7 +21,10 @@ pub view Interview(case: game, work: desk) {
       <Portrait character={case.cast[person]}/>
       <p><b>"Ask {case.cast[person].title} about whom?"</b> " Choose a second person."</p>
     }
-    :answered(question) => <Answer case={case} work={work} question={question}/>
+    :posed(question) if case.missing.has(question.pair()) => {
+      <Offer case={case} work={work} question={question}/>
+    }
+    :posed(question) => <Answer case={case} work={work} question={question}/>
     :hinted(hint) => <HintText case={case} work={work} hint={hint}/>
     :tracing(_) => <Tracing case={case} work={work}/>
     :pinned(_, cleared) => <p>
@@ -37,20 +45,38 @@ view HintText(case: game, work: desk, hint: Hint) {
   match hint {
     :ask(pair) => {
       <p><b>"Try this question."</b> " It's the likeliest to lead to a new ring."</p>
-      <AskButton case={case} work={work} pair={pair}/>
+      <AskButton case={case} work={work} question={Question.of(pair)}/>
     }
     :sure(pair) => {
       <p><b>"This is a sure question."</b> " Whatever the answer, a proof stays in reach."</p>
-      <AskButton case={case} work={work} pair={pair}/>
+      <AskButton case={case} work={work} question={Question.of(pair)}/>
     }
     :unsure(pair) => {
       <p><b>"No question is sure now."</b> " This one is worth a try."</p>
-      <AskButton case={case} work={work} pair={pair}/>
+      <AskButton case={case} work={work} question={Question.of(pair)}/>
     }
-    :out_of_questions => <p><b>"No questions left."</b> " You can still pin, sketch and accuse."</p>
+    :out_of_questions => <OutOfQuestions/>
     :trace(ring) => <RingToPin case={case} work={work} ring={ring}/>
     :accuse(person) => <p><b>"You have your proof."</b> " Accuse {case.cast[person].title}."</p>
   }
+}
+
+view OutOfQuestions() {
+  <p><b>"No questions left."</b> " You can still pin, sketch and accuse."</p>
+}
+
+view Offer(case: game, work: desk, question: Question) {
+  (asked, about) = (case.cast[question.asked].title, case.cast[question.about].title)
+
+  <p>
+    <b>"Did {asked} and {about} meet?"</b>
+    if case.inquiry.questions_left() == 0 {
+      " That isn't on file, and you have no questions left."
+    } else {
+      " That isn't on file, so asking spends a question."
+    }
+  </p>
+  <AskButton case={case} work={work} question={question}/>
 }
 
 view Answer(case: game, work: desk, question: Question) {

@@ -34,7 +34,9 @@ pub view Lineup(case: game, on.close) {
       }
     </p>
     <footer>
-      <button on.click={on.close()}>"Keep asking"</button>
+      <button on.click={on.close()}>
+        if case.inquiry.questions_left() == 0 { "Keep thinking" } else { "Keep asking" }
+      </button>
       <button
         class="primary"
         disabled={@accused is none}

@@ -20,7 +20,7 @@ pub view Masthead(case: game) {
       }
       <nav>
         <button on.click={@shows_cases = true}>
-          "{case.queue.title}, case {case.id.number}"<Icon name={icons.chevron_down}/>
+          "{case.queue.title}, {case.id.label()}"<Icon name={icons.chevron_down}/>
         </button>
         <button on.click={@shows_help = true}>"How to play"</button>
       </nav>

@@ -5,6 +5,8 @@
 //     Lola  10:30-12:10      Hana  10:50-13:40      Gus   13:00-15:50
 import test_tabs { BrowserTab, css }
 
+pub const slot = "who-left-the-queue"
+
 // Two rings that share only Ivo.
 pub const first_ring = "Ivo Lola Edie Cleo"
 pub const second_ring = "Ivo Kofi Hana Gus"
@@ -25,6 +27,21 @@ pub fn ask_among(tab: BrowserTab, names: Str) {
 
 // Asks questions such as "Ada-Bruno Ada-Cleo".
 pub fn ask_pairs(tab: BrowserTab, pairs: Str) { choose(tab, pairs.replace("-", " ")) }
+
+// A cold case's missing pairs, such as "Ada–Bruno".
+pub fn missing_in(tab: BrowserTab) -> List<Text> { tab.texts(css(".missing-pairs button")) }
+
+// Chooses the two people of a missing pair, and confirms the question.
+pub fn spend(tab: BrowserTab, pair: Str) {
+  choose(tab, pair.replace("–", " "))
+  tab.click("Ask {pair.replace("–", " about ")}")
+}
+
+// Makes `tab` one that was frozen in the background, and didn't hear of what was saved meanwhile. To
+// play that, `other` is in a browser of its own, and its save is slipped in under `tab`.
+pub fn miss_saves(tab: BrowserTab, other: BrowserTab) {
+  tab.store(:local, slot, other.stored(:local, slot), is_heard: false)
+}
 
 pub fn text_of(tab: BrowserTab, selector: Str) -> Text { tab.texts(css(selector)).join(" | ") }
 

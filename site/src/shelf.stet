@@ -28,7 +28,7 @@ var salvaged = salvage_if_damaged()
 live saved = storage.slot(save_key, Shelf { files: @salvaged.files })
 
 // The slot itself reports no change if it could read nothing before it, and nothing after.
-live other_tabs = storage.watch(save_key, on.outside_change: look_for_damage())
+live other_tabs = storage.watch(save_key, on.outside_change: catch_up())
 
 pub live damage_notice = @salvaged.notice
 
@@ -40,14 +40,15 @@ pub fn file_of(id: CaseId) -> CaseFile { @saved.value.files.get(id.slug()) else 
 
 pub fn change_file<R: Owned>(id: CaseId, change: pure fn(edit CaseFile) -> R) -> R {
   // This tab may have missed the save that did the damage.
-  look_for_damage()
+  catch_up()
   @saved.change(shelf => {
     shelf.latest = id.slug()
     change(edit shelf.files.get_or_insert(id.slug(), CaseFile {}))
   })
 }
 
-fn look_for_damage() {
+// Reads the newest save, and looks for damage in it.
+pub fn catch_up() {
   @saved.read_again()
   @salvaged = if @saved.is_unreadable { salvage_if_damaged() } else { Salvage {} }
 }

@@ -1,12 +1,10 @@
 import test_tabs { BrowserTab, css, open_blank_tab, open_tab }
 import ./answers { Pair }
 import ./playing {
-  accuse, ask_among, choose, first_ring, gather_proof, second_ring, text_of, times_of, trace_ring,
+  accuse, ask_among, choose, first_ring, gather_proof, miss_saves, second_ring, slot, text_of, times_of, trace_ring,
 }
 
 with test_tabs
-
-const slot = "who-left-the-queue"
 
 test "the answers, rings, sketch and verdict outlast a reload" {
   tab = open_tab("/")
@@ -144,12 +142,6 @@ test "the game can be played when nothing can be saved" {
   gather_proof(tab)
   accuse(tab, "Ivo")
   expect text_of(tab, ".verdict h2") == "Proved. It was Ivo!"
-}
-
-// A tab that's frozen in the background doesn't hear of what the others save. To play that, `other`
-// is in a browser of its own, and its save is slipped in under `tab`.
-fn miss_saves(tab: BrowserTab, other: BrowserTab) {
-  tab.store(:local, slot, other.stored(:local, slot), is_heard: false)
 }
 
 test "a tab that missed another's moves earns only the stars that all the moves deserve" {

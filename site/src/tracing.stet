@@ -40,8 +40,13 @@ pub view Tracing(case: game, work: desk) {
       <p>
         <b>"This could be a ring."</b>
         " It needs {pairs.size.with_noun("more answer", "more answers")}."
+        if case.inquiry.questions_left() is some(left) {
+          " You have {if left == 0 { "no questions" } else { left.with_noun("question", "questions") }} left."
+        }
       </p>
-      if pairs.first() is some(pair) { <AskButton case={case} work={work} pair={pair}/> }
+      if pairs.first() is some(pair) {
+        <AskButton case={case} work={work} question={Question.of(pair)}/>
+      }
     }
   }
 }
@@ -51,8 +56,10 @@ pub view RingToPin(case: game, work: desk, ring: Ring) {
   <button on.click={work.trace(ring)}>"Pin this ring"</button>
 }
 
-pub view AskButton(case: game, work: desk, pair: Pair) {
-  <button on.click={work.ask(Question { asked: pair.low, about: pair.high })}>
-    "Ask {case.cast[pair.low].title} about {case.cast[pair.high].title}"
-  </button>
+pub view AskButton(case: game, work: desk, question: Question) {
+  if case.inquiry.questions_left() != 0 {
+    <button on.click={work.ask(question)}>
+      "Ask {case.cast[question.asked].title} about {case.cast[question.about].title}"
+    </button>
+  }
 }

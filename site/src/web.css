@@ -6,6 +6,7 @@
   container-type: inline-size;
 }
 
+.web.cold { width: min(100%, max(21rem, 100dvh - 28rem), 36rem) }
 .web > svg { position: absolute; inset: 0; width: 100%; height: 100% }
 
 path { stroke-linecap: round; transition: opacity 0.2s, stroke-width 0.2s }
@@ -13,11 +14,20 @@ path { stroke-linecap: round; transition: opacity 0.2s, stroke-width 0.2s }
 .apart { stroke: var(--apart); stroke-width: 0.35; stroke-dasharray: 0.9 1.5 }
 .met.latest { stroke-width: 1.3 }
 .apart.latest { stroke-width: 0.6 }
-.has-spotlight :is(.met, .apart):not(.near) { opacity: 0.3 }
+.casing { stroke: var(--paper); stroke-width: 2.4 }
+.lit .casing { stroke: var(--gold); stroke-width: 3.2 }
+.dots { stroke: var(--missing); stroke-width: 1.5; stroke-dasharray: 0 2.1 }
+.has-spotlight :is(.met, .apart, .gap):not(.near) { opacity: 0.3 }
 
 .legend { position: absolute; top: -0.4rem; left: 0; display: grid; color: var(--faint); font-size: 0.75rem }
-.legend span::before { content: ""; display: inline-block; width: 1.1rem; margin-right: 0.35rem; border-top: 3px solid var(--met); vertical-align: middle }
+.legend span::before, .missing-pairs b::before { content: ""; display: inline-block; width: 1.1rem; margin-right: 0.35rem; border-top: 3px solid var(--met); vertical-align: middle }
 .legend .dashed::before { border-top: 2px dashed var(--apart) }
+
+.missing-pairs { display: flex; flex-wrap: wrap; align-items: center; justify-content: center; gap: 0.3rem; color: var(--missing) }
+.missing-pairs b::before { border-top: 4px dotted }
+.missing-pairs button { border: 1.5px solid var(--missing); border-radius: 1rem; background: none; color: var(--ink) }
+.missing-pairs button:hover { background: var(--shade) }
+.missing-pairs button[aria-pressed="true"] { background: var(--gold) }
 
 .witness {
   --portrait: max(13.5cqw, 2.75rem);

@@ -3,9 +3,10 @@ import icons { Icon }
 import math
 import ./answers { Answers, Pair }
 import ./cast { Character, names_of }
-import ./desk { desk }
+import ./desk { Question, desk }
 import ./game { game }
 import ./portrait { Portrait }
+import ./rings { are_neighbors }
 import ./timeline { Person }
 import ./trail { links }
 
@@ -18,6 +19,7 @@ pub fn seat(place: Int, count: Int, radius: F64) -> Point {
 }
 
 const circle_radius = 39.0
+const usual_bow = 0.25
 
 pub view Web(case: game, work: desk) {
   var hovered: Person? = none
@@ -26,34 +28,41 @@ pub view Web(case: game, work: desk) {
 
   // The one whose lines stand out.
   live spotlit = work.picked else work.trail.last() else @hovered
-  live latest: Pair? = if work.activity is :answered(last) {
-    Pair(last.asked, last.about)
-  } else {
-    none
-  }
+  live latest: Pair? = if work.activity is :posed(last) { last.pair() } else { none }
 
-  // The trail that's being traced, the ring that it has just become, or what a hint is about.
+  // The trail that's being traced, the ring that it has just become, what a hint is about, or the
+  // question that's on offer.
   live lit: List<Pair> = match work.activity {
     :tracing(trail) => links(trail)[..max(trail.size - 1, 0)]
     :pinned(ring, _) | :hinted(:trace(ring)) => links(ring)
-    :hinted(:ask(pair)) => [pair]
+    :hinted(:ask(pair) | :sure(pair) | :unsure(pair)) => [pair]
+    :posed(question) if case.missing.has(question.pair()) => [question.pair()]
     else => []
   }
 
-  <div class="web" class.has-spotlight={@spotlit is not none}>
+  fn is_near(pair: Pair) -> Bool {
+    (@spotlit is some(person) and pair.has(person)) or @lit.has(pair)
+  }
+
+  <div class="web" class.cold={case.id.is_cold} class.has-spotlight={@spotlit is not none}>
     <p class="legend" aria-hidden="true">
       <span class="dashed">"never met"</span><span>"met"</span>
     </p>
     <svg viewBox="0 0 100 100" aria-hidden="true">
-      for pair in @lit key pair { <Thread pair={pair} count={@count} class="glow"/> }
+      for pair in @lit key pair {
+        if not case.missing.has(pair) { <Thread pair={pair} count={@count} class="glow"/> }
+      }
       for pair, met in case.inquiry.answers.known key pair {
         <Thread
           pair={pair}
           count={@count}
           class={if met { "met" } else { "apart" }}
-          class.near={@spotlit is some(person) and pair.has(person) or @lit.has(pair)}
+          class.near={is_near(pair)}
           class.latest={@latest == pair}
         />
+      }
+      for pair in case.missing key pair {
+        <Gap pair={pair} count={@count} class.near={is_near(pair)} class.lit={@lit.has(pair)}/>
       }
     </svg>
     for person in 0..@count {
@@ -68,8 +77,34 @@ pub view Web(case: game, work: desk) {
   </div>
 }
 
+// On a phone, neighbors' faces would hide most of the thread between them, so that one bows further.
+view Gap(pair: Pair, count: Int, ...g) {
+  bow = if are_neighbors(pair.low, pair.high, count) { 0.75 } else { usual_bow }
+
+  <g class="gap" ...>
+    <Thread pair={pair} count={count} bow={bow} class="casing"/>
+    <Thread pair={pair} count={count} bow={bow} class="dots"/>
+  </g>
+}
+
+// A cold case's missing pairs by name. Pressing one is the same as choosing its two people.
+pub view MissingPairs(case: game, work: desk) {
+  <div class="missing-pairs" role="group" aria-label="Missing from the file">
+    <b aria-hidden="true">"Missing"</b>
+    for pair in case.missing key pair {
+      <button
+        class="small"
+        aria-pressed={work.activity is :posed(question) and question.pair() == pair}
+        on.click={work.pose(Question.of(pair))}
+      >
+        "{case.cast[pair.low].title}–{case.cast[pair.high].title}"
+      </button>
+    }
+  </div>
+}
+
 // A thread bows toward the middle, so that it doesn't run behind the people between its ends.
-pub view Thread(pair: Pair, count: Int, radius: F64 = circle_radius, bow: F64 = 0.25, ...path) {
+pub view Thread(pair: Pair, count: Int, radius: F64 = circle_radius, bow: F64 = usual_bow, ...path) {
   (from, to) = (seat(pair.low, count, radius), seat(pair.high, count, radius))
   pull_x = (from.x + to.x) / 2.0 * (1.0 - bow) + 50.0 * bow
   pull_y = (from.y + to.y) / 2.0 * (1.0 - bow) + 50.0 * bow

@@ -26,8 +26,8 @@ html, body { background: var(--night) }
 
 .board { display: grid; grid-template-columns: minmax(0, 5fr) minmax(0, 6fr); gap: 1rem }
 
-/* Tangles make the verdict too tall for the real day's chart to stretch beside it. */
-.board:has(.tangles) { align-items: start }
+/* These make the verdict too tall for the real day's chart to stretch beside it. */
+.board:has(.tangles, .sure-way) { align-items: start }
 
 .panel {
   display: flex;

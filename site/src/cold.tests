@@ -2,6 +2,9 @@
 import json
 import test_tabs { BrowserTab, css, open_tab }
 import ./answers { Pair }
+import ./cases { CaseId }
+import ./cast { cast_for }
+import ./dealer { deal }
 import ./inquiry { Move }
 import ./playing { accuse, choose, miss_saves, missing_in, slot, spend, text_of, trace_ring }
 
@@ -154,4 +157,69 @@ test "tracing spends a question only by its button, and with none left the rest 
   expect tab.count("Kofi's second stay") == 1
   accuse(tab, "Kofi")
   expect text_of(tab, ".verdict h2") == "It was Kofi, but you didn't prove it."
+}
+
+fn culprit_of(slug: Str) -> Text {
+  id = CaseId.parse(slug) else panic("it's a case's name")
+  cast_for(id)[deal(id).culprit].title
+}
+
+test "a lucky guess is shown a sure way, whose questions then earn the second star" {
+  (tab, culprit) = (open_tab("/?case=cold-theater-40"), culprit_of("cold-theater-40"))
+  accuse(tab, culprit)
+  expect text_of(tab, ".verdict h2") == "It was {culprit}, but you didn't prove it."
+  expect text_of(tab, ".earned b") == ""
+  (pairs, answers) = (tab.texts(css(".sure-way b")), tab.texts(css(".sure-way .finding")))
+
+  // Other answers would have called for a third question.
+  expect answers == ["They never met.", "They met."]
+
+  tab.click("Start over")
+  expect text_of(tab, ".tally") == "3 questions left" and answers_in(tab) == 21
+  for place, pair in pairs {
+    spend(tab, pair)
+    expect text_of(tab, ".finding") == answers[place].replace("They", pair.replace("–", " and "))
+  }
+
+  accuse(tab, culprit)
+  expect text_of(tab, ".verdict h2") == "Proved. It was {culprit}!"
+  expect text_of(tab, ".earned b") == "Prove it | …without hints"
+    and text_of(tab, ".sure-way") == ""
+  tab.click("Next case")
+  expect tab.address() == "/?case=cold-theater-1"
+  tab.visit("/?case=theater-40")
+  expect text_of(tab, ".tally") == "0 asked, par 23"
+}
+
+test "a wrong accusation's sure way starts from the file, whatever was asked" {
+  tab = open_tab("/?case=cold-door-1")
+  for pair in ["Ada–Hana", "Ada–Kofi", "Hana–June"] { spend(tab, pair) }
+  accuse(tab, "Dev")
+  expect text_of(tab, ".sure-way li")
+    == "Ask Ada–Kofi. They met. | Ask Finn–Hana. They met. | Ask Cleo–Kofi. They never met."
+}
+
+test "doing just what the hints say proves a cold case, without the second star" {
+  slug = "cold-{each("bakery", "theater", "door")}-{each(1, 40)}"
+  tab = open_tab("/?case={slug}")
+  tab.click("Hint")
+  while text_of(tab, ".speech b") != "You have your proof." {
+    tab.click(css(".speech button"))
+    tab.click("Hint")
+  }
+
+  expect tab.has_text(css(".speech"), "Accuse {culprit_of(slug)}.")
+  accuse(tab, culprit_of(slug))
+  expect text_of(tab, ".earned b") == "Prove it"
+}
+
+test "a hint that only says to accuse doesn't forfeit the second star" {
+  tab = open_tab("/?case=cold-door-1")
+  for pair in ["Ada–Kofi", "Cleo–Kofi", "Finn–Hana"] { spend(tab, pair) }
+  for ring in ["Ada June Dev Kofi", "Cleo Finn Hana Kofi Ivo"] { trace_ring(tab, ring) }
+  tab.click("Hint")
+  expect text_of(tab, ".speech b") == "You have your proof."
+  accuse(tab, "Kofi")
+  expect text_of(tab, ".earned b") == "Prove it | …without hints"
+  expect tab.has_text(css(".stars"), "0 hints taken")
 }

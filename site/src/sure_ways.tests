@@ -1,8 +1,9 @@
 import random
 import ./cases { CaseId, first_case }
+import ./cold_files { recipe_for }
 import ./cold_model { is_good_cold_case, model_fillings, model_sure_questions, proofs_by_three }
 import ./dealer { deal }
-import ./helpers { all_but, first_pairs, good_gaps, unsure_gaps }
+import ./helpers { all_but, cold_cases, first_pairs, good_gaps, unsure_gaps }
 
 fn first_file(gaps: [Pair]) -> Answers { all_but(deal(first_case).truth, gaps) }
 
@@ -63,4 +64,18 @@ test "with any few answers missing, the fillings and the sure questions are the 
     if quickest.is_empty() { quickest = sure }
     expect sure_question(answers, count, left) == quickest.min_by(pair => (pair.low, pair.high))
   }
+}
+
+test "in every cold case, the verdict's way asks sure questions, truly answered, until it's proved" {
+  set_time_limit(5m)
+  id = each(cold_cases)
+  (mystery, count) = (deal(id), id.queue.people)
+  var answers = all_but(mystery.truth, recipe_for(id)?.gaps else [])
+  for spent, (pair, met) in sure_way(answers, count, 3, mystery.truth) {
+    expect model_sure_questions(answers, count, 3 - spent).has(pair)
+    expect met == mystery.day.met(pair.low, pair.high)
+    answers.known[pair] = met
+  }
+
+  expect suspects(find_rings(answers, count), count) == [mystery.culprit]
 }

@@ -1,6 +1,9 @@
 h2 { font-size: 1.75rem; outline: none }
 .reason { color: var(--faint) }
 
+.sure-way { margin: 0; padding: 0.5rem 0.6rem 0.5rem 2.2rem; border-radius: 10px; background: var(--shade) }
+.sure-way li { margin: 0 }
+
 .stars { display: flex; flex-wrap: wrap; gap: 0.4rem 1.1rem; margin: 0.2rem 0; padding: 0; list-style: none }
 .stars li { display: flex; align-items: center; gap: 0.4rem; margin: 0; color: var(--faint); font-size: 0.875rem; line-height: 1.25 }
 .stars small { display: block; color: var(--faint); font-size: 0.8rem }

@@ -2,15 +2,17 @@
 import browser
 import icons { Icon }
 import widgets/toasts
+import ./answers { Answers }
 import ./cases { CaseId }
-import ./cast { names_of }
+import ./cast { Cast, names_of }
 import ./evidence { RingCards }
 import ./game { game }
 import ./grounds { Grounds }
-import ./inquiry { Accusation }
+import ./inquiry { Accusation, cold_questions }
 import ./mystery { Mystery }
 import ./rings { shortlist }
 import ./sketch { clashes }
+import ./sure_ways { sure_way }
 
 pub view Verdict(case: game, mystery: Mystery, made: Accusation) {
   live count = case.cast.size
@@ -39,6 +41,9 @@ pub view Verdict(case: game, mystery: Mystery, made: Accusation) {
         "These rings would have singled {@culprit} out."
       </p>
       <RingCards rings={shortlist(mystery.rings, @count)} cast={case.cast}/>
+      if case.inquiry.on_file is some(file) {
+        <SureWay file={file} truth={mystery.truth} cast={case.cast}/>
+      }
     }
     <Stars case={case}/>
     <footer>
@@ -49,6 +54,20 @@ pub view Verdict(case: game, mystery: Mystery, made: Accusation) {
       <button class="ghost" on.click={start_over()}>"Start over"</button>
     </footer>
   </section>
+}
+
+view SureWay(file: Answers, truth: Answers, cast: Cast) {
+  live steps = sure_way(file, cast.size, cold_questions, truth)
+
+  <p class="reason">"Here's a sure way from the file, as it would have gone."</p>
+  <ol class="sure-way">
+    for (pair, met) in @steps key pair {
+      <li>
+        "Ask " <b>"{cast[pair.low].title}–{cast[pair.high].title}"</b> ". "
+        <span class="finding" class.met={met}>if met { "They met." } else { "They never met." }</span>
+      </li>
+    }
+  </ol>
 }
 
 fn copy_link(id: CaseId) {
@@ -67,9 +86,15 @@ view Stars(case: game) {
 
   <ul class="stars">
     <Star is_earned={case.score.is_proved} label="Prove it">"from your answers"</Star>
-    <Star is_earned={case.score.is_thrifty} label="…within par">
-      "{case.inquiry.cost()} {case.cost_label}, par {case.queue.par}"
-    </Star>
+    if case.id.is_cold {
+      <Star is_earned={case.score.is_thrifty} label="…without hints">
+        "{case.inquiry.hints.with_noun("hint", "hints")} taken"
+      </Star>
+    } else {
+      <Star is_earned={case.score.is_thrifty} label="…within par">
+        "{case.inquiry.cost()} {case.cost_label}, par {case.queue.par}"
+      </Star>
+    }
     <Star is_earned={case.score.sketch_fits} label="…and sketch it">
       "fits {fitting} of {asked}"
     </Star>

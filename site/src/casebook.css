@@ -23,6 +23,12 @@ header small { margin-left: auto; color: var(--faint) }
 .cases svg { width: 0.9rem; height: 0.9rem; color: #b9ae94 }
 .cases .earned { fill: var(--gold); color: #b8821a }
 
+.cold { margin-top: 0.5rem }
+.cold header svg { width: 2rem; color: var(--missing) }
+.cold h4 { margin: 0; color: var(--missing) }
+.cold .cases a { background: #e6e2f3 }
+.cold .cases a:hover { background: #d5cfeb }
+
 @media (max-width: 34rem) {
   .cases { grid-template-columns: repeat(4, 1fr) }
 }

@@ -2,6 +2,7 @@
 import icons { Icon }
 import widgets/dialog
 import ./cases { CaseId, CaseNumber, Queue }
+import ./inquiry { cold_questions }
 import ./scenery { Prize }
 import ./shelf { file_of }
 
@@ -17,11 +18,15 @@ pub view Casebook(current: CaseId, on.close) {
           <h3>{queue.title}</h3>
           <small>"{queue.people} people, par {queue.par}"</small>
         </header>
-        <div class="cases">
-          for id in cases_listed(queue) key id.number {
-            <CaseLink id={id} is_current={id == current} on.open={on.close()}/>
-          }
-        </div>
+        <CaseLinks ids={cases_listed(queue, false)} current={current} on.open={on.close()}/>
+      </section>
+      <section class="cold" aria-label="{queue.title}, cold cases">
+        <header>
+          <Icon name={icons.snowflake}/>
+          <h4>"Cold cases"</h4>
+          <small>"{queue.gaps} answers missing, {cold_questions} questions"</small>
+        </header>
+        <CaseLinks ids={cases_listed(queue, true)} current={current} on.open={on.close()}/>
       </section>
     }
     <footer><button on.click={on.close()}>"Close"</button></footer>
@@ -29,20 +34,26 @@ pub view Casebook(current: CaseId, on.close) {
 }
 
 // The sets come first, and then any later case that was reached by a link and worked on.
-fn cases_listed(queue: Queue) -> List<CaseId> {
-  var ids = Set.of(shelf.filed_cases.filter(id => id.queue == queue))
-  for number in 1..=count_in_sets(queue) { ids.add(CaseId { queue, number }) }
+fn cases_listed(queue: Queue, is_cold: Bool) -> List<CaseId> {
+  var ids = Set.of(shelf.filed_cases.filter(id => id.queue == queue and id.is_cold == is_cold))
+  for number in 1..=count_in_sets(queue, is_cold) { ids.add(CaseId { queue, number, is_cold }) }
   ids.keys().sorted_by(id => id.number)
 }
 
 // Closing the last case of a set shows another set.
-fn count_in_sets(queue: Queue) -> CaseNumber {
-  var count: CaseNumber = cases_in_a_set
-  while file_of(CaseId { queue, number: count }).best_stars is not none {
-    count = CaseNumber.of(count + cases_in_a_set) else break
+fn count_in_sets(queue: Queue, is_cold: Bool) -> CaseNumber {
+  var last = CaseId { queue, number: cases_in_a_set, is_cold }
+  while file_of(last).best_stars is not none {
+    last = CaseId.of(queue, last.number + cases_in_a_set, is_cold) else break
   }
 
-  count
+  last.number
+}
+
+view CaseLinks(ids: List<CaseId>, current: CaseId, on.open) {
+  <div class="cases">
+    for id in ids key id.number { <CaseLink id={id} is_current={id == current} on.open={on.open()}/> }
+  </div>
 }
 
 view CaseLink(id: CaseId, is_current: Bool, on.open) {
@@ -54,7 +65,7 @@ view CaseLink(id: CaseId, is_current: Bool, on.open) {
 
   <a
     href="?case={id.slug()}"
-    aria-label="{id.queue.title}, case {id.number}, {@progress}"
+    aria-label="{id.queue.title}, {id.label()}, {@progress}"
     aria-current={if is_current { "page" }}
     on.click={on.open()}
   >

@@ -37,6 +37,9 @@ pub fn CaseId.parse(slug: Str) -> CaseId? {
 // What the player calls it within its queue, such as "case 3" or "cold case 1".
 pub fn CaseId.label(self) -> Text { "{if @is_cold { "cold case" } else { "case" }} {@number}" }
 
+// Its name in a sentence, such as "The Bakery's cold case 2".
+pub fn CaseId.title(self) -> Text { "{@queue.title}'s {@label()}" }
+
 pub fn CaseId.next(self) -> CaseId {
   CaseId.of(@queue, @number + 1, @is_cold) else CaseId { ..self, number: 1 }
 }

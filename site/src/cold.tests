@@ -2,11 +2,10 @@
 import json
 import test_tabs { BrowserTab, css, open_tab }
 import ./answers { Pair }
-import ./cases { CaseId }
-import ./cast { cast_for }
-import ./dealer { deal }
 import ./inquiry { Move }
-import ./playing { accuse, choose, miss_saves, missing_in, slot, spend, text_of, trace_ring }
+import ./playing {
+  accuse, choose, culprit_of, miss_saves, missing_in, slot, spend, text_of, trace_ring,
+}
 
 with test_tabs
 
@@ -159,11 +158,6 @@ test "tracing spends a question only by its button, and with none left the rest 
   expect text_of(tab, ".verdict h2") == "It was Kofi, but you didn't prove it."
 }
 
-fn culprit_of(slug: Str) -> Text {
-  id = CaseId.parse(slug) else panic("it's a case's name")
-  cast_for(id)[deal(id).culprit].title
-}
-
 test "a lucky guess is shown a sure way, whose questions then earn the second star" {
   (tab, culprit) = (open_tab("/?case=cold-theater-40"), culprit_of("cold-theater-40"))
   accuse(tab, culprit)
@@ -187,8 +181,31 @@ test "a lucky guess is shown a sure way, whose questions then earn the second st
     and text_of(tab, ".sure-way") == ""
   tab.click("Next case")
   expect tab.address() == "/?case=cold-theater-1"
+  tab.click("The Box Office, cold case 1")
+  expect tab.is_visible("The Box Office, cold case 40, 2 stars")
   tab.visit("/?case=theater-40")
   expect text_of(tab, ".tally") == "0 asked, par 23"
+}
+
+test "a cold case has its own link, is resumed by itself, and keeps its best stars" {
+  tab = open_tab("/?case=cold-door-1")
+  for pair in ["Ada–Kofi", "Cleo–Kofi", "Finn–Hana"] { spend(tab, pair) }
+  accuse(tab, "Kofi")
+  tab.click("Copy link")
+  expect (tab.copied() else "").ends_with("/?case=cold-door-1")
+  tab.click("Start over")
+  expect text_of(tab, ".tally") == "3 questions left" and missing_in(tab).size == 8
+  accuse(tab, "Ada")
+  tab.visit("/")
+  tab.click("The Green Door, cold case 1")
+  expect tab.is_visible("The Green Door, cold case 1, 2 stars")
+}
+
+test "How to play explains cold cases" {
+  tab = open_tab("/")
+  tab.click("How to play")
+  expect text_of(tab, ".help h3") == "Cold cases"
+  expect tab.has_text(css(".help"), "the second star is for a proof without hints")
 }
 
 test "a wrong accusation's sure way starts from the file, whatever was asked" {

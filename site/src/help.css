@@ -2,6 +2,8 @@
 h2 { outline: none }
 ol { display: grid; grid-template-columns: minmax(0, 1fr); gap: 0.6rem; margin: 0.8rem 0 0; padding-left: 1.3rem }
 li { margin: 0 }
+.help > h3 { margin-top: 1rem }
+.help > p { margin-top: 0.4rem }
 
 .example {
   display: grid;

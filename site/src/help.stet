@@ -43,6 +43,17 @@ pub view Help(on.close) {
         " the one person whom your answers don't clear. They clear someone when no unbroken waits fit even with that person left out, whether or not a whole ring shows it. You earn a star if they clear everyone else, a second if you kept to par, and a third if your sketch fits every answer once the culprit's bar is cut."
       </li>
     </ol>
+    <h3>"Cold cases"</h3>
+    <p>
+      "A cold case opens with true answers on file for all but a few pairs, and you get "
+      <b>"three questions"</b>
+      ". Choosing a missing pair only offers the question, and another press spends it. What's on file is free to hear."
+    </p>
+    <p>
+      "You never need luck. Work out whom the file's rings leave, and which missing answers could finish a ring without them. A "
+      <b>"sure question"</b>
+      " keeps a proof in reach whatever its answer, and every cold case starts with one. There's no par, and the second star is for a proof without hints. You'll find cold cases in the list of cases."
+    </p>
     <footer><button class="primary" on.click={on.close()}>"Got it"</button></footer>
   </dialog.Dialog>
 }

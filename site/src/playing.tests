@@ -4,6 +4,9 @@
 //     Kofi  10:30-12:30      Edie  10:50-14:10      Cleo  12:20-14:30
 //     Lola  10:30-12:10      Hana  10:50-13:40      Gus   13:00-15:50
 import test_tabs { BrowserTab, css }
+import ./cases { CaseId }
+import ./cast { cast_for }
+import ./dealer { deal }
 
 pub const slot = "who-left-the-queue"
 
@@ -63,4 +66,9 @@ pub fn accuse(tab: BrowserTab, name: Str) {
 pub fn gather_proof(tab: BrowserTab) {
   ask_among(tab, first_ring)
   ask_among(tab, second_ring)
+}
+
+pub fn culprit_of(slug: Str) -> Text {
+  id = CaseId.parse(slug) else panic("it's a case's name")
+  cast_for(id)[deal(id).culprit].title
 }

@@ -31,7 +31,7 @@ fn salvage_cases(text: Str) -> Salvage {
 }
 
 fn notice_of(lost: [CaseId]) -> Text {
-  names = listed(lost.map(id => "{id.queue.title}'s case {id.number}"))
+  names = listed(lost.map(id => id.title()))
   match lost.size {
     0 => "Part of your save was damaged, and has been set aside. Every case that could be read is kept."
     1 => "{names} couldn't be read, so it starts afresh, without its answers, sketch or stars. Any other cases are as you left them."

@@ -3,12 +3,12 @@ import json
 import test_tabs { BrowserTab, css, open_blank_tab, open_tab, wait }
 import ./answers { Pair }
 import ./helpers { two_chains }
-import ./playing { accuse, choose, gather_proof, text_of }
+import ./playing {
+  accuse, ask_among, choose, culprit_of, gather_proof, missing_in, slot, spend, text_of,
+}
 import ./shelf { CaseFile }
 
 with test_tabs
-
-const slot = "who-left-the-queue"
 
 fn save_in(tab: BrowserTab) -> Text { tab.stored(:local, slot) else panic("nothing is saved") }
 
@@ -43,6 +43,22 @@ test "a damaged case starts afresh with a notice, and another keeps its stars" {
   expect tab.stored(:local, "{slot}.unread") == damaged
   tab.visit("/?case=bakery-1")
   expect text_of(tab, ".earned b") == "Prove it | …within par"
+}
+
+test "a damaged cold case is named as cold, and has its file and three questions again" {
+  tab = open_tab("/?case=bakery-2")
+  ask_among(tab, tab.texts(css(".witness .name")).join(" "))
+  accuse(tab, culprit_of("bakery-2"))
+  tab.visit("/?case=cold-bakery-2")
+  missing = missing_in(tab)
+  spend(tab, missing[0])
+  damaged = save_in(tab).replace(`"cold-bakery-2":{"moves":[`, `"cold-bakery-2":{"moves":[7,`)
+  tab.store(:local, slot, damaged, is_heard: false)
+  tab.reload()
+  expect notice_in(tab).starts_with("The Bakery's cold case 2 couldn't be read")
+  expect text_of(tab, ".tally") == "3 questions left" and missing_in(tab) == missing
+  expect is_listed(tab, "The Bakery, case 2, 1 star")
+    and is_listed(tab, "The Bakery, cold case 2, new")
 }
 
 test "a save that can't be read at all starts afresh with a notice, and its text is kept" {

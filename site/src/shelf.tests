@@ -55,7 +55,24 @@ test "closing the eighth case lists eight more" {
   tab = open_tab("/?case=bakery-8")
   accuse(tab, tab.texts(css(".witness .name"))[0])
   tab.click("The Bakery, case 8")
-  expect tab.count(css(".cases a")) == 32
+  expect tab.count(css(":not(.cold) > .cases a")) == 32 and tab.count(css(".cold a")) == 24
+}
+
+test "cold cases are listed apart, in sets of eight up to 40, with any other that was worked on" {
+  (closed, listed) = each((0, 8), (7, 8), (8, 16), (32, 40), (40, 40))
+  var shelf = Shelf {}
+  shelf.files["cold-door-33"] = CaseFile { moves: [:take_hint] }
+  for number in 1..=closed { shelf.files["cold-door-{number}"] = CaseFile { best_stars: 1 } }
+  tab = open_blank_tab()
+  tab.store(:local, slot, json.encode(shelf))
+  tab.visit("/?case=door-1")
+  tab.click("The Green Door, case 1")
+  numbers = List.filled_by(listed, i => "{i + 1}") + if listed < 33 { ["33"] } else { [] }
+  expect tab.texts(css(`[aria-label="The Green Door, cold cases"] a b`)) == numbers
+  expect tab.count(css(".cases a")) == 5 * 8 + numbers.size
+  expect tab.attribute(css(".cases [aria-current]"), "aria-label") == "The Green Door, case 1, new"
+  tab.click("The Green Door, cold case 1, {if closed == 0 { "new" } else { "1 star" }}")
+  expect tab.address() == "/?case=cold-door-1" and text_of(tab, ".tally") == "3 questions left"
 }
 
 test "a case that was begun from a friend's link can be found again in the list" {

@@ -23,6 +23,7 @@ html, body { background: var(--night) }
 
 .page { max-width: 78rem; margin-inline: auto; padding: 0 1rem 1rem; background: none; color: var(--ink) }
 
+.no-such-case { margin: 0; padding: 0.5rem 1rem; background: var(--gold); color: var(--ink); text-align: center }
 
 .board { display: grid; grid-template-columns: minmax(0, 5fr) minmax(0, 6fr); gap: 1rem }
 

@@ -14,7 +14,8 @@ const config = site.Config { base: "./" }
 view Page() {
   // This is read only once, so that playing in another tab doesn't change this one's case.
   var resumed = shelf.latest
-  live id = CaseId.parse(router.query("case") else "") else @resumed
+  live slug = router.query("case") else ""
+  live id = CaseId.parse(@slug) else @resumed
 
   task report_damage {
     restart on shelf.damage_notice
@@ -22,6 +23,12 @@ view Page() {
     if shelf.damage_notice is some(notice) { toasts.show(notice, kind: :warning, duration: 0s) }
   }
 
+  // Unlike a toast, this goes as soon as the player moves on to another address.
+  if @slug != "" and CaseId.parse(@slug) is none {
+    <p class="no-such-case" role="alert">
+      <b>"There's no such case."</b> " This is {@id.title()} instead."
+    </p>
+  }
   <Case key={@id.slug()} id={@id}/>
   <tooltips.Tooltips/>
   <toasts.ToastList/>

@@ -68,6 +68,21 @@ test "a chosen person's answers are marked on the others, and the rest stay hidd
   expect text_of(tab, ".witness:has(.unasked) .name") == "Cleo | Hana | Kofi | Lola"
 }
 
+test "an address that names no case opens the first, and says so until another is opened" {
+  tab = open_tab("/?case={each("cold-door-41", "door-10000", "DOOR-3")}")
+  expect tab.is_visible("The Bakery, case 1")
+  expect text_of(tab, ".no-such-case")
+    == "There's no such case. This is The Bakery's case 1 instead."
+  tab.click("The Bakery, case 1")
+  tab.click("The Bakery, case {each(1, 2)}, new")
+  expect text_of(tab, ".no-such-case") == ""
+}
+
+test "an address with a real case, or with none in it, says nothing of the kind" {
+  tab = open_tab(each("/", "/?from=friend", "/?case=", "/?case=door-9999", "/?case=cold-door-40"))
+  expect tab.count(css(".witness")) > 0 and text_of(tab, ".no-such-case") == ""
+}
+
 test "the help shows how cutting a bar explains a ring, and costs nothing" {
   tab = open_tab("/")
   tab.click("How to play")

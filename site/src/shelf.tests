@@ -1,7 +1,8 @@
 import test_tabs { BrowserTab, css, open_blank_tab, open_tab }
 import ./answers { Pair }
 import ./playing {
-  accuse, ask_among, choose, first_ring, gather_proof, miss_saves, second_ring, slot, text_of, times_of, trace_ring,
+  accuse, ask_among, choose, first_ring, gather_proof, miss_saves, second_ring, slot, text_of,
+  times_of, trace_ring,
 }
 
 with test_tabs
@@ -35,8 +36,10 @@ test "each case has its own file, and a half-asked question doesn't follow to an
 test "the page opens at the case that was last played, unless its address names one" {
   tab = open_tab("/?case=theater-3")
   tab.click("Hint")
-  tab.visit(each("/", "/?case=nonsense"))
+  address = each("/", "/?case=nonsense")
+  tab.visit(address)
   expect tab.is_visible("The Box Office, case 3")
+  expect text_of(tab, ".no-such-case").contains("The Box Office's case 3") == (address != "/")
 }
 
 test "starting over clears the case but keeps its best stars, and Next opens a new one" {
@@ -62,7 +65,10 @@ test "cold cases are listed apart, in sets of eight up to 40, with any other tha
   (closed, listed) = each((0, 8), (7, 8), (8, 16), (32, 40), (40, 40))
   var shelf = Shelf {}
   shelf.files["cold-door-33"] = CaseFile { moves: [:take_hint] }
-  for number in 1..=closed { shelf.files["cold-door-{number}"] = CaseFile { best_stars: 1 } }
+  for number in 1..=closed {
+    shelf.files["cold-door-{number}"] = CaseFile { best_stars: 1 }
+  }
+
   tab = open_blank_tab()
   tab.store(:local, slot, json.encode(shelf))
   tab.visit("/?case=door-1")

@@ -52,7 +52,9 @@ fn count_in_sets(queue: Queue, is_cold: Bool) -> CaseNumber {
 
 view CaseLinks(ids: List<CaseId>, current: CaseId, on.open) {
   <div class="cases">
-    for id in ids key id.number { <CaseLink id={id} is_current={id == current} on.open={on.open()}/> }
+    for id in ids key id.number {
+      <CaseLink id={id} is_current={id == current} on.open={on.open()}/>
+    }
   </div>
 }
 

@@ -4,7 +4,7 @@ import test_tabs { BrowserTab, css, open_tab }
 import ./answers { Pair }
 import ./inquiry { Move }
 import ./playing {
-  accuse, choose, culprit_of, miss_saves, missing_in, slot, spend, text_of, trace_ring,
+  accuse, choose, culprit_of, follow_hints, miss_saves, missing_in, slot, spend, text_of, trace_ring,
 }
 
 with test_tabs
@@ -219,12 +219,7 @@ test "a wrong accusation's sure way starts from the file, whatever was asked" {
 test "doing just what the hints say proves a cold case, without the second star" {
   slug = "cold-{each("bakery", "theater", "door")}-{each(1, 40)}"
   tab = open_tab("/?case={slug}")
-  tab.click("Hint")
-  while text_of(tab, ".speech b") != "You have your proof." {
-    tab.click(css(".speech button"))
-    tab.click("Hint")
-  }
-
+  follow_hints(tab)
   expect tab.has_text(css(".speech"), "Accuse {culprit_of(slug)}.")
   accuse(tab, culprit_of(slug))
   expect text_of(tab, ".earned b") == "Prove it"

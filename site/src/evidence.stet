@@ -49,7 +49,8 @@ pub view RingCards(rings: List<Ring>, cast: Cast) {
   <ul class="rings">
     for i, ring in rings key i {
       <li>
-        <div class="figure">
+        // A longer ring gets a larger card, so that its faces needn't shrink.
+        <div class="figure" style.--side="{max(8.5, 1.75 * F64(ring.size))}rem">
           <svg viewBox="0 0 100 100" aria-hidden="true"><RingThreads size={ring.size}/></svg>
           for place, person in ring key place {
             at = seat(place, ring.size, card_radius)

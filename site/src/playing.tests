@@ -40,8 +40,8 @@ pub fn spend(tab: BrowserTab, pair: Str) {
   tab.click("Ask {pair.replace("–", " about ")}")
 }
 
-// Makes `tab` one that was frozen in the background, and didn't hear of what was saved meanwhile. To
-// play that, `other` is in a browser of its own, and its save is slipped in under `tab`.
+// Makes `tab` one that was frozen in the background, and didn't hear of what was saved meanwhile.
+// To play that, `other` is in a browser of its own, and its save is slipped in under `tab`.
 pub fn miss_saves(tab: BrowserTab, other: BrowserTab) {
   tab.store(:local, slot, other.stored(:local, slot), is_heard: false)
 }
@@ -71,4 +71,13 @@ pub fn gather_proof(tab: BrowserTab) {
 pub fn culprit_of(slug: Str) -> Text {
   id = CaseId.parse(slug) else panic("it's a case's name")
   cast_for(id)[deal(id).culprit].title
+}
+
+// Does what each hint says, up to the accusation.
+pub fn follow_hints(tab: BrowserTab) {
+  tab.click("Hint")
+  while text_of(tab, ".speech b") != "You have your proof." {
+    tab.click(css(".speech button"))
+    tab.click("Hint")
+  }
 }

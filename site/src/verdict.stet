@@ -64,7 +64,9 @@ view SureWay(file: Answers, truth: Answers, cast: Cast) {
     for (pair, met) in @steps key pair {
       <li>
         "Ask " <b>"{cast[pair.low].title}–{cast[pair.high].title}"</b> ". "
-        <span class="finding" class.met={met}>if met { "They met." } else { "They never met." }</span>
+        <span class="finding" class.met={met}>
+          if met { "They met." } else { "They never met." }
+        </span>
       </li>
     }
   </ol>

@@ -1,12 +1,15 @@
 .web {
   position: relative;
-  width: min(100%, max(21rem, 100dvh - 23rem), 36rem);
+  width: min(100%, max(21rem, 100dvh - 24.5rem), 36rem);
+  box-sizing: content-box;
+  /* This is room for the top and bottom people's stamps. */
+  border-block: 0.75rem solid transparent;
   aspect-ratio: 1;
   margin: auto;
   container-type: inline-size;
 }
 
-.web.cold { width: min(100%, max(21rem, 100dvh - 28rem), 36rem) }
+.web.cold { width: min(100%, max(21rem, 100dvh - 29.5rem), 36rem) }
 .web > svg { position: absolute; inset: 0; width: 100%; height: 100% }
 
 path { stroke-linecap: round; transition: opacity 0.2s, stroke-width 0.2s }
@@ -19,7 +22,7 @@ path { stroke-linecap: round; transition: opacity 0.2s, stroke-width 0.2s }
 .dots { stroke: var(--missing); stroke-width: 1.5; stroke-dasharray: 0 2.1 }
 .has-spotlight :is(.met, .apart, .gap):not(.near) { opacity: 0.3 }
 
-.legend { position: absolute; top: -0.4rem; left: 0; display: grid; color: var(--faint); font-size: 0.75rem }
+.legend { position: absolute; top: -1.15rem; left: 0; display: grid; color: var(--faint); font-size: 0.75rem }
 .legend span::before, .missing-pairs b::before { content: ""; display: inline-block; width: 1.1rem; margin-right: 0.35rem; border-top: 3px solid var(--met); vertical-align: middle }
 .legend .dashed::before { border-top: 2px dashed var(--apart) }
 
@@ -85,14 +88,15 @@ path { stroke-linecap: round; transition: opacity 0.2s, stroke-width 0.2s }
 .place { background: var(--ink) }
 
 .glow { stroke: var(--gold); stroke-width: 3.2; opacity: 0.75 }
-.cleared :global(.portrait) { filter: saturate(0.25); opacity: 0.7 }
+.cleared :global(.portrait) { filter: saturate(0.5); opacity: 0.85 }
 
+/* It's on the far side of the name, where it leaves the face in view. */
 .stamp {
   position: absolute;
-  top: 58%;
+  top: calc(100% + 0.75rem);
   left: 50%;
   translate: -50% 0;
-  rotate: -12deg;
+  rotate: -4deg;
   padding: 0 0.2rem;
   border: 1.5px solid;
   border-radius: 3px;
@@ -100,7 +104,9 @@ path { stroke-linecap: round; transition: opacity 0.2s, stroke-width 0.2s }
   color: var(--met);
   font-size: 0.6rem;
   font-weight: 700;
-  line-height: 1.3;
+  line-height: 1.15;
   text-transform: uppercase;
   animation: appear 0.4s;
 }
+
+.upper .stamp { top: auto; bottom: calc(100% + 0.75rem) }

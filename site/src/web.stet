@@ -77,7 +77,8 @@ pub view Web(case: game, work: desk) {
   </div>
 }
 
-// On a phone, neighbors' faces would hide most of the thread between them, so that one bows further.
+// On a phone, neighbors' faces would hide most of the thread between them, so that one bows
+// further.
 view Gap(pair: Pair, count: Int, ...g) {
   bow = if are_neighbors(pair.low, pair.high, count) { 0.75 } else { usual_bow }
 
@@ -104,7 +105,13 @@ pub view MissingPairs(case: game, work: desk) {
 }
 
 // A thread bows toward the middle, so that it doesn't run behind the people between its ends.
-pub view Thread(pair: Pair, count: Int, radius: F64 = circle_radius, bow: F64 = usual_bow, ...path) {
+pub view Thread(
+  pair: Pair,
+  count: Int,
+  radius: F64 = circle_radius,
+  bow: F64 = usual_bow,
+  ...path,
+) {
   (from, to) = (seat(pair.low, count, radius), seat(pair.high, count, radius))
   pull_x = (from.x + to.x) / 2.0 * (1.0 - bow) + 50.0 * bow
   pull_y = (from.y + to.y) / 2.0 * (1.0 - bow) + 50.0 * bow

@@ -24,8 +24,9 @@ header small { margin-left: auto; color: var(--faint) }
 .cases .earned { fill: var(--gold); color: #b8821a }
 
 .cold { margin-top: 0.5rem }
-.cold header svg { width: 2rem; color: var(--missing) }
-.cold h4 { margin: 0; color: var(--missing) }
+.cold header { color: var(--missing) }
+.cold header :global(svg) { width: 2rem }
+.cold h4 { margin: 0 }
 .cold .cases a { background: #e6e2f3 }
 .cold .cases a:hover { background: #d5cfeb }
 

@@ -4,7 +4,8 @@ import test_tabs { BrowserTab, css, open_tab }
 import ./answers { Pair }
 import ./inquiry { Move }
 import ./playing {
-  accuse, choose, culprit_of, follow_hints, miss_saves, missing_in, slot, spend, text_of, trace_ring,
+  accuse, choose, culprit_of, follow_hints, miss_saves, missing_in, slot, spend, text_of,
+  trace_ring,
 }
 
 with test_tabs
@@ -214,6 +215,8 @@ test "a wrong accusation's sure way starts from the file, whatever was asked" {
   accuse(tab, "Dev")
   expect text_of(tab, ".sure-way li")
     == "Ask Ada–Kofi. They met. | Ask Finn–Hana. They met. | Ask Cleo–Kofi. They never met."
+  expect text_of(tab, ".rings li")
+    == "Ada, Cleo, Dev, Kofi | Dev, Edie, Ivo, Kofi | Cleo, Finn, Hana, Kofi, Ivo"
 }
 
 test "doing just what the hints say proves a cold case, without the second star" {

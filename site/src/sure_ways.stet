@@ -52,10 +52,10 @@ fn is_sure(pair: Pair, answers: Answers, count: Int, left: Int, fillings: [Answe
   true
 }
 
-// The answers to a sure way's questions, in order, as it would go if `truth` is what happened.
-pub fn sure_way(answers: Answers, count: Int, left: Int, truth: Answers) -> List<(Pair, Bool)> {
-  if only_suspect(answers, count) is not none { return [] }
-  pair = sure_question(answers, count, left) else return []
-  met = truth.known[pair]
-  [(pair, met)] + sure_way(answers.with_answer(pair, met), count, left - 1, truth)
+// These answers and then a sure way's, in the order that it asks for them if `truth` is what
+// happened.
+pub fn after_sure_way(answers: Answers, count: Int, left: Int, truth: Answers) -> Answers {
+  if only_suspect(answers, count) is not none { return answers }
+  pair = sure_question(answers, count, left) else return answers
+  after_sure_way(answers.with_answer(pair, truth.known[pair]), count, left - 1, truth)
 }

@@ -26,9 +26,9 @@ test "that file has one sure first question, whose answer decides the next two" 
   expect all_sure(file.with_answer(edie_hana, true), 7, 2) == first_pairs("Cleo-Ivo Cleo-Lola")
   expect all_sure(file.with_answer(edie_hana, false), 7, 2) == first_pairs("Edie-Kofi Hana-Lola")
 
-  way = sure_way(file, 7, 3, deal(first_case).truth)
-  expect way.map(step => step.0) == first_pairs("Edie-Hana Cleo-Ivo Cleo-Lola")
-  expect way.map(step => step.1) == [true, true, false]
+  after = after_sure_way(file, 7, 3, deal(first_case).truth)
+  expect after.known.keys()[15..] == first_pairs("Edie-Hana Cleo-Ivo Cleo-Lola")
+  expect after.known.values()[15..] == [true, true, false] and only_suspect(after, 7) == 4
 }
 
 test "with no sure way in two, and 4 of 20 sets of three that prove it, it's a good cold case" {
@@ -71,7 +71,9 @@ test "in every cold case, the verdict's way asks sure questions, truly answered,
   id = each(cold_cases)
   (mystery, count) = (deal(id), id.queue.people)
   var answers = all_but(mystery.truth, recipe_for(id)?.gaps else [])
-  for spent, (pair, met) in sure_way(answers, count, 3, mystery.truth) {
+  (on_file, after) = (answers.size(), after_sure_way(answers, count, 3, mystery.truth))
+  for spent, pair in after.known.keys()[on_file..] {
+    met = after.known[pair]
     expect model_sure_questions(answers, count, 3 - spent).has(pair)
     expect met == mystery.day.met(pair.low, pair.high)
     answers.known[pair] = met

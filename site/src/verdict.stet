@@ -10,9 +10,9 @@ import ./game { game }
 import ./grounds { Grounds }
 import ./inquiry { Accusation, cold_questions }
 import ./mystery { Mystery }
-import ./rings { shortlist }
+import ./rings { find_rings, shortlist }
 import ./sketch { clashes }
-import ./sure_ways { sure_way }
+import ./sure_ways { after_sure_way }
 
 pub view Verdict(case: game, mystery: Mystery, made: Accusation) {
   live count = case.cast.size
@@ -40,9 +40,10 @@ pub view Verdict(case: game, mystery: Mystery, made: Accusation) {
         }
         "These rings would have singled {@culprit} out."
       </p>
-      <RingCards rings={shortlist(mystery.rings, @count)} cast={case.cast}/>
       if case.inquiry.on_file is some(file) {
         <SureWay file={file} truth={mystery.truth} cast={case.cast}/>
+      } else {
+        <RingCards rings={shortlist(mystery.rings, @count)} cast={case.cast}/>
       }
     }
     <Stars case={case}/>
@@ -56,17 +57,18 @@ pub view Verdict(case: game, mystery: Mystery, made: Accusation) {
   </section>
 }
 
+// The rings are those that the way's own answers make.
 view SureWay(file: Answers, truth: Answers, cast: Cast) {
-  live steps = sure_way(file, cast.size, cold_questions, truth)
+  live answers = after_sure_way(file, cast.size, cold_questions, truth)
 
-  <p class="reason">"Here's a sure way from the file, as it would have gone."</p>
+  <RingCards rings={shortlist(find_rings(@answers, cast.size), cast.size)} cast={cast}/>
+  <p class="reason">"Here's a sure way to them from the file, as it would have gone."</p>
   <ol class="sure-way">
-    for (pair, met) in @steps key pair {
+    for pair, met in @answers.known key pair {
+      if file.known.has(pair) { continue }
       <li>
         "Ask " <b>"{cast[pair.low].title}–{cast[pair.high].title}"</b> ". "
-        <span class="finding" class.met={met}>
-          if met { "They met." } else { "They never met." }
-        </span>
+        <span class="finding" class.met={met}>if met { "They met." } else { "They never met." }</span>
       </li>
     }
   </ol>

@@ -36,14 +36,30 @@ pub fn Answers.with_answer(self, pair: Pair, met: Bool) -> Answers {
 
 // The pairs of `count` people that have no answer, in alphabetical order.
 pub fn Answers.missing(self, count: Int) -> List<Pair> {
+  claim every pair: Pair { result.has(pair) == is_missing(pair, self, count) }
+
   var pairs = List<Pair>()
   for low in 0..count {
+    invariant every pair: Pair {
+      pairs.has(pair) == (is_missing(pair, self, count) and pair.low < low)
+    }
+
     for high in low + 1..count {
+      invariant every pair: Pair {
+        pairs.has(pair)
+          == (is_missing(pair, self, count)
+            and (pair.low < low or (pair.low == low and pair.high < high)))
+      }
+
       if not @known.has(Pair { low, high }) { pairs.push(Pair { low, high }) }
     }
   }
 
   pairs
+}
+
+pub spec fn is_missing(pair: Pair, answers: Answers, count: Int) -> Bool {
+  0 <= pair.low < pair.high < count and not answers.known.has(pair)
 }
 
 // Every answer is about two different people out of the first `count`.

@@ -70,6 +70,12 @@ pub fn Inquiry.new(take mystery: Mystery, gaps: List<Pair>? = none) -> Inquiry {
 
   missing = gaps else return Inquiry { mystery }
   file = Answers { known: mystery.truth.known.filter((pair, _) => not missing.has(pair)) }
+  prove every pair: Pair {
+    if 0 <= pair.low < pair.high < mystery.size() {
+      mystery.truth.known.has(Pair { low: pair.low, high: pair.high })
+    }
+  }
+
   Inquiry { mystery, on_file: file, answers: file }
 }
 

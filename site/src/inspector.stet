@@ -1,7 +1,7 @@
 // Suggests what to do next. It's given only what the player knows, so it can't peek at the day.
 import ./answers { Answers, Pair }
 import ./rings { Ring, count_cleared, find_rings, most_telling, shortest_ring }
-import ./sure_ways { sure_question }
+import ./sure_ways { begins_sure_way, sure_question }
 import ./timeline { Person }
 import ./trail { crossings, links }
 
@@ -25,6 +25,17 @@ pub fn hint(
   count: Int,
   questions_left: Int? = none,
 ) -> Hint? {
+  claim if result is some(:sure(pair)) {
+    questions_left is some(left) and begins_sure_way(pair, answers, count, left)
+  }
+
+  claim if result is some(:unsure(_)) {
+    questions_left is some(left)
+      and every pair: Pair { not begins_sure_way(pair, answers, count, left) }
+  }
+
+  claim if result == :out_of_questions { questions_left == 0 }
+
   if suspects is [only] { return :accuse(only) }
   if telling_ring(answers, suspects, count) is some(ring) { return :trace(ring) }
   left = questions_left else return :ask(try best_question(answers, suspects, count))

@@ -177,6 +177,10 @@ pub fn suspects(rings: [Ring], count: Int) -> List<Person> {
     result.has(person) == (0 <= person < count and every ring in rings { ring.has(person) })
   }
 
+  claim every later in 0..result.size {
+    every earlier in 0..later { result[earlier] < result[later] }
+  }
+
   var left = List<Person>()
   for person in 0..count {
     if rings.all(ring => ring.has(person)) { left.push(person) }

@@ -9,8 +9,9 @@ fn first_file(gaps: [Pair]) -> Answers { all_but(deal(first_case).truth, gaps) }
 
 // Every sure question, where sure_question gives just one.
 fn all_sure(answers: Answers, count: Int, left: Int) -> List<Pair> {
-  fillings = fillings_of(answers, count).map(filling => filling.answers)
-  answers.missing(count).filter(pair => is_sure(pair, answers, count, left, fillings))
+  fillings = fillings_of(answers, count)
+  answers.missing(count)
+    .filter(pair => [true, false].all(met => stays_sure(pair, met, answers, count, left, fillings)))
 }
 
 test "a file whose rings leave Gus and Ivo has 16 fillings for one and 4 for the other" {

@@ -68,7 +68,9 @@ view SureWay(file: Answers, truth: Answers, cast: Cast) {
       if file.known.has(pair) { continue }
       <li>
         "Ask " <b>"{cast[pair.low].title}–{cast[pair.high].title}"</b> ". "
-        <span class="finding" class.met={met}>if met { "They met." } else { "They never met." }</span>
+        <span class="finding" class.met={met}>
+          if met { "They met." } else { "They never met." }
+        </span>
       </li>
     }
   </ol>

@@ -40,10 +40,6 @@ pub fn Answers.missing(self, count: Int) -> List<Pair> {
 
   var pairs = List<Pair>()
   for low in 0..count {
-    invariant every pair: Pair {
-      pairs.has(pair) == (is_missing(pair, self, count) and pair.low < low)
-    }
-
     for high in low + 1..count {
       invariant every pair: Pair {
         pairs.has(pair)

@@ -162,10 +162,5 @@ pub fn after_sure_way(answers: Answers, count: Int, left: Int, truth: Answers) -
 
   if only_suspect(answers, count) is not none { return answers }
   pair = sure_question(answers, count, left) else return answers
-  more = answers.with_answer(pair, truth.known[pair])
-  prove if is_filling(truth, answers, count) {
-    is_filling(truth, more, count) and may_follow(more, pair, answers, count)
-  }
-
-  after_sure_way(more, count, left - 1, truth)
+  after_sure_way(answers.with_answer(pair, truth.known[pair]), count, left - 1, truth)
 }

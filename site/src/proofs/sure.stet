@@ -73,6 +73,7 @@ pub proof fn the_day_is_a_filling(mystery: Mystery, answers: Answers) {
     culprit_is_in_every_ring(mystery, mystery.truth, ring)
   }
 
+  // Everyone else's real waits are the ones that fit.
   prove waits_fit(mystery.day.stays, mystery.truth, mystery.culprit)
 }
 
@@ -88,8 +89,6 @@ pub fn reasoning_is_enough(mystery: Mystery, file: Answers) -> ProofOnly<Bool> {
   prove are_truthful(after, mystery.day)
   prove every ring: Ring {
     if is_ring(after, ring) { ring.has(mystery.culprit) }
-  } by {
-    culprit_is_in_every_ring(mystery, after, ring)
   }
 
   proof_only(
@@ -119,26 +118,9 @@ spec fn are_alike(one: Answers, other: Answers) -> Bool {
 }
 
 // It doesn't matter in which order the answers came.
-proof fn same_suspect(person: Person, one: Answers, other: Answers, count: Int) {
-  require are_alike(one, other) and is_only_suspect(person, one, count)
-  claim is_only_suspect(person, other, count)
-
-  prove every ring: Ring { is_ring(one, ring) == is_ring(other, ring) }
-}
-
 proof fn same_sure_ways(one: Answers, other: Answers, count: Int, left: Int) {
   require are_alike(one, other) and has_sure_way(one, count, left)
   claim has_sure_way(other, count, left)
-
-  prove every person in 0..count {
-    if is_only_suspect(person, one, count) { is_only_suspect(person, other, count) }
-  } by {
-    same_suspect(person, one, other, count)
-  }
-
-  prove every pair: Pair {
-    if begins_sure_way(pair, one, count, left) { begins_sure_way(pair, other, count, left) }
-  }
 }
 
 // Answers that lack nothing are their own only filling, if they have one.
@@ -152,7 +134,5 @@ proof fn nothing_to_fill(whole: Answers, answers: Answers, count: Int) {
   prove are_alike(whole, answers)
   prove every person in 0..count {
     if is_only_suspect(person, whole, count) { is_only_suspect(person, answers, count) }
-  } by {
-    same_suspect(person, whole, answers, count)
   }
 }

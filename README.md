@@ -26,7 +26,7 @@ Reasoning is always enough. A *filling* supplies every missing answer so that ri
 - The fillings have at least two different culprits.
 - At most a fifth of the sets of three missing questions would prove the real case, by rings or tangles.
 
-A hint spends no question. It gives the first of these that applies: "You have your proof", a ring to pin, "No questions left", a sure question, or a missing question with the warning that none is sure. All but the first and third forfeit the second star. The verdict of a lucky or wrong accusation shows a sure way from the file, as it really would have gone. Starting over restores the file and the three questions.
+A hint spends no question. It gives the first of these that applies: "You have your proof", a ring to pin, "No questions left", a sure question, or a missing question with the warning that none is sure. All but the first and third forfeit the second star. The verdict of a lucky or wrong accusation shows a sure way from the file, as it really would have gone. Starting over restores the file and the three questions, and keeps the best stars.
 
 ## Choices where the brief is silent
 
@@ -36,6 +36,7 @@ A hint spends no question. It gives the first of these that applies: "You have y
 - **There's one accusation.** The right name without a proof is a lucky guess, and earns nothing. A proof earns a star, keeping to par (or in a cold case, taking no hint) a second, and a sketch that fits every answer a third. A closed case can be started over, and keeps its best stars.
 - **A case that's started over can still earn stars,** though its solution has been shown, since that's how a newcomer learns. A player who edits their save cheats only themselves.
 - **In an ordinary case, a hint counts as a question.** Asking a question again is free, and so is seeing the hint again before the next question or ring. So is "You have your proof", once the pinned rings leave one suspect.
+- **In a cold case, the hint's sure question begins the shortest sure way,** and is the first such by name. It's withdrawn if another tab spends a question. The verdict's way is chosen alike, so with kind answers it may take only two questions, and the rings beside it are those that it would have made. Pressing a pair in the missing list offers it, and the Ask button of a hint or a trail is the press that spends it.
 - **Tabs share each case.** A step in a tab that has missed another's saves is applied to the newest save. Such a tab can't start over a case that's open again, and its accusation isn't made if answers that it showed are gone.
 - **The list of cases** has eight for each queue, eight more whenever the last is closed, and any other case that has been worked on. Cold cases are listed apart in the same way, up to 40. Its stars are those recorded at the accusation, while a saved case that's opened is judged by today's rules.
 - **Only a case that can't be read starts afresh,** without its moves, sketch or stars. If the save can't be split into cases at all, they all do. A notice says what was lost as soon as the page finds out, and stays until it's dismissed. It comes again at each visit until the player's next move or change to a sketch, which saves what's left, and keeps the old text under the key `who-left-the-queue.unread`.
@@ -49,40 +50,44 @@ The proofs are about the rules, for calls that return. None of them says what a 
 - Two people met exactly when their stays share a minute (timeline.stet).
 - No unbroken waits fit a ring, whatever its length, and the search finds every ring in the answers (rings.stet). That it lists each just once, shortest first, is only tested.
 - In every case dealt, removing the culprit makes the meetings fit unbroken waits, no waits fit after removing anyone else, and asking everything gives a proof (mystery.stet). Rings of four can prove each case of the first two queues, and none at The Green Door (dealer.stet). The dealer makes up days at random, and each is checked before it's dealt. The proof is that whatever passes the check is fair. That the dealer finds one is only tested.
-- Every answer is true, is gained only by asking for it, and is never lost during an inquiry. An open case takes any valid question, ring or accusation, and a closed one takes no more moves. A new question or hint is counted once, and a hint is free just when the pinned rings leave one suspect, or no question or ring has come since the last (inquiry.stet).
-- A game that's resumed from any list of moves, even a tampered one, has just the answers that were asked for before its first accusation, and that accusation stands. That it keeps its hints and pinned rings, and saving the moves and reading them back, are only tested.
+- Every answer is true, is on file or gained by asking for it, and is never lost during an inquiry. An open case takes any valid ring or accusation, and any valid question until a cold case's three are spent, and a closed one takes no more moves. A new question or hint is counted once, and a hint is free just when the pinned rings leave one suspect, or no question or ring has come since the last, or a cold case has no questions left and no ring that would clear a suspect (inquiry.stet). That the free hints are the ones that say so is only tested.
+- A cold case opens with just the answers that its file is meant to have, and no moves can give it more than three beyond them (inquiry.stet). That game.stet opens it as a cold case, with the right file, is only tested.
+- A game that's resumed from any list of moves, even a tampered one, has just the answers on file and those that were asked for before its first accusation, short of any that a cold case had no question left for, and that accusation stands. That a cold case's three are the first three, that it keeps its hints and pinned rings, and saving the moves and reading them back, are only tested.
+- The fillings that are found are all the fillings, and what really happened is one of them. A question is called sure only if it begins a sure way within the questions left, and none is said to be sure only if none does (sure_ways.stet, inspector.stet). From a file with a sure way in three, the verdict's way takes at most three true answers, whose rings prove the real culprit (proofs/sure.stet). That each cold case's file has such a way is only tested, for all 120.
 - An accusation is called proved exactly when the collected answers clear everyone else, and so whenever their rings do. It's then right in every case that could have given those answers. It's called wrong just when it names an innocent, and its list of others who aren't cleared is exact. Shortening the list of rings for the verdict leaves the same people cleared.
 - Each tangle is made of the answers that the search was given, fits no unbroken waits, has no answer to spare, and by itself clears those whom it names. Between them, the tangles clear each person they were sought for who can be cleared, and none could be dropped (tangles.stet). That the verdict gives the search the player's answers, and the people whom the rings leave, is only tested.
 - Only real rings are pinned, and they never clear the culprit. The suspects are just those who are in every pinned ring.
-- There are no stars without a proof. With one, the second is earned just when questions and hints come to no more than par, and the third just when the sketch fits every answer (score.stet). Keeping a case's best stars is only tested.
+- There are no stars without a proof. With one, the second is earned just when questions and hints come to no more than par, or in a cold case when no hint was counted, and the third just when the sketch fits every answer (score.stet). Keeping a case's best stars is only tested.
 - The sketch's list of clashes has every answer that it gets wrong, and no others. A drag, a cut or a mend leaves everyone else's bars alone, except that a new cut mends the one before (sketch.stet).
 - In every case dealt, and whatever was asked, one cut and some drags in steps of 15 minutes make the sketch fit (proofs/third_star.stet). Turning the pointer and the keys into those drags is only tested.
 - The solver says that no unbroken waits can fit some answers exactly when none can (fitting.stet).
-- An inquiry gives out its hidden day only once it's closed. Until then, two cases that have given the same answers allow the same moves, and have the same rings, suspects and hint count (inquiry.stet). The compiler keeps the views from going round that: the day is a private field, and by package.stet only game.stet may deal a case or play a move. That game.stet doesn't pass the day on is only tested.
+- An inquiry gives out its hidden day only once it's closed. Until then, two cases that have given the same answers allow the same moves, and have the same rings, suspects, hint count and questions left (inquiry.stet). The compiler keeps the views from going round that: the day is a private field, and by package.stet only game.stet may deal a case or play a move. That game.stet doesn't pass the day on is only tested.
 
 ## What's only tested
 
 - All 29,997 links deal a case, and their people and days match recorded fingerprints. That runs as native code, and six of them are compared with what the page deals.
+- All 120 cold cases meet the three conditions above, by a slow model of the definitions (cold_model.tests), and match a recorded fingerprint. In each, following the hints gives a proof without the second star, and the same questions without hints earn it. The order of the hints is checked at random points of play.
+- Every cold case opens within a second on the built site, and at The Green Door so do the first sure question and the verdict (test/cold_speed.py). The slowest took about 0.3 s of processor time.
 - The ring search is compared with trying every order of six people, and every group out of ten, with rings of each size from four to ten. Dealt cases are checked again by the solver, which knows nothing of rings.
 - The solver is compared with trying every wait, for all ways to answer or leave out five people's pairs, and for a thousand among six. On partly asked cases of full size, it, the verdict, the tangles and the page's advice are compared with a second model.
-- Two cases with the same people and different culprits are played side by side, at the smallest queue and the largest. While they give the same answers, their words match after every step, and their elements' classes, styles, labels and positions at four points (secrecy.tests). A script plays them on the built site too, and compares the whole document, with every attribute, after each step (test/twins.py). A leak that shows only in other cases, or in a state that these steps don't reach, such as the middle of a drag, would pass.
+- Two cases with the same people and different culprits are played side by side, at the smallest queue and the largest. While they give the same answers, their words match after every step, and their elements' classes, styles, labels and positions at four points (secrecy.tests). A script plays them on the built site too, and compares the whole document, with every attribute, after each step (test/twins.py). It does the same for two cold cases, each dealt from two days that give the same file, through hints, offers and all three questions. A leak that shows only in other cases, or in a state that these steps don't reach, such as the middle of a drag, would pass.
 - Following the hints proves each of the first twelve cases of each queue, and in most of them asks no more questions than par, not counting the hints themselves.
 - In the replay, two people stand together just if they said that they met.
 - A step in a tab that missed another's saves is compared with the same step in one that heard them (shelf.tests), and the page's advice with the state of the game (advice.tests).
 - A damaged save loses just the cases that can't be read, and the notice names those (salvage.tests).
-- Everything on the page: asking, dragging, tracing, accusing, the tangles' pictures, the stars, saving, two tabs at once, a tampered save, and a phone's width.
+- Everything on the page: asking, dragging, tracing, accusing, the tangles' pictures, the stars, saving, two tabs at once, a tampered save, a cold case's offers, an address that names no case, stamps that leave faces in view, and a phone's width.
 
-The case is dealt in the browser, so nothing stops a player who digs for the answer with developer tools, or who edits the stars in their save.
+The case is dealt in the browser, so nothing stops a player who digs for the answer with developer tools, or who edits the stars in their save. A cold case's questions are counted in the save, so a browser that can't save starts each visit with three.
 
 ## The code
 
-It's all in site/src. Saved games and links hold only a case's name and the moves, so changing how dealer.stet or cast.stet draws its numbers changes every case, and fails the fingerprints in dealer.tests. That test takes about a minute.
+It's all in site/src. Saved games and links hold only a case's name and the moves, so changing how dealer.stet or cast.stet draws its numbers changes every case, and fails the fingerprints in dealer.tests. That test takes about a minute. A cold case's seed and missing pairs are a line of cold_files.txt, since few files are good ones, and searching as the page opens would be too slow. `find_cold_case` in dealer.tests made each line.
 
 | Part | Files |
 |-|-|
-| Rules, with no vars or views | timeline, answers, rings, mystery, inquiry, score, sketch, trail, fitting, tangles |
-| Longer proofs | proofs/walks (part of rings), proofs/arrivals and proofs/departures (fitting), proofs/third_star (dealer) |
-| Cases, hints and the replay's story | cases, dealer, cast, inspector, story |
+| Rules, with no vars or views | timeline, answers, rings, mystery, inquiry, score, sketch, trail, fitting, tangles, sure_ways |
+| Longer proofs | proofs/walks (part of rings), proofs/arrivals and proofs/departures (fitting), proofs/third_star (dealer), proofs/sure (sure_ways) |
+| Cases, hints and the replay's story | cases, dealer, cold_files, cast, inspector, story |
 | State | shelf and salvage (what's saved), game (the open case), desk and dragging (what's half done) |
 | An open case | board, web, interview, tracing, sketchpad, evidence, lineup |
 | A closed case | ending, verdict, grounds, replay, street |
@@ -94,4 +99,5 @@ It uses Stet's look, icons, dialog, toasts and tooltips. These parts were left:
 - extra/sortable and extra/data_table are for ordering and tabulating rows, and the lanes are a chart.
 - widgets/tabs switches panels, while Ask and Trace are two tools for the same one.
 - widgets/shortcuts is for page-wide commands, and the only keys here are Escape and the arrows on a focused bar.
+- widgets/toasts isn't used for "There's no such case", since a toast would outlast the address that it's about.
 - avatar draws initials, and these people have faces.

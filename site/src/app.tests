@@ -141,5 +141,5 @@ test "the largest case fits a phone, before and after the accusation" {
 
 test "random play doesn't break the page" {
   set_time_limit(120s)
-  open_tab(each("/", "/?case=door-3")).run_random_steps(80)
+  open_tab(each("/", "/?case=door-3", "/?case=cold-door-3")).run_random_steps(80)
 }

@@ -238,3 +238,12 @@ test "a hint that only says to accuse doesn't forfeit the second star" {
   expect text_of(tab, ".earned b") == "Prove it | …without hints"
   expect tab.has_text(css(".stars"), "0 hints taken")
 }
+
+test "a double click on a trail's question spends just that one" {
+  tab = open_tab("/?case=cold-door-1")
+  trace_ring(tab, "Ada Edie Dev Kofi")
+  tab.double_click("Ask Ada about Edie")
+  expect text_of(tab, ".tally") == "2 questions left" and tab.is_visible("Ask Ada about Kofi")
+  tab.press_in("Ask Ada about Kofi", "enter")
+  expect text_of(tab, ".tally") == "1 question left"
+}

@@ -58,7 +58,9 @@ pub view RingToPin(case: game, work: desk, ring: Ring) {
 
 pub view AskButton(case: game, work: desk, question: Question) {
   if case.inquiry.questions_left() != 0 {
-    <button on.click={work.ask(question)}>
+    // A trail's next question takes this one's place, so a double click would spend two of the
+    // three.
+    <button on.click={if not case.id.is_cold or event.click_count <= 1 { work.ask(question) }}>
       "Ask {case.cast[question.asked].title} about {case.cast[question.about].title}"
     </button>
   }

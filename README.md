@@ -28,6 +28,12 @@ Reasoning is always enough. A *filling* supplies every missing answer so that ri
 
 A hint spends no question. It gives the first of these that applies: "You have your proof", a ring to pin, "No questions left", a sure question, or a missing question with the warning that none is sure. All but the first and third forfeit the second star. The verdict of a lucky or wrong accusation shows a sure way from the file, as it really would have gone. Starting over restores the file and the three questions, and keeps the best stars.
 
+### Pencil marks
+
+When a missing question is offered, you can also *pencil it in* as met or never met, change that, or rub it out, and one press rubs them all out. Penciling spends no question and isn't a hint, so it works for any number of pairs, and with no questions left. A penciled pair stays in the missing list, with its guess, and can still be asked. The real answer then replaces the guess, and a pair that has one can't be penciled.
+
+The web, the sketch and a trail go by pencil marks along with the real answers, and always show which is which. A trail doesn't ask for a penciled pair, and says whom a ring in pencil would clear. The marks are saved with the case and shared by its tabs, and starting over rubs them out. Ordinary cases have no pencil.
+
 ## Choices where the brief is silent
 
 - **Any airtight answers are a proof.** The collected answers *clear* a person when, with that person left out, no unbroken waits fit the rest. An accusation is proved exactly when they clear everyone else, and a lucky guess names the others whom they don't. Every case can be proved by rings alone, and the player needn't have traced them.
@@ -37,6 +43,8 @@ A hint spends no question. It gives the first of these that applies: "You have y
 - **A case that's started over can still earn stars,** though its solution has been shown, since that's how a newcomer learns. A player who edits their save cheats only themselves.
 - **In an ordinary case, a hint counts as a question.** Asking a question again is free, and so is seeing the hint again before the next question or ring. So is "You have your proof", once the pinned rings leave one suspect.
 - **In a cold case, the hint's sure question begins the shortest sure way,** and is the first such by name. It's withdrawn if another tab spends a question. The verdict's way is chosen alike, so with kind answers it may take only two questions, and the rings beside it are those that it would have made. Pressing a pair in the missing list offers it, and the Ask button of a hint or a trail is the press that spends it.
+- **A guess is never evidence.** A ring in pencil can't be pinned, and the stamps, suspects, hints, lineup, verdict and stars go by real answers alone. So a hint may name a penciled pair, and a sketch that fits every real answer earns the third star whatever is penciled.
+- **The question of a hint or a trail can be penciled too,** like one that's chosen. The sketch takes pencil marks for its newest answers, so its advice explains their red lines first. A case that has only pencil marks is listed as begun.
 - **Tabs share each case.** A step in a tab that has missed another's saves is applied to the newest save. Such a tab can't start over a case that's open again, and its accusation isn't made if answers that it showed are gone.
 - **The list of cases** has eight for each queue, eight more whenever the last is closed, and any other case that has been worked on. Cold cases are listed apart in the same way, up to 40. Its stars are those recorded at the accusation, while a saved case that's opened is judged by today's rules.
 - **Only a case that can't be read starts afresh,** without its moves, sketch or stars. If the save can't be split into cases at all, they all do. A notice says what was lost as soon as the page finds out, and stays until it's dismissed. It comes again at each visit until the player's next move or change to a sketch, which saves what's left, and keeps the old text under the key `who-left-the-queue.unread`.

@@ -3,12 +3,14 @@ import json { Json }
 import storage
 import ./cases { CaseId, first_case }
 import ./inquiry { Move }
+import ./pencil { Guesses }
 import ./salvage { Salvage, salvage }
 import ./timeline { Timeline }
 
 pub data CaseFile {
   moves: List<Move> = [],
   sketch: Timeline? = none,
+  guesses: Guesses = Map(),
   // This is none until the case has been closed, and outlasts starting it over.
   best_stars: Int? = none,
 }

@@ -13,6 +13,8 @@
   --met: #1d7a6e;
   --apart: #a9705f;
   --missing: #6236b8;
+  --pencil: #42454c;
+  --smudge: #dfdfdc;
   --clash: #c92f2f;
   --font-heading: "Iowan Old Style", "Palatino Linotype", Palatino, Georgia, serif;
   --font-size: 0.9375rem;

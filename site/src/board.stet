@@ -5,6 +5,7 @@ import ./evidence { Evidence }
 import ./game { game }
 import ./interview { Interview }
 import ./lineup { Lineup }
+import ./penciling { Penciling }
 import ./sketchpad { Sketchpad }
 import ./web { MissingPairs, Web }
 
@@ -18,7 +19,10 @@ pub view Board(case: game) {
         <Tally case={case}/>
       </header>
       <Web case={case} work={@work}/>
-      if case.id.is_cold { <MissingPairs case={case} work={@work}/> }
+      if case.id.is_cold {
+        <MissingPairs case={case} work={@work}/>
+        <Penciling case={case} work={@work}/>
+      }
       <div class="speech" role="status"><Interview case={case} work={@work}/></div>
       <Tools case={case} work={@work}/>
     </section>

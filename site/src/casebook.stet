@@ -62,7 +62,8 @@ view CaseLink(id: CaseId, is_current: Bool, on.open) {
   live file = file_of(id)
   live progress = match @file.best_stars {
     some(stars) => stars.with_noun("star", "stars")
-    none => if @file.moves.is_empty() and @file.sketch is none { "new" } else { "begun" }
+    none if @file.moves.is_empty() and @file.sketch is none and @file.guesses.is_empty() => "new"
+    none => "begun"
   }
 
   <a

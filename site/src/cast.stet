@@ -1,6 +1,7 @@
 // The people who might be in a queue, and how they look. Every path is drawn round a head of radius
 // 17 whose middle is at 0 0.
 import random
+import ./answers { Pair }
 import ./cases { CaseId }
 
 pub table Hairdo | behind: Literal                            | fringe: Literal {
@@ -51,6 +52,11 @@ pub fn cast_for(id: CaseId) -> Cast {
 
 pub fn names_of(people: [Int], cast: [Character]) -> Text {
   listed(people.map(person => "{cast[person].title}"))
+}
+
+// Such as "Ada–Bruno".
+pub fn pair_name(pair: Pair, cast: [Character]) -> Text {
+  "{cast[pair.low].title}–{cast[pair.high].title}"
 }
 
 // "Ada", "Ada and Bruno", or "Ada, Bruno and Cleo".

@@ -35,6 +35,13 @@ pub helper desk(case: game) {
   pub live is_tracing = @activity is :tracing(_)
   pub live trail: List<Person> = if @activity is :tracing(trail) { trail } else { [] }
 
+  // The missing question that the words below the web are about.
+  pub live offered: Pair? = match @activity {
+    :posed(question) if case.missing.has(question.pair()) => question.pair()
+    :hinted(:sure(pair) | :unsure(pair)) => pair
+    else => none
+  }
+
   pub live has_ring_to_find =
     telling_ring(case.inquiry.answers, case.inquiry.suspects(), case.cast.size) is not none
 

@@ -8,6 +8,7 @@ import ./cold_files { recipe_for }
 import ./dealer { deal }
 import ./inquiry { Inquiry, Move }
 import ./mystery { Mystery }
+import ./pencil { PencilStroke, apply_pencil, guesses_in }
 import ./score { score_of }
 import ./shelf { CaseFile, change_file, file_of }
 import ./sketch { Stroke, first_sketch, is_sketch_for, redrawn }
@@ -35,6 +36,8 @@ pub helper game(case_id: CaseId) {
   } else {
     []
   }
+
+  pub live guesses = guesses_in(@file, @inquiry)
 
   // What the inquiry's cost is a count of.
   pub live cost_label = if @inquiry.hints == 0 { "asked" } else { "asked or hinted" }
@@ -67,10 +70,17 @@ pub helper game(case_id: CaseId) {
     })
   }
 
+  pub fn pencil(stroke: PencilStroke) {
+    (dealt, lacking) = (@mystery, @gaps)
+    change_file(case_id, file => {
+      apply_pencil(edit file, Inquiry.resume(dealt, file.moves, gaps: lacking), stroke)
+    })
+  }
+
   pub fn start_over() {
     dealt = @mystery
     change_file(case_id, file => {
-      if is_closed(file, dealt) { file = CaseFile { best_stars: file.best_stars } }
+      if is_closed(file, dealt) { file = CaseFile { guesses: Map(), best_stars: file.best_stars } }
     })
   }
 }

@@ -40,6 +40,13 @@ pub fn spend(tab: BrowserTab, pair: Str) {
   tab.click("Ask {pair.replace("–", " about ")}")
 }
 
+// Chooses the two people of a missing pair, and presses "Met", "Never met" or "Rub out".
+pub fn pencil(tab: BrowserTab, pair: Str, choice: Str) {
+  tab.click("Ask")
+  choose(tab, pair.replace("–", " "))
+  tab.click(choice)
+}
+
 // Makes `tab` one that was frozen in the background, and didn't hear of what was saved meanwhile.
 // To play that, `other` is in a browser of its own, and its save is slipped in under `tab`.
 pub fn miss_saves(tab: BrowserTab, other: BrowserTab) {

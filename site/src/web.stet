@@ -2,7 +2,7 @@
 import icons { Icon }
 import math
 import ./answers { Answers, Pair }
-import ./cast { Character, names_of }
+import ./cast { Character, names_of, pair_name }
 import ./desk { Question, desk }
 import ./game { game }
 import ./portrait { Portrait }
@@ -98,7 +98,14 @@ pub view MissingPairs(case: game, work: desk) {
         aria-pressed={work.activity is :posed(question) and question.pair() == pair}
         on.click={work.pose(Question.of(pair))}
       >
-        "{case.cast[pair.low].title}–{case.cast[pair.high].title}"
+        {pair_name(pair, case.cast)}
+        if case.guesses.get(pair) is some(met) {
+          <small class="guess">
+            <span class="sr-only">" penciled as "</span>
+            <Icon name={icons.pencil}/>
+            if met { "met" } else { "never met" }
+          </small>
+        }
       </button>
     }
   </div>

@@ -1,0 +1,130 @@
+// Pencils guesses in on the page. Unless it says otherwise, a test plays cold-bakery-1.
+import test_tabs { BrowserTab, css, open_blank_tab, open_tab }
+import ./playing { accuse, choose, miss_saves, missing_in, pencil, slot, spend, text_of }
+
+with test_tabs
+
+const address = "/?case=cold-bakery-1"
+
+// The pairs in the missing list that show a guess, such as "Finn–Ivo met".
+fn guesses_in(tab: BrowserTab) -> Text {
+  text_of(tab, ".missing-pairs button:has(.guess)").replace(" penciled as", "")
+}
+
+test "guesses are free, stay in the missing list, and can be changed and rubbed out" {
+  tab = open_tab(address)
+  unmarked = missing_in(tab)
+  expect unmarked.join(" ") == "Cleo–Hana Finn–Ivo Finn–Kofi Gus–Lola Hana–Kofi Hana–Lola"
+  pencil(tab, "Cleo–Hana", "Never met")
+  pencil(tab, "Finn–Ivo", "Met")
+  expect text_of(tab, ".tally") == "3 questions left" and missing_in(tab).size == 6
+  expect guesses_in(tab) == "Cleo–Hana never met | Finn–Ivo met"
+  expect text_of(tab, ".choices [aria-pressed=true]") == "Met"
+
+  tab.click("Never met")
+  expect guesses_in(tab) == "Cleo–Hana never met | Finn–Ivo never met"
+  tab.click("Rub out")
+  expect guesses_in(tab) == "Cleo–Hana never met" and tab.is_disabled("Rub out")
+  tab.click("Met")
+  tab.click("Rub out all")
+  expect missing_in(tab) == unmarked and text_of(tab, ".tally") == "3 questions left"
+  expect tab.has_text(css(".hint-price"), "forfeits the second star")
+}
+
+test "the real answer replaces a guess, and a pair that has one can't be penciled" {
+  tab = open_tab(address)
+  pencil(tab, "Hana–Kofi", "Never met")
+  expect tab.count(css(".choices")) == 1
+  tab.click("Ask Hana about Kofi")
+  expect text_of(tab, ".finding") == "Hana and Kofi met." and guesses_in(tab) == ""
+  expect text_of(tab, ".tally") == "2 questions left"
+  choose(tab, each("Hana Kofi", "Cleo Gus"))
+  expect tab.count(css(".finding")) == 1 and tab.count(css(".penciling button")) == 0
+}
+
+test "a pair can be penciled with no questions left" {
+  tab = open_tab(address)
+  for pair in ["Cleo–Hana", "Finn–Ivo", "Hana–Lola"] { spend(tab, pair) }
+  pencil(tab, "Gus–Lola", "Met")
+  expect guesses_in(tab) == "Gus–Lola met" and text_of(tab, ".tally") == "0 questions left"
+}
+
+test "a case's tabs share its guesses, which outlast a reload and stay out of other cases" {
+  (one, other) = (open_tab(address), open_tab(address))
+  pencil(one, "Cleo–Hana", "Never met")
+  pencil(other, "Finn–Ivo", "Met")
+  tab = if each(true, false) { one } else { other }
+  if each(false, true) { tab.reload() }
+  expect guesses_in(tab) == "Cleo–Hana never met | Finn–Ivo met"
+  tab.click("The Bakery, cold case 1")
+  expect tab.is_visible("The Bakery, cold case 1, begun")
+  tab.click("The Bakery, cold case 2, new")
+  expect guesses_in(tab) == "" and missing_in(tab).size == 6
+}
+
+test "starting over rubs the guesses out" {
+  tab = open_tab(address)
+  pencil(tab, "Finn–Ivo", "Met")
+  accuse(tab, "Gus")
+  tab.click("Start over")
+  expect guesses_in(tab) == "" and text_of(tab, ".fit") == "Fits 6 of 15 answers"
+}
+
+test "an ordinary case asks at once, and has no pencil" {
+  tab = open_tab("/?case=bakery-1")
+  choose(tab, "Cleo Lola")
+  expect text_of(tab, ".tally b") == "1" and text_of(tab, ".finding") == "Cleo and Lola never met."
+  expect not tab.screen().lower_ascii().contains("pencil") and tab.count(css(".penciling")) == 0
+}
+
+test "a save from before there were pencil marks opens as it did" {
+  tab = open_blank_tab()
+  file = `{"moves":[{"ask":{"low":0,"high":3}}]}`
+  tab.store(:local, slot, `{"files":{"cold-bakery-1":` + file + `},"latest":"cold-bakery-1"}`)
+  tab.visit("/")
+  expect text_of(tab, ".tally") == "2 questions left" and missing_in(tab).size == 5
+  expect guesses_in(tab) == "" and tab.count(css("[data-kind=warning]")) == 0
+}
+
+test "a tab that missed some saves pencils in the newest, unless the pair or the case is settled" {
+  (tab, other) = (open_tab(address), open_tab(address, browser: "other"))
+  tab.click("Finn–Ivo")
+  pencil(other, "Cleo–Hana", "Never met")
+  missed = each("a guess", "the answer", "the accusation")
+  if missed == "the answer" { spend(other, "Finn–Ivo") }
+  if missed == "the accusation" { accuse(other, "Gus") }
+  miss_saves(tab, other)
+  tab.click("Met")
+  if missed == "a guess" {
+    expect guesses_in(tab) == "Cleo–Hana never met | Finn–Ivo met"
+  } else {
+    expect tab.stored(:local, slot) == other.stored(:local, slot)
+    expect text_of(tab, ".finding") != "" and tab.count(css(".choices")) == 0
+  }
+}
+
+test "guesses last for the visit when nothing can be saved" {
+  tab = open_tab(address)
+  tab.set_storage_full(true)
+  pencil(tab, "Cleo–Hana", "Never met")
+  pencil(tab, "Finn–Ivo", "Met")
+  expect guesses_in(tab) == "Cleo–Hana never met | Finn–Ivo met"
+}
+
+test "at any width, every pair can be penciled without moving a button" {
+  set_time_limit(3m)
+  tab = open_tab("/?case=cold-door-1")
+
+  // The window is tall enough that no click has to scroll it.
+  tab.resize(each(320, 390, 550, 900, 1220), 1200)
+  buttons = css(".missing-pairs button, .choices button, .speech button")
+  for pair in missing_in(tab) {
+    tab.click(pair)
+    before = tab.bounding_boxes(buttons)
+    tab.click("Never met")
+    expect tab.bounding_boxes(buttons) == before
+    expect not tab.overflows_horizontally(css(".penciling"))
+  }
+
+  expect tab.count(css(".guess")) == 8 and not tab.overflows_horizontally(css("html"))
+}

@@ -8,7 +8,7 @@ import ./cold_files { recipe_for }
 import ./dealer { deal }
 import ./inquiry { Inquiry, Move }
 import ./mystery { Mystery }
-import ./pencil { PencilStroke, apply_pencil, guesses_in }
+import ./pencil { PencilStroke, apply_pencil, guesses_in, supposing }
 import ./score { score_of }
 import ./shelf { CaseFile, change_file, file_of }
 import ./sketch { Stroke, first_sketch, is_sketch_for, redrawn }
@@ -38,6 +38,9 @@ pub helper game(case_id: CaseId) {
   }
 
   pub live guesses = guesses_in(@file, @inquiry)
+
+  // This is for the player to think with. Whatever counts as evidence reads the inquiry's answers.
+  pub live supposed = supposing(@inquiry.answers, @guesses)
 
   // What the inquiry's cost is a count of.
   pub live cost_label = if @inquiry.hints == 0 { "asked" } else { "asked or hinted" }
@@ -80,7 +83,9 @@ pub helper game(case_id: CaseId) {
   pub fn start_over() {
     dealt = @mystery
     change_file(case_id, file => {
-      if is_closed(file, dealt) { file = CaseFile { guesses: Map(), best_stars: file.best_stars } }
+      if is_closed(file, dealt) {
+        file = CaseFile { guesses: Map(), best_stars: file.best_stars }
+      }
     })
   }
 }

@@ -1,6 +1,6 @@
 // Pencils guesses in on the page. Unless it says otherwise, a test plays cold-bakery-1.
 import test_tabs { BrowserTab, css, open_blank_tab, open_tab }
-import ./playing { accuse, choose, miss_saves, missing_in, pencil, slot, spend, text_of }
+import ./playing { accuse, choose, miss_saves, missing_in, pencil, slot, spend, text_of, witness }
 
 with test_tabs
 
@@ -109,6 +109,27 @@ test "guesses last for the visit when nothing can be saved" {
   pencil(tab, "Cleo–Hana", "Never met")
   pencil(tab, "Finn–Ivo", "Met")
   expect guesses_in(tab) == "Cleo–Hana never met | Finn–Ivo met"
+}
+
+test "the web draws a guess in pencil, in place of its pair's dots, and says so in words" {
+  tab = open_tab(address)
+  pencil(tab, "Cleo–Hana", "Never met")
+  pencil(tab, "Hana–Kofi", "Met")
+  expect tab.count(css(".gap:has([data-pair='0 3']) .crosses")) == 1
+  expect tab.count(css(".gap:has([data-pair='3 5']) .waves")) == 1
+  expect tab.count(css(".gap .pencil-line")) == 2 and tab.count(css(".gap .dots")) == 4
+  expect tab.count(css(".web :is(.met, .apart)")) == 15 and tab.count(css(".in-pencil")) == 1
+  expect tab.attribute(witness("Hana"), "aria-description")
+    == "Met Gus. Never met Finn and Ivo. In pencil, met Kofi. In pencil, never met Cleo."
+
+  choose(tab, "Hana")
+  expect text_of(tab, ".witness:has(.mark.penciled) .name") == "Cleo | Kofi"
+  expect text_of(tab, ".witness:has(.mark:is(.yes, .no)) .name") == "Finn | Gus | Ivo"
+  expect text_of(tab, ".witness:has(.mark.unasked) .name") == "Lola"
+
+  choose(tab, "Kofi")
+  tab.click("Ask Hana about Kofi")
+  expect tab.count(css(".gap .waves")) == 0 and tab.count(css(".met[data-pair='3 5']")) == 1
 }
 
 test "at any width, every pair can be penciled without moving a button" {

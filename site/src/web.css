@@ -20,11 +20,15 @@ path { stroke-linecap: round; transition: opacity 0.2s, stroke-width 0.2s }
 .casing { stroke: var(--paper); stroke-width: 2.4 }
 .lit .casing { stroke: var(--gold); stroke-width: 3.2 }
 .dots { stroke: var(--missing); stroke-width: 1.5; stroke-dasharray: 0 2.1 }
+.gap.penciled:not(.lit) .casing { stroke: var(--smudge); stroke-width: 3 }
 .has-spotlight :is(.met, .apart, .gap):not(.near) { opacity: 0.3 }
 
 .legend { position: absolute; top: -1.15rem; left: 0; display: grid; color: var(--faint); font-size: 0.75rem }
 .legend span::before, .missing-pairs b::before { content: ""; display: inline-block; width: 1.1rem; margin-right: 0.35rem; border-top: 3px solid var(--met); vertical-align: middle }
 .legend .dashed::before { border-top: 2px dashed var(--apart) }
+.legend.in-pencil { right: 0; left: auto; justify-items: end; color: var(--pencil) }
+.in-pencil i { display: flex; align-items: center; gap: 0.2rem }
+.sample { width: 1.6rem }
 
 .missing-pairs { display: flex; flex-wrap: wrap; align-items: center; justify-content: center; gap: 0.3rem; color: var(--missing) }
 .missing-pairs b::before { border-top: 4px dotted }
@@ -91,6 +95,7 @@ path { stroke-linecap: round; transition: opacity 0.2s, stroke-width 0.2s }
 .yes { background: var(--met) }
 .no { background: var(--apart) }
 .unasked { background: var(--gold); color: var(--ink) }
+.mark.penciled { border: 1.5px dashed; border-radius: 3px; background: var(--smudge); color: var(--pencil) }
 .place { background: var(--ink) }
 
 .glow { stroke: var(--gold); stroke-width: 3.2; opacity: 0.75 }

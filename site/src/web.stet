@@ -3,14 +3,14 @@ import icons { Icon }
 import math
 import ./answers { Answers, Pair }
 import ./cast { Character, names_of, pair_name }
+import ./curves { Curve, PencilLine, Point, between }
 import ./desk { Question, desk }
 import ./game { game }
+import ./pencil { Guesses }
 import ./portrait { Portrait }
 import ./rings { are_neighbors }
 import ./timeline { Person }
 import ./trail { links }
-
-pub data Point { x: F64, y: F64 }
 
 // Where a seat is in a circle that's centered in a square of side 100. The first is at the top.
 pub fn seat(place: Int, count: Int, radius: F64) -> Point {
@@ -20,6 +20,7 @@ pub fn seat(place: Int, count: Int, radius: F64) -> Point {
 
 const circle_radius = 39.0
 const usual_bow = 0.25
+const sample = Curve { from: Point { x: 0.0, y: 0.0 }, pull: Point { x: 3.75, y: 0.0 }, to: Point { x: 7.5, y: 0.0 } }
 
 pub view Web(case: game, work: desk) {
   var hovered: Person? = none
@@ -48,6 +49,7 @@ pub view Web(case: game, work: desk) {
     <p class="legend" aria-hidden="true">
       <span class="dashed">"never met"</span><span>"met"</span>
     </p>
+    if not case.guesses.is_empty() { <PencilLegend/> }
     <svg viewBox="0 0 100 100" aria-hidden="true">
       for pair in @lit key pair {
         if not case.missing.has(pair) { <Thread pair={pair} count={@count} class="glow"/> }
@@ -62,7 +64,13 @@ pub view Web(case: game, work: desk) {
         />
       }
       for pair in case.missing key pair {
-        <Gap pair={pair} count={@count} class.near={is_near(pair)} class.lit={@lit.has(pair)}/>
+        <Gap
+          pair={pair}
+          count={@count}
+          guess={case.guesses.get(pair)}
+          class.near={is_near(pair)}
+          class.lit={@lit.has(pair)}
+        />
       }
     </svg>
     for person in 0..@count {
@@ -79,13 +87,29 @@ pub view Web(case: game, work: desk) {
 
 // On a phone, neighbors' faces would hide most of the thread between them, so that one bows
 // further.
-view Gap(pair: Pair, count: Int, ...g) {
+view Gap(pair: Pair, count: Int, guess: Bool?, ...g) {
   bow = if are_neighbors(pair.low, pair.high, count) { 0.75 } else { usual_bow }
 
-  <g class="gap" ...>
+  <g class="gap" class.penciled={guess is not none} ...>
     <Thread pair={pair} count={count} bow={bow} class="casing"/>
-    <Thread pair={pair} count={count} bow={bow} class="dots"/>
+    if guess is some(met) {
+      <PencilLine curve={curve_of(pair, count, circle_radius, bow)} met={met}/>
+    } else {
+      <Thread pair={pair} count={count} bow={bow} class="dots"/>
+    }
   </g>
+}
+
+view PencilLegend() {
+  <p class="legend in-pencil" aria-hidden="true">
+    for met in [false, true] {
+      <i>
+        <Icon name={icons.pencil}/>
+        if met { "met" } else { "never met" }
+        <svg class="sample" viewBox="-0.5 -1.5 8.5 3"><PencilLine curve={sample} met={met}/></svg>
+      </i>
+    }
+  </p>
 }
 
 // A cold case's missing pairs by name. Pressing one is the same as choosing its two people.
@@ -112,6 +136,11 @@ pub view MissingPairs(case: game, work: desk) {
 }
 
 // A thread bows toward the middle, so that it doesn't run behind the people between its ends.
+fn curve_of(pair: Pair, count: Int, radius: F64, bow: F64) -> Curve {
+  (from, to) = (seat(pair.low, count, radius), seat(pair.high, count, radius))
+  Curve { from, pull: between(between(from, to, 0.5), Point { x: 50.0, y: 50.0 }, bow), to }
+}
+
 pub view Thread(
   pair: Pair,
   count: Int,
@@ -119,11 +148,9 @@ pub view Thread(
   bow: F64 = usual_bow,
   ...path,
 ) {
-  (from, to) = (seat(pair.low, count, radius), seat(pair.high, count, radius))
-  pull_x = (from.x + to.x) / 2.0 * (1.0 - bow) + 50.0 * bow
-  pull_y = (from.y + to.y) / 2.0 * (1.0 - bow) + 50.0 * bow
+  Curve { from, pull, to } = curve_of(pair, count, radius, bow)
   <path
-    d="M{from.x} {from.y}Q{pull_x} {pull_y} {to.x} {to.y}"
+    d="M{from.x} {from.y}Q{pull.x} {pull.y} {to.x} {to.y}"
     fill="none"
     data-pair="{pair.low} {pair.high}"
     ...
@@ -131,11 +158,23 @@ pub view Thread(
 }
 
 // Says in words what the lines from this person show.
-fn describe(person: Person, answers: Answers, cast: [Character], is_cleared: Bool) -> Text {
+fn describe(
+  person: Person,
+  answers: Answers,
+  guesses: Guesses,
+  cast: [Character],
+  is_cleared: Bool,
+) -> Text {
   var sentences: List<Text> = if is_cleared { ["Cleared."] } else { [] }
-  for (met, verb) in [(true, "Met"), (false, "Never met")] {
-    others =
-      List.filled_by(cast.size, other => other).filter(other => answers.get(person, other) == met)
+  for (known, met, verb) in [
+    (answers.known, true, "Met"),
+    (answers.known, false, "Never met"),
+    (guesses, true, "In pencil, met"),
+    (guesses, false, "In pencil, never met"),
+  ] {
+    others = List
+      .filled_by(cast.size, other => other)
+      .filter(other => known.get(Pair(person, other)) == met)
     if not others.is_empty() { sentences.push("{verb} {names_of(others, cast)}.") }
   }
 
@@ -155,7 +194,7 @@ view Witness(case: game, work: desk, person: Person, ...button) {
     aria-label={@character.title}
     aria-pressed={work.picked == person or work.trail.has(person)}
     class.cleared={@is_cleared}
-    aria-description={describe(person, case.inquiry.answers, case.cast, @is_cleared)}
+    aria-description={describe(person, case.inquiry.answers, case.guesses, case.cast, @is_cleared)}
     on.click={work.choose(person)}
     ...
   >
@@ -165,7 +204,10 @@ view Witness(case: game, work: desk, person: Person, ...button) {
     if work.trail.find(person) is some(place) {
       <span class="mark place">{place + 1}</span>
     } else if (work.picked else work.trail.last()) is some(picked) and picked != person {
-      match case.inquiry.answers.get(picked, person) {
+      match case.supposed.get(picked, person) {
+        some(met) if case.guesses.has(Pair(picked, person)) => <span class="mark penciled">
+          <Icon name={if met { icons.check } else { icons.x }}/>
+        </span>
         some(true) => <span class="mark yes"><Icon name={icons.check}/></span>
         some(false) => <span class="mark no"><Icon name={icons.x}/></span>
         none => <span class="mark unasked">"?"</span>

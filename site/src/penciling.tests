@@ -1,43 +1,69 @@
 // Pencils guesses in on the page. Unless it says otherwise, a test plays cold-bakery-1.
+import json
 import test_tabs { BrowserTab, css, open_blank_tab, open_tab }
+import ./answers { Pair }
+import ./cases { CaseId }
+import ./dealer { deal }
 import ./playing { accuse, choose, miss_saves, missing_in, pencil, slot, spend, text_of, witness }
+import ./shelf { CaseFile }
 
 with test_tabs
 
 const address = "/?case=cold-bakery-1"
+
+const mystery = deal(CaseId { queue: :bakery, number: 1, is_cold: true })
+
+fn open_with(file: CaseFile) -> BrowserTab {
+  tab = open_blank_tab()
+  tab.store(:local, slot, `{"files":{"cold-bakery-1":` + json.encode(file) + `}}`)
+  tab.visit(address)
+  tab
+}
 
 // The pairs in the missing list that show a guess, such as "Finn–Ivo met".
 fn guesses_in(tab: BrowserTab) -> Text {
   text_of(tab, ".missing-pairs button:has(.guess)").replace(" penciled as", "")
 }
 
+fn fit_in(tab: BrowserTab) -> Text {
+  text_of(tab, ".fit").replace("Fits ", "").replace(" answers", "")
+}
+
 test "guesses are free, stay in the missing list, and can be changed and rubbed out" {
   tab = open_tab(address)
   unmarked = missing_in(tab)
   expect unmarked.join(" ") == "Cleo–Hana Finn–Ivo Finn–Kofi Gus–Lola Hana–Kofi Hana–Lola"
+  expect fit_in(tab) == "6 of 15" and tab.count(css(".clash")) == 9
   pencil(tab, "Cleo–Hana", "Never met")
   pencil(tab, "Finn–Ivo", "Met")
   expect text_of(tab, ".tally") == "3 questions left" and missing_in(tab).size == 6
   expect guesses_in(tab) == "Cleo–Hana never met | Finn–Ivo met"
   expect text_of(tab, ".choices [aria-pressed=true]") == "Met"
+  expect fit_in(tab) == "7 of 17" and text_of(tab, ".pencil-count") == "2 of the 17 in pencil"
+  expect tab.count(css(".clash")) == 10 and tab.count(css(".clash.gap .pencil-tag")) == 1
 
   tab.click("Never met")
   expect guesses_in(tab) == "Cleo–Hana never met | Finn–Ivo never met"
+  expect fit_in(tab) == "8 of 17"
+    and tab.count(css(".clash")) == 9
+    and tab.count(css(".pencil-tag")) == 0
   tab.click("Rub out")
   expect guesses_in(tab) == "Cleo–Hana never met" and tab.is_disabled("Rub out")
+  expect fit_in(tab) == "7 of 16"
   tab.click("Met")
   tab.click("Rub out all")
   expect missing_in(tab) == unmarked and text_of(tab, ".tally") == "3 questions left"
+  expect fit_in(tab) == "6 of 15" and text_of(tab, ".pencil-count") == ""
   expect tab.has_text(css(".hint-price"), "forfeits the second star")
 }
 
 test "the real answer replaces a guess, and a pair that has one can't be penciled" {
   tab = open_tab(address)
   pencil(tab, "Hana–Kofi", "Never met")
-  expect tab.count(css(".choices")) == 1
+  expect fit_in(tab) == "7 of 16" and tab.count(css(".choices")) == 1
   tab.click("Ask Hana about Kofi")
   expect text_of(tab, ".finding") == "Hana and Kofi met." and guesses_in(tab) == ""
-  expect text_of(tab, ".tally") == "2 questions left"
+  expect text_of(tab, ".tally") == "2 questions left" and fit_in(tab) == "6 of 16"
   choose(tab, each("Hana Kofi", "Cleo Gus"))
   expect tab.count(css(".finding")) == 1 and tab.count(css(".penciling button")) == 0
 }
@@ -45,7 +71,9 @@ test "the real answer replaces a guess, and a pair that has one can't be pencile
 test "a pair can be penciled with no questions left" {
   tab = open_tab(address)
   for pair in ["Cleo–Hana", "Finn–Ivo", "Hana–Lola"] { spend(tab, pair) }
+  expect fit_in(tab) == "6 of 18"
   pencil(tab, "Gus–Lola", "Met")
+  expect fit_in(tab) == "6 of 19"
   expect guesses_in(tab) == "Gus–Lola met" and text_of(tab, ".tally") == "0 questions left"
 }
 
@@ -67,7 +95,7 @@ test "starting over rubs the guesses out" {
   pencil(tab, "Finn–Ivo", "Met")
   accuse(tab, "Gus")
   tab.click("Start over")
-  expect guesses_in(tab) == "" and text_of(tab, ".fit") == "Fits 6 of 15 answers"
+  expect guesses_in(tab) == "" and fit_in(tab) == "6 of 15"
 }
 
 test "an ordinary case asks at once, and has no pencil" {
@@ -130,6 +158,58 @@ test "the web draws a guess in pencil, in place of its pair's dots, and says so 
   choose(tab, "Kofi")
   tab.click("Ask Hana about Kofi")
   expect tab.count(css(".gap .waves")) == 0 and tab.count(css(".met[data-pair='3 5']")) == 1
+}
+
+test "the sketch's red line, ticks and advice go by a guess, and say that it's one" {
+  tab = open_tab(address)
+  pencil(tab, "Finn–Kofi", "Never met")
+  pencil(tab, "Finn–Ivo", "Met")
+  tab.focus("Finn's stay")
+  expect text_of(tab, ".advice") == "In pencil, Finn and Ivo met, so their bars should overlap."
+  expect text_of(tab, ".lane:has(.relation.penciled.met) .lane-name") == "Ivo"
+  expect text_of(tab, ".lane:has(.relation.penciled:not(.met)) .lane-name") == "Kofi"
+  expect text_of(tab, ".lane:has(.relation:not(.penciled)) .lane-name")
+    == "Cleo | Gus | Hana | Lola"
+  dots = tab.bounding_boxes(css(".clash:has(.pencil-tag) > circle"))
+  expect dots.size == 2 and dots[0].overlaps(tab.bounding_box("Finn's stay"))
+  expect dots[1].overlaps(tab.bounding_box("Ivo's stay"))
+
+  tab.focus("Gus's stay")
+  expect text_of(tab, ".advice") == "Gus and Ivo met, so their bars should overlap."
+}
+
+test "a sketch of the real day fits a right guess, and not a wrong one" {
+  tab = open_with(CaseFile { sketch: mystery.day })
+  pencil(tab, "Hana–Kofi", "Met")
+  expect text_of(tab, ".advice")
+    == "Every answer so far fits this sketch, including those in pencil."
+  tab.click("Never met")
+  expect text_of(tab, ".advice")
+    == "In pencil, Hana and Kofi never met, so their bars shouldn't overlap."
+}
+
+test "when no unbroken waits fit, the sketch says whether that's down to the pencil" {
+  // This file fits unbroken waits, and no case's true answers all do.
+  tab = open_tab("/?case=cold-bakery-2")
+  day = deal(CaseId { queue: :bakery, number: 2, is_cold: true }).day
+  names = tab.texts(css(".witness .name"))
+  expect text_of(tab, ".advice b") == ""
+  for pair in missing_in(tab) {
+    people = pair.split_text("–").list().filter_map(name => names.find(name))
+    pencil(tab, pair, if day.met(people[0], people[1]) { "Met" } else { "Never met" })
+  }
+
+  expect text_of(tab, ".advice b")
+    == "With your pencil marks, no unbroken waits can fit these answers."
+  tab.visit(address)
+  pencil(tab, "Finn–Ivo", "Met")
+  expect text_of(tab, ".advice b") == "No unbroken waits can fit these answers."
+}
+
+test "a saved guess at a pair that isn't missing is ignored" {
+  pairs = [Pair(0, 2), Pair(3, 99), Pair(-1, 0), Pair(4, 4), Pair { low: 3, high: 0 }, Pair(1, 4)]
+  tab = open_with(CaseFile { guesses: Map.of(pairs, pair => (pair, false)) })
+  expect guesses_in(tab) == "Finn–Ivo never met" and fit_in(tab) == "7 of 16"
 }
 
 test "at any width, every pair can be penciled without moving a button" {

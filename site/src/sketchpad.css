@@ -1,5 +1,7 @@
 .fit { color: var(--met); font-weight: 600 }
 .fit.has-clash { color: var(--clash) }
+h2 { flex: auto }
+header .pencil-count { margin-left: auto; color: var(--pencil); font-size: 0.875rem; font-style: italic }
 .advice { min-height: 2.6em; color: var(--faint); font-size: 0.875rem; line-height: 1.3 }
 .advice b { color: var(--clash) }
 
@@ -33,12 +35,16 @@
 
 .relation :global(svg) { stroke-width: 3.5 }
 .relation.met { background: var(--met) }
+.relation.penciled { border: 1.5px dashed; border-radius: 3px; background: var(--smudge); color: var(--pencil) }
 
 .clash { color: var(--clash); transition: opacity 0.15s }
 .clash line { stroke: currentColor; stroke-width: 2 }
 .clash circle { fill: currentColor; stroke: var(--paper); stroke-width: 1.5 }
 .clash.gap line { stroke-dasharray: 5 4 }
 .clash.gap circle { fill: var(--paper); stroke: currentColor; stroke-width: 2 }
+.overlay .clash line.smudge { stroke: var(--smudge); stroke-width: 7; stroke-dasharray: none }
+.pencil-tag { overflow: visible; color: var(--pencil); font-size: 12px }
+.pencil-tag rect { fill: var(--smudge); stroke: currentColor }
 
 /* All but the newest three are paler, so that a sketch that has been left alone stays readable. */
 .clash:nth-last-child(n + 4):not(.near) { opacity: 0.4 }

@@ -1,5 +1,6 @@
 // The panel in which the player drags bars to fit the answers.
 import icons { Icon }
+import ./answers { Pair }
 import ./chart { Absence, Hours, LaneName, StayBar, percent, span_text }
 import ./dragging { dragging }
 import ./fitting { can_fit }
@@ -9,17 +10,20 @@ import ./timeline { Person, Stay, day_length }
 
 pub view Sketchpad(case: game) {
   live hand = dragging(case.sketch, on.change: case.redraw(value))
-  live wrong = clashes(@hand.sketch, case.inquiry.answers)
+  live wrong = clashes(@hand.sketch, case.supposed)
 
   <section class="panel" aria-label="Sketch" on.keydown.escape={@hand.escape(event)}>
     <header>
       <h2>"Your sketch"</h2>
       <p class="fit" class.has-clash={not @wrong.is_empty()}>
-        asked = case.inquiry.answers.size()
-        if asked > 0 {
-          "Fits {asked - @wrong.size} of {asked.with_noun("answer", "answers")}"
+        total = case.supposed.size()
+        if total > 0 {
+          "Fits {total - @wrong.size} of {total.with_noun("answer", "answers")}"
         }
       </p>
+      if not case.guesses.is_empty() {
+        <p class="pencil-count">"{case.guesses.size} of the {case.supposed.size()} in pencil"</p>
+      }
     </header>
     <div class="chart">
       <Hours/>
@@ -27,7 +31,12 @@ pub view Sketchpad(case: game) {
         for person in 0..case.cast.size { <Lane case={case} hand={@hand} person={person}/> }
         <svg class="overlay" aria-hidden="true">
           for clash in @wrong key clash.pair {
-            <ClashLine clash={clash} count={case.cast.size} focus={@hand.person}/>
+            <ClashLine
+              clash={clash}
+              is_penciled={case.guesses.has(clash.pair)}
+              count={case.cast.size}
+              focus={@hand.person}
+            />
           }
         </svg>
       </div>
@@ -69,8 +78,8 @@ view Lane(case: game, hand: dragging, person: Person) {
       <Icon name={icons.scissors}/>
     </button>
     // While a bar is in hand, the other lanes say whether it has to overlap theirs.
-    if hand.person is some(held) and case.inquiry.answers.get(held, person) is some(met) {
-      <span class="relation" class.met={met}>
+    if hand.person is some(held) and case.supposed.get(held, person) is some(met) {
+      <span class="relation" class.met={met} class.penciled={case.guesses.has(Pair(held, person))}>
         <Icon name={if met { icons.check } else { icons.x }}/>
       </span>
     }
@@ -104,7 +113,7 @@ view Handle(case: game, hand: dragging, bar: Bar, stay: Stay) {
   </StayBar>
 }
 
-view ClashLine(clash: Clash, count: Int, focus: Person?) {
+view ClashLine(clash: Clash, is_penciled: Bool, count: Int, focus: Person?) {
   (x1, x2) = (percent(clash.low_at), percent(clash.high_at))
   (y1, y2) = (lane_middle(clash.pair.low, count), lane_middle(clash.pair.high, count))
 
@@ -114,9 +123,20 @@ view ClashLine(clash: Clash, count: Int, focus: Person?) {
     class.dim={focus is some(person) and not clash.pair.has(person)}
     class.near={focus is some(person) and clash.pair.has(person)}
   >
+    if is_penciled {
+      <line class="smudge" x1="{x1}%" y1="{y1}%" x2="{x2}%" y2="{y2}%"/>
+    }
     <line x1="{x1}%" y1="{y1}%" x2="{x2}%" y2="{y2}%"/>
     <circle cx="{x1}%" cy="{y1}%" r="4"/>
     <circle cx="{x2}%" cy="{y2}%" r="4"/>
+    if is_penciled {
+      <svg class="pencil-tag" x="{(x1 + x2) / 2.0}%" y="{(y1 + y2) / 2.0}%" width="16" height="16">
+        <g transform="translate(-8 -8)">
+          <rect width="16" height="16" rx="3"/>
+          <Icon name={icons.pencil} x="2" y="2" width="12" height="12"/>
+        </g>
+      </svg>
+    }
   </g>
 }
 
@@ -124,16 +144,24 @@ fn lane_middle(person: Person, count: Int) -> F64 { 100.0 * (F64(person) + 0.5) 
 
 // Explains one clash: the newest, or else the newest about the bar that's in hand.
 view Advice(case: game, wrong: List<Clash>, focus: Person?) {
-  live is_hopeless = not can_fit(case.inquiry.answers, case.cast.size)
+  live is_hopeless = not can_fit(case.supposed, case.cast.size)
+  live is_pencil_to_blame =
+    not case.guesses.is_empty() and can_fit(case.inquiry.answers, case.cast.size)
   live in_hand = wrong.last_where(clash => focus is some(person) and clash.pair.has(person))
   live shown = @in_hand else wrong.last()
 
   <p class="advice" role="status">
     if @is_hopeless and case.sketch.comeback is none and @in_hand is none {
-      <b>"No unbroken waits can fit these answers."</b>
-      " Someone left and came back. Try cutting a suspect's bar."
+      if @is_pencil_to_blame {
+        <b>"With your pencil marks, no unbroken waits can fit these answers."</b>
+        " Try cutting a suspect's bar, or changing a guess."
+      } else {
+        <b>"No unbroken waits can fit these answers."</b>
+        " Someone left and came back. Try cutting a suspect's bar."
+      }
     } else if @shown is some(clash) {
       names = "{case.cast[clash.pair.low].title} and {case.cast[clash.pair.high].title}"
+      if case.guesses.has(clash.pair) { "In pencil, " }
       if clash.met {
         "{names} met, so their bars should overlap."
       } else {
@@ -141,8 +169,10 @@ view Advice(case: game, wrong: List<Clash>, focus: Person?) {
       }
     } else if case.inquiry.answers.size() == 0 {
       "The bars start as guesses. Drag them, or their ends, so that people overlap only if they met."
-    } else {
+    } else if case.guesses.is_empty() {
       "Every answer so far fits this sketch."
+    } else {
+      "Every answer so far fits this sketch, including those in pencil."
     }
   </p>
 }

@@ -5,6 +5,7 @@ import ./inspector { Hint, hint, telling_ring }
 import ./rings { Ring, is_ring }
 import ./shelf
 import ./timeline { Person }
+import ./trail { review_in_pencil }
 
 pub data Question { asked: Person, about: Person }
 
@@ -35,12 +36,18 @@ pub helper desk(case: game) {
   pub live is_tracing = @activity is :tracing(_)
   pub live trail: List<Person> = if @activity is :tracing(trail) { trail } else { [] }
 
-  // The missing question that the words below the web are about.
-  pub live offered: Pair? = match @activity {
-    :posed(question) if case.missing.has(question.pair()) => question.pair()
-    :hinted(:sure(pair) | :unsure(pair)) => pair
+  pub live review = review_in_pencil(case.inquiry.answers, case.supposed, @trail)
+
+  // The pair that the words below the web are about.
+  live topic: Pair? = match (@activity, @review) {
+    (:posed(question), _) => question.pair()
+    (:hinted(:sure(pair) | :unsure(pair)), _) => pair
+    (_, :unasked(pairs)) => pairs.first()
+    (_, :broken(pair) | :shortcut(pair) | :open(pair)) => pair
     else => none
   }
+
+  pub live to_pencil: Pair? = if @topic is some(pair) and case.missing.has(pair) { pair } else { none }
 
   pub live has_ring_to_find =
     telling_ring(case.inquiry.answers, case.inquiry.suspects(), case.cast.size) is not none

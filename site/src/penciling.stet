@@ -11,26 +11,27 @@ pub view Penciling(case: game, work: desk) {
   <div class="penciling" role="group" aria-label="Pencil">
     <p>
       <Icon name={icons.pencil}/>
-      if work.offered is some(pair) {
+      if work.to_pencil is some(pair) {
         "Pencil in {pair_name(pair, case.cast)}"
       } else {
         "Choose a pair to pencil in"
       }
     </p>
-    if work.offered is some(pair) { <Choices case={case} pair={pair}/> }
+    if work.to_pencil is some(pair) { <Choices case={case} pair={pair}/> }
     if not case.guesses.is_empty() {
       <button class="ghost small" on.click={case.pencil(:rub_out_all)}>"Rub out all"</button>
     }
   </div>
 }
 
+// A trail's next question takes this one's place, so a double click would pencil in two.
 view Choices(case: game, pair: Pair) {
   <div class="choices">
     for met in [true, false] {
       <button
         class="small"
         aria-pressed={case.guesses.get(pair) == met}
-        on.click={case.pencil(:write(pair, met))}
+        on.click={if event.click_count <= 1 { case.pencil(:write(pair, met)) }}
       >
         if met { "Met" } else { "Never met" }
       </button>

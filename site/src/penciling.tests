@@ -4,7 +4,9 @@ import test_tabs { BrowserTab, css, open_blank_tab, open_tab }
 import ./answers { Pair }
 import ./cases { CaseId }
 import ./dealer { deal }
-import ./playing { accuse, choose, miss_saves, missing_in, pencil, slot, spend, text_of, witness }
+import ./playing {
+  accuse, choose, miss_saves, missing_in, pencil, slot, spend, text_of, trace_ring, witness,
+}
 import ./shelf { CaseFile }
 
 with test_tabs
@@ -210,6 +212,66 @@ test "a saved guess at a pair that isn't missing is ignored" {
   pairs = [Pair(0, 2), Pair(3, 99), Pair(-1, 0), Pair(4, 4), Pair { low: 3, high: 0 }, Pair(1, 4)]
   tab = open_with(CaseFile { guesses: Map.of(pairs, pair => (pair, false)) })
   expect guesses_in(tab) == "Finn–Ivo never met" and fit_in(tab) == "7 of 16"
+}
+
+const short_loop = "Cleo Gus Hana Kofi"
+
+test "a trail goes by guesses, doesn't ask for them, and says when it rests on one" {
+  tab = open_tab(address)
+  trace_ring(tab, short_loop)
+  expect text_of(tab, ".speech p")
+    == "This could be a ring. It needs 2 more answers. You have 3 questions left."
+  pencil(tab, "Cleo–Hana", "Never met")
+  trace_ring(tab, short_loop)
+  expect text_of(tab, ".speech p")
+    == "This could be a ring. It needs 1 more answer. It rests on Cleo–Hana in pencil. You have 3 questions left."
+  expect text_of(tab, ".speech button") == "Ask Hana about Kofi"
+
+  pencil(tab, "Cleo–Hana", "Met")
+  trace_ring(tab, short_loop)
+  expect text_of(tab, ".speech p")
+    .starts_with("In pencil, Cleo and Hana met, which cuts across the loop.")
+  pencil(tab, "Cleo–Hana", "Rub out")
+  pencil(tab, "Hana–Kofi", "Never met")
+  trace_ring(tab, short_loop)
+  expect text_of(tab, ".speech p")
+    .starts_with("In pencil, Hana and Kofi never met, so they can't be neighbors.")
+  trace_ring(tab, "Hana Gus Cleo Kofi")
+  expect text_of(tab, ".speech p")
+    .starts_with("In pencil, Hana and Kofi never met, so the loop isn't closed.")
+  trace_ring(tab, "Hana Kofi Gus")
+  expect text_of(tab, ".speech b") == "Gus and Hana met," and tab.count(css(".choices")) == 0
+}
+
+test "a ring in pencil says whom it would clear, and is pinned only once it's real" {
+  tab = open_tab(address)
+  pencil(tab, "Finn–Kofi", "Met")
+  pencil(tab, "Gus–Lola", "Met")
+  trace_ring(tab, "Cleo Gus Finn Kofi")
+  expect text_of(tab, ".speech")
+    == "That's a ring in pencil. It would clear Hana, Ivo and Lola, but can't be pinned while it rests on your guess at Finn–Kofi."
+  expect tab.count(css(".stamp, .rings li, .speech button")) == 0
+
+  trace_ring(tab, "Cleo Gus Ivo Kofi")
+  trace_ring(tab, "Cleo Gus Finn Kofi")
+  expect tab.has_text(css(".speech"), "It would clear Ivo, but")
+  spend(open_tab(address), "Finn–Kofi")
+  tab.click("Pin this ring")
+  expect text_of(tab, ".suspects") == "Still suspected: Cleo, Gus and Kofi"
+}
+
+test "a trail's questions can be penciled one by one, and a double click pencils just one" {
+  tab = open_tab(address)
+  trace_ring(tab, short_loop)
+  expect text_of(tab, ".penciling p") == "Pencil in Hana–Kofi"
+  tab.double_click("Met")
+  expect guesses_in(tab) == "Hana–Kofi met"
+    and text_of(tab, ".penciling p") == "Pencil in Cleo–Hana"
+  tab.click("Met")
+  expect text_of(tab, ".speech b") == "In pencil, Cleo and Hana met,"
+  tab.click("Never met")
+  expect text_of(tab, ".speech p").ends_with("your guesses at Hana–Kofi and Cleo–Hana.")
+  expect text_of(tab, ".tally") == "3 questions left"
 }
 
 test "at any width, every pair can be penciled without moving a button" {

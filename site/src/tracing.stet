@@ -1,18 +1,31 @@
 // The words below the web while the player is tracing a ring.
 import ./answers { Pair }
-import ./cast { names_of }
+import ./cast { listed, names_of, pair_name }
 import ./desk { Question, desk }
 import ./game { game }
 import ./rings { Ring }
-import ./trail { review }
 
 pub view Tracing(case: game, work: desk) {
-  fn both(pair: Pair) -> Text { names_of([pair.low, pair.high], case.cast) }
+  // The guesses that the loop rests on.
+  live penciled = case.guesses.keys()
+    .filter(pair => work.trail.has(pair.low) and work.trail.has(pair.high))
+    .map(pair => pair_name(pair, case.cast))
 
-  match review(case.inquiry.answers, work.trail) {
+  fn both(pair: Pair) -> Text {
+    names = names_of([pair.low, pair.high], case.cast)
+    if case.guesses.has(pair) { "In pencil, {names}" } else { names }
+  }
+
+  match work.review {
     :too_short => <p>
       <b>"Choose four or more people, in order round a loop."</b>
       " Each must have met their two neighbors in it, and none of the others."
+    </p>
+    :ring if not @penciled.is_empty() => <p>
+      cleared = case.inquiry.suspects().filter(person => not work.trail.has(person))
+      <b>"That's a ring in pencil."</b>
+      " It would clear {if cleared.is_empty() { "nobody new" } else { names_of(cleared, case.cast) }},"
+      " but can't be pinned while it rests on your {if @penciled.size == 1 { "guess" } else { "guesses" }} at {listed(@penciled)}."
     </p>
     :ring if case.inquiry.has_pinned(work.trail) => <p>
       <b>"You've already pinned this ring."</b> " Choose someone again to drop them."
@@ -40,6 +53,7 @@ pub view Tracing(case: game, work: desk) {
       <p>
         <b>"This could be a ring."</b>
         " It needs {pairs.size.with_noun("more answer", "more answers")}."
+        if not @penciled.is_empty() { " It rests on {listed(@penciled)} in pencil." }
         if case.inquiry.questions_left() is some(left) {
           " You have {if left == 0 { "no questions" } else { left.with_noun("question", "questions") }} left."
         }

@@ -1,5 +1,5 @@
 // A trail is the people whom the player has traced so far, in the hope that they make a ring.
-import ./answers { Answers, Pair }
+import ./answers { Answers, Pair, is_part_of }
 import ./rings { are_neighbors, is_ring, shortest_ring }
 import ./timeline { Person }
 
@@ -34,6 +34,20 @@ pub fn review(answers: Answers, trail: [Person]) -> Review {
   ends = Pair(trail[0], trail[trail.size - 1])
   if answers.known.get(ends) == false { return :open(ends) }
   :unasked((links(trail) + crossings(trail)).filter(pair => not answers.known.has(pair)))
+}
+
+// `supposed` has the player's guesses as well. A fault in the real answers comes first, so that
+// nobody spends a question on a guess for the sake of a loop that's lost anyway.
+pub fn review_in_pencil(answers: Answers, supposed: Answers, trail: [Person]) -> Review {
+  claim if is_part_of(answers, supposed) { (result == :ring) == is_ring(supposed, trail) }
+
+  // A trail never asks for what's penciled.
+  claim if result is :unasked(pairs) {
+    every pair in pairs { not supposed.known.has(pair) }
+  }
+
+  real = review(answers, trail)
+  if real is :broken(_) | :shortcut(_) { real } else { review(supposed, trail) }
 }
 
 // The pairs of neighbors round a ring, who have to have met.

@@ -17,3 +17,16 @@ test "a trail that's waiting for answers becomes a ring if they go its way" (see
   for pair in pairs { answers.known[pair] = links(trail).has(pair) }
   expect not pairs.is_empty() and is_ring(answers, trail)
 }
+
+test "guesses are reviewed like answers, except that a real fault comes first" {
+  (real, guessed, expected) = each(
+    ("0+1 1+2 3+0 1-3", "2+3 0-2", Review.ring),
+    ("0+1 1+2 3+0 1-3", "0-2", Review.unasked([Pair(2, 3)])),
+    ("2+3", "0-1", Review.broken(Pair(0, 1))),
+    ("2-3", "0-1", Review.broken(Pair(2, 3))),
+    ("1+3", "0+2", Review.shortcut(Pair(1, 3))),
+    ("0+1", "0-3", Review.open(Pair(0, 3))),
+  )
+  expect review_in_pencil(answers_from(real), answers_from("{real} {guessed}"), loop_of_four)
+    == expected
+}

@@ -59,8 +59,12 @@ def asking(tab, questions):
 
 
 def asking_cold(tab, questions):
-    """Chooses every pair before each of the questions, and once they're spent."""
-    for question in [*questions, None]:
+    """Pencils in each missing pair, and chooses every pair, before each question and after the last."""
+    for turn, question in enumerate([*questions, None]):
+        for place in range(1, tab.count(".missing-pairs button") + 1):
+            yield [f".missing-pairs button:nth-of-type({place})"]
+            yield [f".choices > :nth-child({(turn + place) % 3 + 1})"]
+        assert tab.count(".guess") > 0
         yield from hints(tab)
         for pair in itertools.combinations(range(tab.count(".witness")), 2):
             yield from [[witness(person)] for person in pair]

@@ -54,6 +54,11 @@ pub view Help(on.close) {
       <b>"sure question"</b>
       " keeps a proof in reach whatever its answer, and every cold case starts with one. There's no par, and the second star is for a proof without hints. You'll find cold cases in the list of cases."
     </p>
+    <p>
+      "When a missing question is offered, you can also "
+      <b>"pencil in"</b>
+      " a guess, and change it or rub it out. That's free, even with no questions left. The web draws waves for met and crosses for never met, and your sketch and trails go by them. A guess proves nothing, so pinned rings, hints and stars go by real answers alone."
+    </p>
     <footer><button class="primary" on.click={on.close()}>"Got it"</button></footer>
   </dialog.Dialog>
 }

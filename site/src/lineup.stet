@@ -64,4 +64,7 @@ view Caution(case: game, accused: Person) {
   } else {
     "Your rings clear everyone else. For another star, first cut {case.cast[accused].title}'s bar and make your sketch fit every answer."
   }
+
+  // The sketch and a trail went by them, so they may seem to say otherwise.
+  if not case.guesses.is_empty() { " Pencil marks don't count here." }
 }

@@ -1,5 +1,6 @@
 // Pencils guesses in on the page. Unless it says otherwise, a test plays cold-bakery-1.
 import json
+import random
 import test_tabs { BrowserTab, css, open_blank_tab, open_tab }
 import ./answers { Pair }
 import ./cases { CaseId }
@@ -272,6 +273,106 @@ test "a trail's questions can be penciled one by one, and a double click pencils
   tab.click("Never met")
   expect text_of(tab, ".speech p").ends_with("your guesses at Hana–Kofi and Cleo–Hana.")
   expect text_of(tab, ".tally") == "3 questions left"
+}
+
+test "guesses that would make a proof, even right ones, prove nothing" {
+  tab = open_with(CaseFile { guesses: mystery.truth.known })
+  expect tab.count(css(".guess")) == 6 and tab.count(css(".stamp")) == 0
+  tab.click("Accuse")
+  tab.click("Suspect Kofi")
+  expect text_of(tab, ".caution").ends_with("this is only a guess. Pencil marks don't count here.")
+  tab.click("Accuse Kofi")
+  expect text_of(tab, ".verdict h2") == "It was Kofi, but you didn't prove it."
+  expect text_of(tab, ".earned b") == "" and tab.has_text(css(".stars"), "0 hints taken")
+}
+
+test "wrong guesses change no hint, and cost no star" {
+  lies =
+    Map.of(mystery.truth.known.keys(), pair => (pair, not mystery.day.met(pair.low, pair.high)))
+  tab = open_with(CaseFile { sketch: mystery.day, guesses: lies })
+  plain = open_tab(address, browser: "other")
+  while text_of(tab, ".speech b") != "You have your proof." {
+    for both in [tab, plain] {
+      if both.count(css(".speech button")) == 1 { both.click(css(".speech button")) }
+      both.click("Hint")
+    }
+
+    expect text_of(tab, ".speech") == text_of(plain, ".speech")
+    expect tab.count(css(".choices")) == Int(text_of(tab, ".speech button").starts_with("Ask"))
+  }
+
+  expect tab.count(css(".pencil-tag")) >= 3
+  tab.click("Accuse")
+  tab.click("Suspect Kofi")
+  expect tab.has_text(css(".caution"), "your sketch fits every answer. Pencil marks don't count")
+  tab.click("Accuse Kofi")
+  expect text_of(tab, ".earned b") == "Prove it | …and sketch it"
+}
+
+// Four of the missing pairs. Each really met, and has bars that start apart.
+table Gap   | title: Str {
+  cleo_hana | "Cleo–Hana"
+  finn_ivo  | "Finn–Ivo"
+  gus_lola  | "Gus–Lola"
+  hana_kofi | "Hana–Kofi"
+}
+
+type Step = guess(Gap, met: Bool) | rub_out(Gap) | rub_out_all | ask(Gap) | start_over | reload
+
+const all_steps: List<Step> = Gap.all.flat_map(gap => [
+  Step.guess(gap, true),
+  Step.guess(gap, false),
+  Step.rub_out(gap),
+  Step.ask(gap),
+]) + [Step.rub_out_all, Step.start_over, Step.reload]
+
+test "whatever two tabs do by turns, both show what a plain model of the pencil says" {
+  set_time_limit(3m)
+  (one, other) = (open_tab(address), open_tab(address))
+  var rng = random.new(each(1..=8)), guessed = Map<Gap, Bool>(), asked = Set<Gap>()
+  for _ in 0..25 {
+    (tab, step) = (if rng.chance(0.5) { one } else { other }, all_steps[rng.below(all_steps.size)])
+    match step {
+      :guess(gap, met) => if not asked.has(gap) {
+        pencil(tab, gap.title, if met { "Met" } else { "Never met" })
+        guessed[gap] = met
+      }
+      :rub_out(gap) => if guessed.swap_remove(gap) is not none { pencil(tab, gap.title, "Rub out") }
+      :rub_out_all => if not guessed.is_empty() {
+        tab.click("Rub out all")
+        guessed.clear()
+      }
+      :ask(gap) => if not asked.has(gap) and asked.size < 3 {
+        spend(tab, gap.title)
+        asked.add(gap)
+        _ = guessed.swap_remove(gap)
+      }
+      :start_over => {
+        accuse(tab, "Gus")
+        tab.click("Start over")
+        guessed.clear()
+        asked.clear()
+      }
+      :reload => tab.reload()
+    }
+
+    listed = Gap.all.filter_map(
+      gap => guessed.get(gap).map(met => "{gap.title} {if met { "met" } else { "never met" }}")
+    )
+    fitting = 6 + guessed.count((_, met) => not met)
+    for shown in [one, other] {
+      expect guesses_in(shown) == listed.join(" | ") and missing_in(shown).size == 6 - asked.size
+      expect fit_in(shown) == "{fitting} of {15 + asked.size + guessed.size}"
+      expect text_of(shown, ".tally b") == "{3 - asked.size}"
+      expect shown.has_text(css(".hint-price"), "forfeits the second star")
+    }
+  }
+}
+
+test "How to play explains the pencil" {
+  tab = open_tab(address)
+  tab.click("How to play")
+  expect tab.has_text(css(".help"), "you can also pencil in a guess")
 }
 
 test "at any width, every pair can be penciled without moving a button" {

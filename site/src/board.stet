@@ -72,7 +72,12 @@ view Tools(case: game, work: desk) {
         <Icon name={icons.pentagon}/>"Trace a ring"
       </button>
     </div>
-    <button class="ghost" data-tip={@hint_price} on.click={work.take_hint()}>
+    // On a phone this slides under a cold case's Ask button, once that has been pressed.
+    <button
+      class="ghost"
+      data-tip={@hint_price}
+      on.click={if not case.id.is_cold or event.click_count <= 1 { work.take_hint() }}
+    >
       <Icon name={icons.lightbulb}/>"Hint"
     </button>
     <button class="accuse" class.primary={@has_one_suspect} on.click={@is_accusing = true}>

@@ -1,12 +1,13 @@
 // Pencils guesses in on the page. Unless it says otherwise, a test plays cold-bakery-1.
 import json
 import random
-import test_tabs { BrowserTab, css, open_blank_tab, open_tab }
+import test_tabs { BrowserTab, css, open_blank_tab, open_tab, wait }
 import ./answers { Pair }
 import ./cases { CaseId }
 import ./dealer { deal }
 import ./playing {
-  accuse, choose, miss_saves, missing_in, pencil, slot, spend, text_of, trace_ring, witness,
+  accuse, choose, follow_hints, miss_saves, missing_in, pencil, slot, spend, text_of, trace_ring,
+  witness,
 }
 import ./shelf { CaseFile }
 
@@ -391,4 +392,16 @@ test "at any width, every pair can be penciled without moving a button" {
   }
 
   expect tab.count(css(".guess")) == 8 and not tab.overflows_horizontally(css("html"))
+}
+
+test "on a phone, no Cleared stamp covers the key to the pencil's lines" {
+  set_time_limit(3m)
+  tab = open_tab("/?case=cold-{each("bakery", "theater", "door")}-1")
+  follow_hints(tab)
+  pencil(tab, missing_in(tab)[0], "Met")
+  tab.click("Ask")
+  tab.resize(320, 740)
+  wait(1s)
+  (lines, stamps) = (tab.bounding_boxes(css(".in-pencil i")), tab.bounding_boxes(css(".stamp")))
+  expect lines.size == 2 and not stamps.any(stamp => lines.any(line => line.overlaps(stamp)))
 }

@@ -26,9 +26,9 @@ path { stroke-linecap: round; transition: opacity 0.2s, stroke-width 0.2s }
 .legend { position: absolute; top: -1.15rem; left: 0; display: grid; color: var(--faint); font-size: 0.75rem }
 .legend span::before, .missing-pairs b::before { content: ""; display: inline-block; width: 1.1rem; margin-right: 0.35rem; border-top: 3px solid var(--met); vertical-align: middle }
 .legend .dashed::before { border-top: 2px dashed var(--apart) }
-.legend.in-pencil { right: 0; left: auto; justify-items: end; color: var(--pencil) }
+.legend.in-pencil { right: 0; left: auto; justify-items: end; color: var(--pencil); line-height: 1.3 }
 .in-pencil i { display: flex; align-items: center; gap: 0.2rem }
-.sample { width: 1.6rem }
+.sample { width: 1.3rem }
 
 .missing-pairs { display: flex; flex-wrap: wrap; align-items: center; justify-content: center; gap: 0.3rem; color: var(--missing) }
 .missing-pairs b::before { border-top: 4px dotted }

@@ -20,7 +20,12 @@ pub fn seat(place: Int, count: Int, radius: F64) -> Point {
 
 const circle_radius = 39.0
 const usual_bow = 0.25
-const sample = Curve { from: Point { x: 0.0, y: 0.0 }, pull: Point { x: 3.75, y: 0.0 }, to: Point { x: 7.5, y: 0.0 } }
+
+const sample = Curve {
+  from: Point { x: 0.0, y: 0.0 },
+  pull: Point { x: 3.75, y: 0.0 },
+  to: Point { x: 7.5, y: 0.0 },
+}
 
 pub view Web(case: game, work: desk) {
   var hovered: Person? = none
@@ -100,12 +105,12 @@ view Gap(pair: Pair, count: Int, guess: Bool?, ...g) {
   </g>
 }
 
+// Its second line is kept short, since on a phone a Cleared stamp is right beside it.
 view PencilLegend() {
   <p class="legend in-pencil" aria-hidden="true">
     for met in [false, true] {
       <i>
-        <Icon name={icons.pencil}/>
-        if met { "met" } else { "never met" }
+        if met { "met" } else { <Icon name={icons.pencil}/> "never met" }
         <svg class="sample" viewBox="-0.5 -1.5 8.5 3"><PencilLine curve={sample} met={met}/></svg>
       </i>
     }

@@ -1,5 +1,5 @@
 #!/usr/bin/env python3
-"""Every cold case opens within a second, and the largest give a hint or a verdict as quickly.
+"""Every cold case opens within a second, and in the largest a guess, hint or verdict is as quick.
 
 This counts the processor time of the page's own thread, so that a busy machine doesn't fail it.
 """
@@ -24,6 +24,14 @@ def timings(tab, slug):
     yield "opening", seconds_since_loading(tab)
     if "door" not in slug:
         return
+
+    for place in range(1, 9):
+        tab.act(f".missing-pairs button:nth-of-type({place})")
+        before = seconds_since_loading(tab)
+        tab.act(".choices button")
+        yield "a guess", seconds_since_loading(tab) - before
+    tab.open(slug, ".guess")
+    yield "opening it penciled", seconds_since_loading(tab)
 
     while True:
         before = seconds_since_loading(tab)

@@ -26,7 +26,9 @@ fn Curve.span(self) -> F64 { (@to.x - @from.x).hypot(@to.y - @from.y) }
 const spacing = 3.6
 const wave_height = 0.6
 
-fn Curve.repeats(self) -> Int { (@span() / spacing).round().to_int() else panic("it's finite") }
+fn Curve.repeats(self) -> Int {
+  (@span() / spacing).round().to_int() else panic("it's finite")
+}
 
 fn waves(curve: Curve) -> Text {
   (across, down) = (curve.to.x - curve.from.x, curve.to.y - curve.from.y)
@@ -39,7 +41,9 @@ fn waves(curve: Curve) -> Text {
 }
 
 fn crosses(curve: Curve) -> Text {
-  curve.steps(curve.repeats()).map(((at, _)) => "M{at.x.to_fixed(2)} {at.y.to_fixed(2)}m-.8 -.8l1.6 1.6m0 -1.6l-1.6 1.6").join("")
+  curve.steps(curve.repeats())
+    .map(((at, _)) => "M{at.x.to_fixed(2)} {at.y.to_fixed(2)}m-.8 -.8l1.6 1.6m0 -1.6l-1.6 1.6")
+    .join("")
 }
 
 // It differs from a real answer's thread in its shape, and not only in its color.

@@ -47,7 +47,11 @@ pub helper desk(case: game) {
     else => none
   }
 
-  pub live to_pencil: Pair? = if @topic is some(pair) and case.missing.has(pair) { pair } else { none }
+  pub live to_pencil: Pair? = if @topic is some(pair) and case.missing.has(pair) {
+    pair
+  } else {
+    none
+  }
 
   pub live has_ring_to_find =
     telling_ring(case.inquiry.answers, case.inquiry.suspects(), case.cast.size) is not none

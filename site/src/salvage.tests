@@ -79,6 +79,7 @@ table Damage       | record: Str {
   half_a_character | `{"moves":["\ud800"]}`
   repeated_field   | `{"moves":[],"moves":[]}`
   backward_stay    | `{"sketch":{"stays":[{"from":90,"to":30}]}}`
+  wordy_guess      | `{"guesses":[[{"low":0,"high":1},"yes"]]}`
   wordy_stars      | `{"best_stars":"two"}`
   endless_stars    | `{"best_stars":99999999999999999999}`
   no_record        | "null"

@@ -32,7 +32,7 @@ A hint spends no question. It gives the first of these that applies: "You have y
 
 When a missing question is offered, you can also *pencil it in* as met or never met, change that, or rub it out, and one press rubs them all out. Penciling spends no question and isn't a hint, so it works for any number of pairs, and with no questions left. A penciled pair stays in the missing list, with its guess, and can still be asked. The real answer then replaces the guess, and a pair that has one can't be penciled.
 
-The web, the sketch and a trail go by pencil marks along with the real answers, and always show which is which. A trail doesn't ask for a penciled pair, and says whom a ring in pencil would clear. The marks are saved with the case and shared by its tabs, and starting over rubs them out. Ordinary cases have no pencil.
+The web, the sketch and a trail go by pencil marks along with the real answers, and always show which is which. On the web, gray waves mean met and gray crosses never met. A penciled tick or cross is in a dashed gray square, a penciled red line has a pencil on it, and words say "in pencil". A trail doesn't ask for a penciled pair, and says whom a ring in pencil would clear. The marks are saved with the case and shared by its tabs, and starting over rubs them out. Ordinary cases have no pencil.
 
 ## Choices where the brief is silent
 
@@ -42,12 +42,12 @@ The web, the sketch and a trail go by pencil marks along with the real answers, 
 - **There's one accusation.** The right name without a proof is a lucky guess, and earns nothing. A proof earns a star, keeping to par (or in a cold case, taking no hint) a second, and a sketch that fits every answer a third. A closed case can be started over, and keeps its best stars.
 - **A case that's started over can still earn stars,** though its solution has been shown, since that's how a newcomer learns. A player who edits their save cheats only themselves.
 - **In an ordinary case, a hint counts as a question.** Asking a question again is free, and so is seeing the hint again before the next question or ring. So is "You have your proof", once the pinned rings leave one suspect.
-- **In a cold case, the hint's sure question begins the shortest sure way,** and is the first such by name. It's withdrawn if another tab spends a question. The verdict's way is chosen alike, so with kind answers it may take only two questions, and the rings beside it are those that it would have made. Pressing a pair in the missing list offers it, and the Ask button of a hint or a trail is the press that spends it.
+- **In a cold case, the hint's sure question begins the shortest sure way,** and is the first such by name. It's withdrawn if another tab spends a question. The verdict's way is chosen alike, so with kind answers it may take only two questions, and the rings beside it are those that it would have made. Pressing a pair in the missing list offers it, and the Ask button of a hint or a trail is the press that spends it. The second half of a double click spends no question, takes no hint and pencils nothing in.
 - **A guess is never evidence.** A ring in pencil can't be pinned, and the stamps, suspects, hints, lineup, verdict and stars go by real answers alone. So a hint may name a penciled pair, and a sketch that fits every real answer earns the third star whatever is penciled.
-- **The question of a hint or a trail can be penciled too,** like one that's chosen. The sketch takes pencil marks for its newest answers, so its advice explains their red lines first. A case that has only pencil marks is listed as begun.
+- **The question of a hint or a trail can be penciled too,** like one that's chosen, and a guess that spoils a trail can be changed there. A trail names a real break or cut before a penciled one, and leaves those who are already cleared out of whom it would clear. The sketch takes pencil marks for its newest answers, so its advice explains their red lines first. A case that has only pencil marks is listed as begun.
 - **Tabs share each case.** A step in a tab that has missed another's saves is applied to the newest save. Such a tab can't start over a case that's open again, and its accusation isn't made if answers that it showed are gone.
 - **The list of cases** has eight for each queue, eight more whenever the last is closed, and any other case that has been worked on. Cold cases are listed apart in the same way, up to 40. Its stars are those recorded at the accusation, while a saved case that's opened is judged by today's rules.
-- **Only a case that can't be read starts afresh,** without its moves, sketch or stars. If the save can't be split into cases at all, they all do. A notice says what was lost as soon as the page finds out, and stays until it's dismissed. It comes again at each visit until the player's next move or change to a sketch, which saves what's left, and keeps the old text under the key `who-left-the-queue.unread`.
+- **Only a case that can't be read starts afresh,** without its moves, sketch, pencil marks or stars. If the save can't be split into cases at all, they all do. A notice says what was lost as soon as the page finds out, and stays until it's dismissed. It comes again at each visit until the player's next move, pencil mark or change to a sketch, which saves what's left, and keeps the old text under the key `who-left-the-queue.unread`.
 - **An address that names no case** opens the case that was last worked on, or else the first, and says that there's no such case. An empty `?case=` counts as having no case in it, and says nothing.
 - **A stay doesn't include the minute at which it ends,** so bars that only touch didn't meet.
 
@@ -66,6 +66,7 @@ The proofs are about the rules, for calls that return. None of them says what a 
 - Each tangle is made of the answers that the search was given, fits no unbroken waits, has no answer to spare, and by itself clears those whom it names. Between them, the tangles clear each person they were sought for who can be cleared, and none could be dropped (tangles.stet). That the verdict gives the search the player's answers, and the people whom the rings leave, is only tested.
 - Only real rings are pinned, and they never clear the culprit. The suspects are just those who are in every pinned ring.
 - There are no stars without a proof. With one, the second is earned just when questions and hints come to no more than par, or in a cold case when no hint was counted, and the third just when the sketch fits every answer (score.stet). Keeping a case's best stars is only tested.
+- Penciling changes nothing in a case's saved file but its guesses, and so none of the moves from which questions, hints and evidence are worked out. In an open cold case, any pair that has no real answer can be penciled or rubbed out without touching another, and a closed case takes no pencil. A saved guess stands just when its pair is missing in a cold case, and none hides or changes a real answer (pencil.stet). A trail is called a ring just when the answers and guesses make it one, and never asks for a pair that has either (trail.stet). That the page applies these rules to the newest save, tells guesses from real answers, and gives only the real ones to the hints and the lineup, is only tested.
 - The sketch's list of clashes has every answer that it gets wrong, and no others. A drag, a cut or a mend leaves everyone else's bars alone, except that a new cut mends the one before (sketch.stet).
 - In every case dealt, and whatever was asked, one cut and some drags in steps of 15 minutes make the sketch fit (proofs/third_star.stet). Turning the pointer and the keys into those drags is only tested.
 - The solver says that no unbroken waits can fit some answers exactly when none can (fitting.stet).
@@ -75,15 +76,16 @@ The proofs are about the rules, for calls that return. None of them says what a 
 
 - All 29,997 links deal a case, and their people and days match recorded fingerprints. That runs as native code, and six of them are compared with what the page deals.
 - All 120 cold cases meet the three conditions above, by a slow model of the definitions (cold_model.tests), and match a recorded fingerprint. In each, following the hints gives a proof without the second star, and the same questions without hints earn it. The order of the hints is checked at random points of play.
-- Every cold case opens within a second on the built site, and at The Green Door so do the first sure question and the verdict (test/cold_speed.py). The slowest took about 0.3 s of processor time.
+- Every cold case opens within a second on the built site, and at The Green Door so do a guess, the first sure question and the verdict, with all eight pairs penciled (test/cold_speed.py). The slowest took about 0.3 s of processor time.
 - The ring search is compared with trying every order of six people, and every group out of ten, with rings of each size from four to ten. Dealt cases are checked again by the solver, which knows nothing of rings.
 - The solver is compared with trying every wait, for all ways to answer or leave out five people's pairs, and for a thousand among six. On partly asked cases of full size, it, the verdict, the tangles and the page's advice are compared with a second model.
-- Two cases with the same people and different culprits are played side by side, at the smallest queue and the largest. While they give the same answers, their words match after every step, and their elements' classes, styles, labels and positions at four points (secrecy.tests). A script plays them on the built site too, and compares the whole document, with every attribute, after each step (test/twins.py). It does the same for two cold cases, each dealt from two days that give the same file, through hints, offers and all three questions. A leak that shows only in other cases, or in a state that these steps don't reach, such as the middle of a drag, would pass.
+- Two cases with the same people and different culprits are played side by side, at the smallest queue and the largest. While they give the same answers, their words match after every step, and their elements' classes, styles, labels and positions at four points (secrecy.tests). A script plays them on the built site too, and compares the whole document, with every attribute, after each step (test/twins.py). It does the same for two cold cases, each dealt from two days that give the same file, through pencil marks, hints, offers and all three questions. A leak that shows only in other cases, or in a state that these steps don't reach, such as the middle of a drag, would pass.
 - Following the hints proves each of the first twelve cases of each queue, and in most of them asks no more questions than par, not counting the hints themselves.
 - In the replay, two people stand together just if they said that they met.
 - A step in a tab that missed another's saves is compared with the same step in one that heard them (shelf.tests), and the page's advice with the state of the game (advice.tests).
+- Two tabs pencil, rub out, ask, reload and start over at random, and are compared with a plain model. Right guesses prove nothing, wrong ones change no hint and cost no star, and at five widths, penciling in a chosen pair moves no button (penciling.tests).
 - A damaged save loses just the cases that can't be read, and the notice names those (salvage.tests).
-- Everything on the page: asking, dragging, tracing, accusing, the tangles' pictures, the stars, saving, two tabs at once, a tampered save, a cold case's offers, an address that names no case, stamps that leave faces in view, and a phone's width.
+- Everything on the page: asking, dragging, tracing, accusing, the tangles' pictures, the stars, saving, two tabs at once, a tampered save, a cold case's offers and pencil marks, double clicks (one of them by test/double_click.py), an address that names no case, stamps that leave faces in view, and a phone's width.
 
 The case is dealt in the browser, so nothing stops a player who digs for the answer with developer tools, or who edits the stars in their save. A cold case's questions are counted in the save, so a browser that can't save starts each visit with three.
 
@@ -93,11 +95,11 @@ It's all in site/src. Saved games and links hold only a case's name and the move
 
 | Part | Files |
 |-|-|
-| Rules, with no vars or views | timeline, answers, rings, mystery, inquiry, score, sketch, trail, fitting, tangles, sure_ways |
+| Rules, with no vars or views | timeline, answers, rings, mystery, inquiry, score, sketch, trail, pencil, fitting, tangles, sure_ways |
 | Longer proofs | proofs/walks (part of rings), proofs/arrivals and proofs/departures (fitting), proofs/third_star (dealer), proofs/sure (sure_ways) |
 | Cases, hints and the replay's story | cases, dealer, cold_files, cast, inspector, story |
 | State | shelf and salvage (what's saved), game (the open case), desk and dragging (what's half done) |
-| An open case | board, web, interview, tracing, sketchpad, evidence, lineup |
+| An open case | board, web, curves, interview, tracing, penciling, sketchpad, evidence, lineup |
 | A closed case | ending, verdict, grounds, replay, street |
 | Shared views | app, masthead, casebook, help, chart, portrait, scenery |
 

@@ -76,7 +76,7 @@ The proofs are about the rules, for calls that return. None of them says what a 
 
 - All 29,997 links deal a case, and their people and days match recorded fingerprints. That runs as native code, and six of them are compared with what the page deals.
 - All 120 cold cases meet the three conditions above, by a slow model of the definitions (cold_model.tests), and match a recorded fingerprint. In each, following the hints gives a proof without the second star, and the same questions without hints earn it. The order of the hints is checked at random points of play.
-- Every cold case opens within a second on the built site, and at The Green Door so do a guess, the first sure question and the verdict, with all eight pairs penciled (test/cold_speed.py). The slowest took about 0.3 s of processor time.
+- Every cold case opens within a second on the built site, and at The Green Door so do a guess, the first sure question and the verdict, with all eight pairs penciled (test/cold_speed.py). The slowest took about 0.4 s of processor time.
 - The ring search is compared with trying every order of six people, and every group out of ten, with rings of each size from four to ten. Dealt cases are checked again by the solver, which knows nothing of rings.
 - The solver is compared with trying every wait, for all ways to answer or leave out five people's pairs, and for a thousand among six. On partly asked cases of full size, it, the verdict, the tangles and the page's advice are compared with a second model.
 - Two cases with the same people and different culprits are played side by side, at the smallest queue and the largest. While they give the same answers, their words match after every step, and their elements' classes, styles, labels and positions at four points (secrecy.tests). A script plays them on the built site too, and compares the whole document, with every attribute, after each step (test/twins.py). It does the same for two cold cases, each dealt from two days that give the same file, through pencil marks, hints, offers and all three questions. A leak that shows only in other cases, or in a state that these steps don't reach, such as the middle of a drag, would pass.

@@ -53,24 +53,52 @@ The web, the sketch and a trail go by pencil marks along with the real answers, 
 
 ## What's proved
 
-The proofs are about the rules, for calls that return. None of them says what a view draws.
+The proofs are about the rules, for calls that return. The page around them is only tested: that a press makes the right move, that each rule is given the right answers, sketch and par, that its result is drawn correctly, and that games are saved and read back.
 
-- Two people met exactly when their stays share a minute (timeline.stet).
-- No unbroken waits fit a ring, whatever its length, and the search finds every ring in the answers (rings.stet). That it lists each just once, shortest first, is only tested.
-- In every case dealt, removing the culprit makes the meetings fit unbroken waits, no waits fit after removing anyone else, and asking everything gives a proof (mystery.stet). Rings of four can prove each case of the first two queues, and none at The Green Door (dealer.stet). The dealer makes up days at random, and each is checked before it's dealt. The proof is that whatever passes the check is fair. That the dealer finds one is only tested.
-- Every answer is true, is on file or gained by asking for it, and is never lost during an inquiry. An open case takes any valid ring or accusation, and any valid question until a cold case's three are spent, and a closed one takes no more moves. A new question or hint is counted once, and a hint is free just when the pinned rings leave one suspect, or no question or ring has come since the last, or a cold case has no questions left and no ring that would clear a suspect (inquiry.stet). That the free hints are the ones that say so is only tested.
-- A cold case opens with just the answers that its file is meant to have, and no moves can give it more than three beyond them (inquiry.stet). That game.stet opens it as a cold case, with the right file, is only tested.
-- A game that's resumed from any list of moves, even a tampered one, has just the answers on file and those that were asked for before its first accusation, short of any that a cold case had no question left for, and that accusation stands. That a cold case's three are the first three, that it keeps its hints and pinned rings, and saving the moves and reading them back, are only tested.
-- The fillings that are found are all the fillings, and what really happened is one of them. A question is called sure only if it begins a sure way within the questions left, and none is said to be sure only if none does (sure_ways.stet, inspector.stet). From a file with a sure way in three, the verdict's way takes at most three true answers, whose rings prove the real culprit (proofs/sure.stet). That each cold case's file has such a way is only tested, for all 120.
-- An accusation is called proved exactly when the collected answers clear everyone else, and so whenever their rings do. It's then right in every case that could have given those answers. It's called wrong just when it names an innocent, and its list of others who aren't cleared is exact. Shortening the list of rings for the verdict leaves the same people cleared.
-- Each tangle is made of the answers that the search was given, fits no unbroken waits, has no answer to spare, and by itself clears those whom it names. Between them, the tangles clear each person they were sought for who can be cleared, and none could be dropped (tangles.stet). That the verdict gives the search the player's answers, and the people whom the rings leave, is only tested.
-- Only real rings are pinned, and they never clear the culprit. The suspects are just those who are in every pinned ring.
-- There are no stars without a proof. With one, the second is earned just when questions and hints come to no more than par, or in a cold case when no hint was counted, and the third just when the sketch fits every answer (score.stet). Keeping a case's best stars is only tested.
-- Penciling changes nothing in a case's saved file but its guesses, and so none of the moves from which questions, hints and evidence are worked out. In an open cold case, any pair that has no real answer can be penciled or rubbed out without touching another, and a closed case takes no pencil. A saved guess stands just when its pair is missing in a cold case, and none hides or changes a real answer (pencil.stet). A trail is called a ring just when the answers and guesses make it one, and never asks for a pair that has either (trail.stet). That the page applies these rules to the newest save, tells guesses from real answers, and gives only the real ones to the hints and the lineup, is only tested.
-- The sketch's list of clashes has every answer that it gets wrong, and no others. A drag, a cut or a mend leaves everyone else's bars alone, except that a new cut mends the one before (sketch.stet).
-- In every case dealt, and whatever was asked, one cut and some drags in steps of 15 minutes make the sketch fit (proofs/third_star.stet). Turning the pointer and the keys into those drags is only tested.
-- The solver says that no unbroken waits can fit some answers exactly when none can (fitting.stet).
-- An inquiry gives out its hidden day only once it's closed. Until then, two cases that have given the same answers allow the same moves, and have the same rings, suspects, hint count and questions left (inquiry.stet). The compiler keeps the views from going round that: the day is a private field, and by package.stet only game.stet may deal a case or play a move. That game.stet doesn't pass the day on is only tested.
+**Fair cases** (timeline, rings, mystery, dealer, fitting)
+
+- Two people met exactly when their stays share a minute.
+- In every case dealt, removing the culprit makes the meetings fit unbroken waits, and removing anyone else doesn't. Asking everything gives a proof. That the dealer always finds a case is only tested.
+- Rings of four can prove every case of the first two queues, and none at The Green Door.
+- No unbroken waits fit a ring, and the search finds every ring in the answers. That it lists each once, shortest first, is only tested.
+- The solver says that no unbroken waits fit some answers exactly when none do.
+
+**Playing** (inquiry)
+
+- Every answer is true, and was on file or asked for. No later move takes it away.
+- An open case takes any valid ring, accusation or question, though a cold case gives at most three answers beyond its file. A closed case takes no more moves.
+- Only real rings are pinned, and they never clear the culprit. The suspects are just those in every pinned ring.
+- A new question or hint is counted once. A hint is free in just three situations: the pinned rings leave one suspect, no question or ring has come since the last hint, or a cold case has no questions left and no ring that would clear a suspect. That the hint's words match its cost is only tested.
+- Editing the saved moves can't forge an answer. A resumed game has just the answers on file and those asked for before its first accusation, which stands. A cold case's limit still holds. That it keeps the first three questions, and that a resumed game keeps its hints and pinned rings, are only tested.
+- The rules give out the hidden day only once the case is closed. Until then, two cases that got the same moves and gave the same answers allow the same next moves, and have the same rings, suspects, hint count and questions left. The compiler lets only game.stet deal a case or try a move. That game.stet doesn't pass the day on to the page is only tested.
+
+**The verdict** (inquiry, rings, tangles, score)
+
+- An accusation is called proved exactly when the collected answers clear everyone else, and so whenever their rings do. It's then right in every case that could have given those answers.
+- It's called wrong just when it names an innocent, and its list of others who aren't cleared is exact.
+- The verdict's shorter list of rings clears the same people as the full list.
+- Each tangle is made of the answers that were searched, fits no unbroken waits, has no answer to spare, and clears those whom it names. Together the tangles clear everyone they were sought for who can be cleared, and none could be dropped.
+- There are no stars without a proof. With one, the second is earned just for keeping to par, or in a cold case for having no hint counted. The third is earned just when the sketch fits every real answer. Keeping a case's best stars is only tested.
+
+**Cold cases** (inquiry, sure_ways, inspector, proofs/sure)
+
+- A cold case opens with an answer for every pair but those that it's meant to lack.
+- The search finds all the fillings, and what really happened is one of them.
+- A hint calls a question sure only if it is, and says that none is sure only if none is.
+- If a file has a sure way in three, the verdict's way takes at most three true answers, whose rings prove the real culprit. That all 120 files have one, and so need no luck, is only tested.
+
+**Pencil marks** (pencil, trail)
+
+- Penciling changes nothing saved but the guesses, so it spends no question, isn't a hint and adds no evidence.
+- In an open cold case, any pair without a real answer can be penciled or rubbed out, and doing so once leaves the other pairs alone. A closed case takes no pencil.
+- A saved guess stands just when its pair is missing in a cold case, so it never hides or changes a real answer.
+- A trail is called a ring just when the answers and guesses make it one, and never asks for a pair that has either. What else it says is only tested: where it's broken or cut across, how many answers it needs, and whom it would clear.
+
+**The sketch** (sketch, proofs/third_star)
+
+- The sketch's list of clashes, which it draws as red lines, has every answer that it gets wrong, and no others. The count in "Fits 7 of 17" is only tested.
+- A drag, a cut or a mend leaves everyone else's bars alone, except that a new cut mends the one before.
+- In every case, whatever was asked, one cut and some drags in steps of 15 minutes make the opening sketch fit every real answer. It may not be able to fit wrong pencil marks too.
 
 ## What's only tested
 

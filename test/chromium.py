@@ -59,6 +59,10 @@ class Tab:
         while not self.count(selector):
             self.next_frame()
 
+    def resize(self, width, height):
+        screen = {"width": width, "height": height, "deviceScaleFactor": 1, "mobile": False}
+        self.call("Emulation.setDeviceMetricsOverride", **screen)
+
     def next_frame(self):
         self.run("new Promise(done => requestAnimationFrame(() => setTimeout(done)))")
 
@@ -68,6 +72,10 @@ class Tab:
 
     def count(self, selector):
         return self.run(f"document.querySelectorAll({json.dumps(selector)}).length")
+
+    def box(self, selector):
+        element = f"document.querySelector({json.dumps(selector)})"
+        return self.run(f"{element}.getBoundingClientRect().toJSON()")
 
     def text(self, selector):
         return self.run(f"document.querySelector({json.dumps(selector)}).textContent")

@@ -29,6 +29,32 @@ COMPARE = """async (...pictures) => {
   return [ratios.filter(r => r != 1).length, ratios.filter(r => r >= 3 || r <= 1 / 3).length]
 }"""
 
+# Labels with its kind whatever has words of its own or nothing inside it, and each icon, bar, track
+# and button. Pictures keep their own colors, and are left out, as is the backing behind a line.
+FIND_KINDS = """{
+  const left_out = '.portrait, .street, .masthead > svg, .casebook header > svg, .glyph *,'
+    + '.casing, .smudge, .pencil-tag rect, .sr-only, .toasts'
+  const kinds = new Set()
+  for (const it of document.querySelectorAll('[data-sample]')) delete it.dataset.sample
+  for (const it of (document.querySelector('dialog') ?? document.body).querySelectorAll('*')) {
+    const has_words = [...it.childNodes].some(node => node.nodeType == 3 && node.data.trim())
+    const counts = has_words || !it.children.length || it.matches('.glyph, .bar, .track, button')
+    const {width, height} = it.getBoundingClientRect()
+    if (!counts || it.closest(left_out) || width + height == 0) continue
+    const [style, outer] = [it, it.parentNode].map(element => getComputedStyle(element))
+    let name = [it.localName, ...it.classList].join('.')
+    if (it.ariaPressed == 'true') name += ', chosen'
+    if (has_words && style.forcedColorAdjust == 'none') name += ', with words in its own colors'
+    const look = [style.color, style.backgroundColor, style.stroke, style.opacity * outer.opacity]
+    kinds.add(it.dataset.sample = `${name} (${look.join(' ')})`)
+  }
+  [...kinds]
+}"""
+
+# Two rings that share only Ivo, in bakery-1, and some answers that prove the same by tangles.
+RINGS = "46 14 16 04 06 01 45 34 35 24 25 23"
+TANGLES = "02 03 04 12 13 16 24 35 45 46 56 06 14 25 34"
+
 faults = []
 
 
@@ -43,7 +69,7 @@ def add_style(tab, rules):
 
 
 def pixels_changed(tab, selector, change):
-    """How many pixels round an element a change affects, and how many of them plainly."""
+    """How many pixels round the first match a change affects, and how many of them plainly."""
     tab.run(f"document.querySelector({json.dumps(selector)}).scrollIntoView({{block: 'nearest'}})")
     box, (left, top) = tab.box(selector), tab.run("[scrollX, scrollY]")
     clip = {"x": left + box["x"] - 8, "y": top + box["y"] - 8, "scale": 1}
@@ -54,8 +80,8 @@ def pixels_changed(tab, selector, change):
     return tab.run(f"({COMPARE})('{before}', '{after}')")
 
 
-def pixels_of(tab, selector, part=""):
-    rule = f"{selector}{part} {{ visibility: hidden !important }}"
+def pixels_of(tab, selector, part="", hiding="visibility: hidden"):
+    rule = f"{selector}{part} {{ {hiding} !important }}"
     counts = pixels_changed(tab, selector, lambda: add_style(tab, rule))
     add_style(tab, "")
     return counts
@@ -92,6 +118,77 @@ def check_bars_and_key(tab, where):
     check_bars(tab, f"{where}, the real day", [1, 1, 1, 1, 1, 2, 1])
 
 
+def people(digits):
+    return [f".witness:nth-of-type({int(digit) + 1})" for digit in digits.replace(" ", "")]
+
+
+def screens(tab):
+    """Shows each kind of screen in turn, and gives its name."""
+    def press(*selectors):
+        for selector in selectors:
+            tab.act(selector)
+
+    trace = ".segmented > :last-child"
+    tab.open_afresh("cold-bakery-1")
+    yield "a new cold case"
+    press(trace, *people("0245"), ".lane:nth-child(6) button")
+    yield "a pinned ring and a cut"
+    press(".missing-pairs button", ".choices > :nth-child(2)")
+    press(".missing-pairs button:nth-of-type(2)", ".choices > :first-child")
+    yield "pencil marks"
+    press(trace, *people("023"))
+    tab.act(".lane:nth-child(2) .bar", "dispatchEvent(new PointerEvent('pointerenter'))")
+    yield "a trail, and a bar in hand"
+    press(".accuse", ".people > :nth-child(2)")
+    yield "the lineup"
+    press("dialog .primary")
+    yield "a wrong accusation"
+
+    tab.open_afresh("bakery-1")
+    press(*people(RINGS))
+    yield "an answer"
+    press(trace, *people("4610"), trace, *people("4532"))
+    yield "a proof"
+    tab.open_afresh("bakery-1")
+    press(*people(TANGLES), ".accuse", ".people > :nth-child(5)", "dialog .primary")
+    yield "tangles and stars"
+    press("nav > :first-child")
+    yield "the list of cases"
+    press("dialog footer button", "nav > :last-child")
+    yield "How to play"
+
+
+def is_plain(changed, plainly):
+    """A thin line's edges are blurred, so only a fifth of what changes has to stand out."""
+    return plainly >= max(6, changed / 5)
+
+
+def check_everything(tab, scheme):
+    """Whatever is drawn stands out, and so does the difference that choosing a button makes."""
+    seen = set()
+    for screen in screens(tab):
+        for kind in sorted(set(tab.run(FIND_KINDS)) - seen):
+            seen.add(kind)
+            thing, where = f'[data-sample="{kind}"]', f"{scheme}, {screen}: {kind}"
+            if kind.startswith("div.track"):
+                if not is_plain(*pixels_of(tab, thing, hiding="background-image: none")):
+                    faults.append(f"{where} has no hour lines")
+            # A plain button is mostly a face, and the words and marks on it are kinds of their own.
+            elif not kind.startswith("button.plain") and not is_plain(*pixels_of(tab, thing)):
+                faults.append(f"{where} can't be seen")
+            if "own colors" in kind and not is_plain(*pixels_of(tab, thing, hiding="color: transparent")):
+                faults.append(f"{where} can't be read")
+            if "chosen" in kind:
+                if not is_plain(*pixels_changed(tab, thing, lambda: set_pressed(tab, thing, "false"))):
+                    faults.append(f"{where} doesn't look chosen")
+                set_pressed(tab, thing, "true")
+    print(f"{scheme}: looked at {len(seen)} kinds of thing")
+
+
+def set_pressed(tab, selector, state):
+    tab.act(selector, f"ariaPressed = '{state}'")
+
+
 signal.signal(signal.SIGALRM, lambda *_: sys.exit("This took over ten minutes."))
 signal.alarm(600)
 with open_tab(os.environ["SITE"]) as tab:
@@ -100,5 +197,7 @@ with open_tab(os.environ["SITE"]) as tab:
         for width in [1280, 390]:
             tab.resize(width, 1000)
             check_bars_and_key(tab, f"{scheme} at {width} px")
+        tab.resize(1280, 1000)
+        check_everything(tab, scheme)
 
 sys.exit("\n".join(faults) or None)

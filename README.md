@@ -49,6 +49,7 @@ The web, the sketch and a trail go by pencil marks along with the real answers, 
 - **The list of cases** has eight for each queue, eight more whenever the last is closed, and any other case that has been worked on. Cold cases are listed apart in the same way, up to 40. Its stars are those recorded at the accusation, while a saved case that's opened is judged by today's rules.
 - **Only a case that can't be read starts afresh,** without its moves, sketch, pencil marks or stars. If the save can't be split into cases at all, they all do. A notice says what was lost as soon as the page finds out, and stays until it's dismissed. It comes again at each visit until the player's next move, pencil mark or change to a sketch, which saves what's left, and keeps the old text under the key `who-left-the-queue.unread`.
 - **An address that names no case** opens the case that was last worked on, or else the first, and says that there's no such case. An empty `?case=` counts as having no case in it, and says nothing.
+- **In high contrast (forced colors), the diagrams take the player's colors.** Bars are solid, in the color of text, and the web's lines differ by shape. The sketch's red lines stay red, and are thinner where they'd be paler. Faces and the street keep their own colors.
 - **A stay doesn't include the minute at which it ends,** so bars that only touch didn't meet.
 
 ## What's proved
@@ -113,6 +114,7 @@ The proofs are about the rules, for calls that return. The page around them is o
 - A step in a tab that missed another's saves is compared with the same step in one that heard them (shelf.tests), and the page's advice with the state of the game (advice.tests).
 - Two tabs pencil, rub out, ask, reload and start over at random, and are compared with a plain model. Right guesses prove nothing, wrong ones change no hint and cost no star, and at five widths, penciling in a chosen pair moves no button (penciling.tests).
 - A damaged save loses just the cases that can't be read, and the notice names those (salvage.tests).
+- In forced colors, light and dark, one of each kind of word, line, bar, icon and chosen button on eleven screens stands out by 3 to 1 (test/high_contrast.py). That's Chromium's emulation, and Windows itself hasn't been tried.
 - Everything on the page: asking, dragging, tracing, accusing, the tangles' pictures, the stars, saving, two tabs at once, a tampered save, a cold case's offers and pencil marks, double clicks (one of them by test/double_click.py), an address that names no case, stamps that leave faces in view, and a phone's width.
 
 The case is dealt in the browser, so nothing stops a player who digs for the answer with developer tools, or who edits the stars in their save. A cold case's questions are counted in the save, so a browser that can't save starts each visit with three.

@@ -129,3 +129,31 @@ dialog footer { display: flex; justify-content: end; gap: 0.5rem; margin-top: 1r
 @media (prefers-reduced-motion: reduce) {
   * { animation: none !important; transition: none !important }
 }
+
+/* High contrast takes away backgrounds and shadows, and leaves the colors in an SVG as they were. So
+   the diagrams take the player's own colors here, and tell their lines apart by shape. */
+@media (forced-colors: active) {
+  svg:not(.street), .track, button[aria-pressed="true"] {
+    --ink: CanvasText;
+    --paper: Canvas;
+    --shade: Canvas;
+    --rule: color-mix(in srgb, CanvasText 55%, Canvas);
+    --faint: CanvasText;
+    --gold: Highlight;
+    --met: CanvasText;
+    --apart: CanvasText;
+    --missing: LinkText;
+    --pencil: CanvasText;
+    --smudge: Canvas;
+    --clash: color-mix(in srgb, red 85%, CanvasText);
+  }
+
+  .track { forced-color-adjust: none }
+  .lane:nth-child(odd) .track { background-color: transparent }
+  .bar { background: CanvasText !important; box-shadow: 0 0 0 1px Canvas; outline-color: Highlight }
+  .playhead { stroke: Highlight }
+
+  /* Stet's look leaves a chosen button unforced, so our own colors for it have to give way. */
+  button[aria-pressed="true"]:not(.witness) { --ink: HighlightText; --faint: HighlightText; --pencil: HighlightText }
+  .tools .beckons[aria-pressed="false"] { text-decoration: underline 3px }
+}

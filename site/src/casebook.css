@@ -33,3 +33,9 @@ header small { margin-left: auto; color: var(--faint) }
 @media (max-width: 34rem) {
   .cases { grid-template-columns: repeat(4, 1fr) }
 }
+
+@media (forced-colors: active) {
+  .cases a[aria-current] { background: Highlight; color: HighlightText }
+  .cases svg, .cases a[aria-current] small { color: inherit }
+  .cases .earned { fill: currentColor; color: inherit }
+}

@@ -10,3 +10,7 @@ p { display: flex; align-items: center; gap: 0.3rem; min-height: 1.9rem; font-si
 @media (max-width: 34rem), (56rem < width < 76rem) {
   .choices { grid-area: 2 / 1 / 3 / 4 }
 }
+
+@media (forced-colors: active) {
+  .choices button[aria-pressed="true"] { background: Highlight; color: HighlightText }
+}

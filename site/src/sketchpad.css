@@ -49,3 +49,14 @@ header .pencil-count { margin-left: auto; color: var(--pencil); font-size: 0.875
 /* All but the newest three are paler, so that a sketch that has been left alone stays readable. */
 .clash:nth-last-child(n + 4):not(.near) { opacity: 0.4 }
 .overlay .clash.dim:not(.near) { opacity: 0.12 }
+
+/* In high contrast, a red line that would be paler is thinner. */
+@media (forced-colors: active) {
+  .grip::after { background: Canvas }
+  .overlay .clash { opacity: 1 !important }
+  .clash line { stroke-width: 3 }
+  .clash:is(:nth-last-child(n + 4), .dim):not(.near) line { stroke-width: 1.5 }
+
+  /* It would look like a cut in each bar that it crossed. */
+  .smudge { display: none }
+}

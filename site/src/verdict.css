@@ -14,3 +14,7 @@ h2 { font-size: 1.75rem; outline: none }
 .stars .earned:nth-child(3) :global(svg) { animation-delay: 0.5s }
 
 footer { display: flex; flex-wrap: wrap; gap: 0.5rem; margin-top: auto }
+
+@media (forced-colors: active) {
+  .stars li span :global(svg) { color: CanvasText }
+}

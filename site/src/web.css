@@ -121,3 +121,12 @@ path { stroke-linecap: round; transition: opacity 0.2s, stroke-width 0.2s }
 }
 
 .upper .stamp { top: auto; bottom: calc(100% + 0.75rem) }
+
+@media (forced-colors: active) {
+  /* A transparent border would be painted. */
+  .web { border-color: Canvas }
+  .has-spotlight :is(.met, .apart, .gap):not(.near) { opacity: 0.55 }
+  .glow, .lit .casing { opacity: 0.6 }
+  .witness[aria-pressed="true"] { box-shadow: 0 0 0 2px Canvas, 0 0 0 6px Highlight }
+  .place { color: Canvas }
+}

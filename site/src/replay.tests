@@ -50,3 +50,31 @@ test "scrubbing pauses, and shows who was there and where the prize was" {
   expect tab.count(css(".display.gone")) == 1
   expect text_of(tab, ".walker:has(.prize) text") == "Ivo"
 }
+
+// Scrolls, as far as the page allows, until Accuse is this far below the window's top edge.
+fn scroll_accuse_to(tab: BrowserTab, y: F64) {
+  tab.hover("Accuse")
+  tab.scroll_by("Accuse", 0.0, tab.bounding_box("Accuse").y - y)
+  wait(1s)
+}
+
+// Layout is in fractions of a pixel, and scrolling in whole ones.
+fn is_in_view(tab: BrowserTab, selector: Str, window_height: Int) -> Bool {
+  box = tab.bounding_box(css(selector))
+  box.y > -1.0 and box.y + box.height < F64(window_height) + 1.0
+}
+
+test "on a phone, the street and the verdict's headline are in view as the day begins" {
+  (slug, name, height, accuse_at) = each(
+    ("bakery-1", "Ivo", 664, 314.0),
+    ("cold-bakery-1", "Kofi", 844, 404.0),
+    ("cold-bakery-1", "Kofi", 664, 626.0),
+  )
+  tab = open_tab("/?case={slug}")
+  tab.resize(390, height)
+  scroll_accuse_to(tab, accuse_at)
+  expect (tab.bounding_box("Accuse").y - accuse_at).abs() < 1.0
+  accuse(tab, name)
+  expect text_of(tab, ".verdict h2") == "It was {name}, but you didn't prove it."
+  expect is_in_view(tab, ".street", height) and is_in_view(tab, ".verdict h2", height)
+}

@@ -78,3 +78,42 @@ test "on a phone, the street and the verdict's headline are in view as the day b
   expect text_of(tab, ".verdict h2") == "It was {name}, but you didn't prove it."
   expect is_in_view(tab, ".street", height) and is_in_view(tab, ".verdict h2", height)
 }
+
+test "in any window, scrolled anywhere, the day begins in view, with the headline if both fit" {
+  set_time_limit(2m)
+  (width, height) = each((320, 480), (390, 664), (667, 320), (844, 390), (1280, 600))
+  (tab, other) = (open_tab("/?case=cold-door-1"), open_tab("/?case=cold-door-1"))
+  tab.resize(width, height)
+  match each("at the top", "at the bottom", "in another tab", "played again", "reloaded") {
+    "at the top" => {
+      scroll_accuse_to(tab, 0.0)
+      accuse(tab, "Ada")
+    }
+    "at the bottom" => {
+      scroll_accuse_to(tab, F64(height - 40))
+      accuse(tab, "Ada")
+    }
+    "in another tab" => {
+      tab.scroll_by(css(".no-rings p"), 0.0, 2000.0)
+      accuse(other, "Ada")
+    }
+    "played again" => {
+      accuse(tab, "Ada")
+      tab.type("Time of day", "480")
+      tab.scroll_by("Play", 0.0, tab.bounding_box("Play").y)
+      tab.click("Play")
+    }
+    else => {
+      accuse(tab, "Ada")
+      tab.scroll_by("Start over", 0.0, 2000.0)
+      tab.reload()
+    }
+  }
+
+  wait(100ms)
+  (street, headline) = (tab.bounding_box(css(".street")), tab.bounding_box(css(".verdict h2")))
+  expect is_in_view(tab, ".street", height)
+  if headline.y + headline.height - street.y <= F64(height) {
+    expect is_in_view(tab, ".verdict h2", height)
+  }
+}

@@ -46,6 +46,7 @@ The web, the sketch and a trail go by pencil marks along with the real answers, 
 - **A guess is never evidence.** A ring in pencil can't be pinned, and the stamps, suspects, hints, lineup, verdict and stars go by real answers alone. So a hint may name a penciled pair, and a sketch that fits every real answer earns the third star whatever is penciled.
 - **The question of a hint or a trail can be penciled too,** like one that's chosen, and a guess that spoils a trail can be changed there. A trail names a real break or cut before a penciled one, and leaves those who are already cleared out of whom it would clear. The sketch takes pencil marks for its newest answers, so its advice explains their red lines first. A case that has only pencil marks is listed as begun.
 - **Tabs share each case.** A step in a tab that has missed another's saves is applied to the newest save. Such a tab can't start over a case that's open again, and its accusation isn't made if answers that it showed are gone.
+- **The street is scrolled into view whenever the day begins,** whether by an accusation, by opening a closed case or by Play. After an accusation, the verdict's headline is in view too if the window can hold both.
 - **The list of cases** has eight for each queue, eight more whenever the last is closed, and any other case that has been worked on. Cold cases are listed apart in the same way, up to 40. Its stars are those recorded at the accusation, while a saved case that's opened is judged by today's rules.
 - **Only a case that can't be read starts afresh,** without its moves, sketch, pencil marks or stars. If the save can't be split into cases at all, they all do. A notice says what was lost as soon as the page finds out, and stays until it's dismissed. It comes again at each visit until the player's next move, pencil mark or change to a sketch, which saves what's left, and keeps the old text under the key `who-left-the-queue.unread`.
 - **An address that names no case** opens the case that was last worked on, or else the first, and says that there's no such case. An empty `?case=` counts as having no case in it, and says nothing.
@@ -115,7 +116,7 @@ The proofs are about the rules, for calls that return. The page around them is o
 - Two tabs pencil, rub out, ask, reload and start over at random, and are compared with a plain model. Right guesses prove nothing, wrong ones change no hint and cost no star, and at five widths, penciling in a chosen pair moves no button (penciling.tests).
 - A damaged save loses just the cases that can't be read, and the notice names those (salvage.tests).
 - In forced colors, light and dark, one of each kind of word, line, bar, icon and chosen button on eleven screens stands out by 3 to 1 (test/high_contrast.py). That's Chromium's emulation, and Windows itself hasn't been tried.
-- Everything on the page: asking, dragging, tracing, accusing, the tangles' pictures, the stars, saving, two tabs at once, a tampered save, a cold case's offers and pencil marks, double clicks (one of them by test/double_click.py), an address that names no case, stamps that leave faces in view, and a phone's width.
+- Everything on the page: asking, dragging, tracing, accusing, the tangles' pictures, the stars, saving, two tabs at once, a tampered save, a cold case's offers and pencil marks, double clicks (one of them by test/double_click.py), an address that names no case, stamps that leave faces in view, where the replay is scrolled to, and a phone's width.
 
 The case is dealt in the browser, so nothing stops a player who digs for the answer with developer tools, or who edits the stars in their save. A cold case's questions are counted in the save, so a browser that can't save starts each visit with three.
 

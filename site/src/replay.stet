@@ -23,8 +23,16 @@ pub view Replay(case: game, mystery: Mystery, edit minute: Int) {
     @is_playing = false
   }
 
+  // The page scrolls to the verdict's headline as that takes the focus, or after a reload or Back
+  // to where it was left. This comes after both, and goes only as far as it has to.
+  task show_street {
+    _ = await Window.next_frame()
+    Window.scroll_into_view("street")
+  }
+
   fn toggle() {
     if @minute == day_length { @minute = 0 }
+    if @minute == 0 { Window.scroll_into_view("street") }
     @is_playing = not @is_playing
   }
 

@@ -82,7 +82,7 @@ test "on a phone, the street and the verdict's headline are in view as the day b
 test "in any window, scrolled anywhere, the day begins in view, with the headline if both fit" {
   set_time_limit(2m)
   (width, height) = each((320, 480), (390, 664), (667, 320), (844, 390), (1280, 600))
-  (tab, other) = (open_tab("/?case=cold-door-1"), open_tab("/?case=cold-door-1"))
+  tab = open_tab("/?case=cold-door-1")
   tab.resize(width, height)
   match each("at the top", "at the bottom", "in another tab", "played again", "reloaded") {
     "at the top" => {
@@ -95,7 +95,7 @@ test "in any window, scrolled anywhere, the day begins in view, with the headlin
     }
     "in another tab" => {
       tab.scroll_by(css(".no-rings p"), 0.0, 2000.0)
-      accuse(other, "Ada")
+      accuse(open_tab("/?case=cold-door-1"), "Ada")
     }
     "played again" => {
       accuse(tab, "Ada")

@@ -15,6 +15,7 @@ pub view Street(case: game, mystery: Mystery, minute: Int) {
 
   // A phone shows only the middle 640 units, so everything that matters is between 0 and 640.
   <svg
+    id="street"
     class="street"
     viewBox="-300 0 1240 260"
     preserveAspectRatio="xMidYMid slice"

@@ -6,7 +6,7 @@ import ./answers { Pair }
 import ./cases { CaseId }
 import ./dealer { deal }
 import ./playing {
-  accuse, choose, follow_hints, miss_saves, missing_in, pencil, slot, spend, text_of, trace_ring,
+  accuse, choose, follow_hints, guesses_in, miss_saves, missing_in, pencil, slot, spend, text_of, trace_ring,
   witness,
 }
 import ./shelf { CaseFile }
@@ -22,11 +22,6 @@ fn open_with(file: CaseFile) -> BrowserTab {
   tab.store(:local, slot, `{"files":{"cold-bakery-1":` + json.encode(file) + `}}`)
   tab.visit(address)
   tab
-}
-
-// The pairs in the missing list that show a guess, such as "Finn–Ivo met".
-fn guesses_in(tab: BrowserTab) -> Text {
-  text_of(tab, ".missing-pairs button:has(.guess)").replace(" penciled as", "")
 }
 
 fn fit_in(tab: BrowserTab) -> Text {

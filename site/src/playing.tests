@@ -34,6 +34,11 @@ pub fn ask_pairs(tab: BrowserTab, pairs: Str) { choose(tab, pairs.replace("-", "
 // A cold case's missing pairs, such as "Ada–Bruno".
 pub fn missing_in(tab: BrowserTab) -> List<Text> { tab.texts(css(".missing-pairs button")) }
 
+// The pairs in the missing list that show a guess, such as "Finn–Ivo met".
+pub fn guesses_in(tab: BrowserTab) -> Text {
+  text_of(tab, ".missing-pairs button:has(.guess)").replace(" penciled as", "")
+}
+
 // Chooses the two people of a missing pair, and confirms the question.
 pub fn spend(tab: BrowserTab, pair: Str) {
   choose(tab, pair.replace("–", " "))

@@ -1,6 +1,7 @@
 // Presses twice in a row, with a mouse, a finger or the keyboard.
+import random
 import test_tabs { BrowserTab, css, open_tab, wait }
-import ./playing { guesses_in, missing_in, pencil, text_of, trace_ring }
+import ./playing { accuse, guesses_in, missing_in, pencil, text_of, trace_ring }
 
 with test_tabs
 
@@ -67,4 +68,54 @@ test "a double press on a cold trail's question spends one of the three" {
   trace_ring(tab, short_loop)
   double_press(tab, "Ask Hana about Kofi", each(Device.all))
   expect text_of(tab, ".tally") == "2 questions left" and missing_in(tab).has("Cleo–Hana")
+}
+
+// The questions asked, the guesses, and what hints have cost.
+fn stakes(tab: BrowserTab) -> Text {
+  "{text_of(tab, ".tally")}, {guesses_in(tab)}, {tab.attribute("Hint", "data-tip") else ""}"
+}
+
+// The buttons that come and go below the web, and those that make them.
+const moving_buttons =
+  ":is(.missing-pairs, .penciling, .speech, .tools) button:enabled:not(.accuse)"
+
+test "whatever is double pressed, and wherever that leaves things, the second half costs nothing" {
+  set_time_limit(3m)
+  (slug, width) = each(
+    ("bakery-1", 390),
+    ("bakery-1", 1280),
+    ("cold-bakery-1", 390),
+    ("cold-bakery-1", 900),
+    ("cold-bakery-1", 1280),
+  )
+  tab = open_tab("/?case={slug}")
+  tab.resize(width, 844)
+  tab.set_frame_rate(4)
+  var rng = random.new(u32(width))
+  for turn in 0..40 {
+    if tab.is_visible("0 questions left") {
+      accuse(tab, "Gus")
+      tab.click("Start over")
+    }
+
+    if turn % 5 == 0 {
+      trace_ring(tab, if turn % 2 == 0 { short_loop } else { "Gus Hana Kofi Lola" })
+    }
+
+    wait(1s)
+
+    // The words below the web are where most can go wrong, so their buttons get half of the turns.
+    near = tab.texts(css(":is(.choices, .speech) button:enabled"))
+    labels = if near.is_empty() or rng.chance(0.5) { tab.texts(css(moving_buttons)) } else { near }
+    label = labels[rng.below(labels.size)]
+    var before = ""
+    press_twice(
+      tab,
+      css(moving_buttons, text: label),
+      Device.all[rng.below(3)],
+      [50ms, 300ms, 600ms][rng.below(3)],
+      () => before = stakes(tab),
+    )
+    expect (label, stakes(tab)) == (label, before)
+  }
 }

@@ -42,7 +42,8 @@ The web, the sketch and a trail go by pencil marks along with the real answers, 
 - **There's one accusation.** The right name without a proof is a lucky guess, and earns nothing. A proof earns a star, keeping to par (or in a cold case, taking no hint) a second, and a sketch that fits every answer a third. A closed case can be started over, and keeps its best stars.
 - **A case that's started over can still earn stars,** though its solution has been shown, since that's how a newcomer learns. A player who edits their save cheats only themselves.
 - **In an ordinary case, a hint counts as a question.** Asking a question again is free, and so is seeing the hint again before the next question or ring. So is "You have your proof", once the pinned rings leave one suspect.
-- **In a cold case, the hint's sure question begins the shortest sure way,** and is the first such by name. It's withdrawn if another tab spends a question. The verdict's way is chosen alike, so with kind answers it may take only two questions, and the rings beside it are those that it would have made. Pressing a pair in the missing list offers it, and the Ask button of a hint or a trail is the press that spends it. The second half of a double click spends no question, takes no hint and pencils nothing in.
+- **In a cold case, the hint's sure question begins the shortest sure way,** and is the first such by name. It's withdrawn if another tab spends a question. The verdict's way is chosen alike, so with kind answers it may take only two questions, and the rings beside it are those that it would have made. Pressing a pair in the missing list offers it, and the Ask button of a hint or a trail is the press that spends it.
+- **A second press in the same place within three quarters of a second asks, pencils and rubs out nothing, and takes no hint.** The same place is the same button, or within 40 px of the same spot, whatever was there. That goes for mouse, finger and keyboard, in both kinds of case, and an Enter that's held down is one press. The time runs from the last press that counted, so one that comes a second later always works. Quick presses on a person or the scissors all count.
 - **A guess is never evidence.** A ring in pencil can't be pinned, and the stamps, suspects, hints, lineup, verdict and stars go by real answers alone. So a hint may name a penciled pair, and a sketch that fits every real answer earns the third star whatever is penciled.
 - **The question of a hint or a trail can be penciled too,** like one that's chosen, and a guess that spoils a trail can be changed there. A trail names a real break or cut before a penciled one, and leaves those who are already cleared out of whom it would clear. The sketch takes pencil marks for its newest answers, so its advice explains their red lines first. A case that has only pencil marks is listed as begun.
 - **Tabs share each case.** A step in a tab that has missed another's saves is applied to the newest save. Such a tab can't start over a case that's open again, and its accusation isn't made if answers that it showed are gone.
@@ -55,7 +56,7 @@ The web, the sketch and a trail go by pencil marks along with the real answers, 
 
 ## What's proved
 
-The proofs are about the rules, for calls that return. The page around them is only tested: that a press makes the right move, that each rule is given the right answers, sketch and par, that its result is drawn correctly, and that games are saved and read back.
+The proofs are about the rules, for calls that return. Of the page, it's proved only that the Ask, pencil and Hint buttons check for a double press before they act. The check itself is only tested, like the rest of the page: that a press makes the right move, that each rule is given the right answers, sketch and par, that its result is drawn correctly, and that games are saved and read back.
 
 **Fair cases** (timeline, rings, mystery, dealer, fitting)
 
@@ -115,8 +116,9 @@ The proofs are about the rules, for calls that return. The page around them is o
 - A step in a tab that missed another's saves is compared with the same step in one that heard them (shelf.tests), and the page's advice with the state of the game (advice.tests).
 - Two tabs pencil, rub out, ask, reload and start over at random, and are compared with a plain model. Right guesses prove nothing, wrong ones change no hint and cost no star, and at five widths, penciling in a chosen pair moves no button (penciling.tests).
 - A damaged save loses just the cases that can't be read, and the notice names those (salvage.tests).
+- The buttons below the web are double pressed at random, by mouse, finger and keyboard, at three widths, and the second half never asks, pencils, rubs out or takes a hint (presses.tests).
 - In forced colors, light and dark, one of each kind of word, line, bar, icon and chosen button on eleven screens stands out by 3 to 1 (test/high_contrast.py). That's Chromium's emulation, and Windows itself hasn't been tried.
-- Everything on the page: asking, dragging, tracing, accusing, the tangles' pictures, the stars, saving, two tabs at once, a tampered save, a cold case's offers and pencil marks, double clicks (one of them by test/double_click.py), an address that names no case, stamps that leave faces in view, where the replay is scrolled to, and a phone's width.
+- Everything on the page: asking, dragging, tracing, accusing, the tangles' pictures, the stars, saving, two tabs at once, a tampered save, a cold case's offers and pencil marks, an address that names no case, stamps that leave faces in view, where the replay is scrolled to, and a phone's width.
 
 The case is dealt in the browser, so nothing stops a player who digs for the answer with developer tools, or who edits the stars in their save. A cold case's questions are counted in the save, so a browser that can't save starts each visit with three.
 
@@ -129,7 +131,7 @@ It's all in site/src. Saved games and links hold only a case's name and the move
 | Rules, with no vars or views | timeline, answers, rings, mystery, inquiry, score, sketch, trail, pencil, fitting, tangles, sure_ways |
 | Longer proofs | proofs/walks (part of rings), proofs/arrivals and proofs/departures (fitting), proofs/third_star (dealer), proofs/sure (sure_ways) |
 | Cases, hints and the replay's story | cases, dealer, cold_files, cast, inspector, story |
-| State | shelf and salvage (what's saved), game (the open case), desk and dragging (what's half done) |
+| State | shelf and salvage (what's saved), game (the open case), desk, dragging and presses (what's half done) |
 | An open case | board, web, curves, interview, tracing, penciling, sketchpad, evidence, lineup |
 | A closed case | ending, verdict, grounds, replay, street |
 | Shared views | app, masthead, casebook, help, chart, portrait, scenery |

@@ -6,6 +6,7 @@ A page test can't wait for the page to be redrawn between the two clicks, so thi
 import os
 import signal
 import sys
+import time
 
 sys.dont_write_bytecode = True
 from chromium import open_tab
@@ -40,5 +41,6 @@ with open_tab(os.environ["SITE"]) as tab:
     assert tab.text(".tally b") == "2" and tab.count(".finding") == 1
     assert "forfeits the second star" in tab.text(".hint-price")
 
+    time.sleep(1)
     click(tab, *middle, 1)
     assert "is forfeit" in tab.text(".hint-price"), "A click of its own should take the hint."

@@ -4,12 +4,21 @@ import widgets/toasts
 import widgets/tooltips
 import ./board { Board }
 import ./cases { CaseId }
+import ./desk { desk }
 import ./ending { Ending }
 import ./game { game }
 import ./masthead { Masthead }
+import ./presses { accept_press, note_press }
 import ./shelf
 
 const config = site.Config { base: "./" }
+
+// No button asks, pencils, rubs out or takes a hint without first ruling out a double press.
+// Choosing two people goes by `pose`, and needs no such check, since it takes two presses for each
+// pair.
+claim before desk.desk.ask(_) { accept_press returned true }
+claim before game.game.pencil(_) { accept_press returned true }
+claim before desk.desk.take_hint() { accept_press returned true }
 
 view Page() {
   // This is read only once, so that playing in another tab doesn't change this one's case.
@@ -37,7 +46,7 @@ view Page() {
 view Case(id: CaseId) {
   live case = game(id)
 
-  <div class="page">
+  <div class="page" role="presentation" on.click={note_press(event)}>
     <Masthead case={@case}/>
     if @case.inquiry.accusation is some(made) and @case.inquiry.solution() is some(mystery) {
       <Ending case={@case} mystery={mystery} made={made}/>

@@ -6,6 +6,7 @@ import ./game { game }
 import ./interview { Interview }
 import ./lineup { Lineup }
 import ./penciling { Penciling }
+import ./presses { accept_press }
 import ./sketchpad { Sketchpad }
 import ./web { MissingPairs, Web }
 
@@ -72,11 +73,10 @@ view Tools(case: game, work: desk) {
         <Icon name={icons.pentagon}/>"Trace a ring"
       </button>
     </div>
-    // On a phone this slides under a cold case's Ask button, once that has been pressed.
     <button
       class="ghost"
       data-tip={@hint_price}
-      on.click={if not case.id.is_cold or event.click_count <= 1 { work.take_hint() }}
+      on.click={if accept_press(event) { work.take_hint() }}
     >
       <Icon name={icons.lightbulb}/>"Hint"
     </button>

@@ -69,8 +69,7 @@ pub helper desk(case: game) {
   // In a cold case this makes no move, even for an answer that's on show, since another tab may
   // have started over and the move would then spend a question.
   pub fn pose(question: Question) {
-    if not case.id.is_cold { return ask(question) }
-    shelf.catch_up()
+    if case.id.is_cold { shelf.catch_up() } else { _ = case.play(:ask(question.pair())) }
     @doing = :posed(question)
   }
 

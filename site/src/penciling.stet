@@ -4,6 +4,7 @@ import ./answers { Pair }
 import ./cast { pair_name }
 import ./desk { desk }
 import ./game { game }
+import ./presses { accept_press }
 
 // This goes above the words, whose height changes with a guess. Below them, an Ask button could
 // slide under the finger between two presses.
@@ -19,19 +20,20 @@ pub view Penciling(case: game, work: desk) {
     </p>
     if work.to_pencil is some(pair) { <Choices case={case} pair={pair}/> }
     if not case.guesses.is_empty() {
-      <button class="ghost small" on.click={case.pencil(:rub_out_all)}>"Rub out all"</button>
+      <button class="ghost small" on.click={if accept_press(event) { case.pencil(:rub_out_all) }}>
+        "Rub out all"
+      </button>
     }
   </div>
 }
 
-// A trail's next question takes this one's place, so a double click would pencil in two.
 view Choices(case: game, pair: Pair) {
   <div class="choices">
     for met in [true, false] {
       <button
         class="small"
         aria-pressed={case.guesses.get(pair) == met}
-        on.click={if event.click_count <= 1 { case.pencil(:write(pair, met)) }}
+        on.click={if accept_press(event) { case.pencil(:write(pair, met)) }}
       >
         if met { "Met" } else { "Never met" }
       </button>
@@ -39,7 +41,7 @@ view Choices(case: game, pair: Pair) {
     <button
       class="small"
       disabled={not case.guesses.has(pair)}
-      on.click={case.pencil(:rub_out(pair))}
+      on.click={if accept_press(event) { case.pencil(:rub_out(pair)) }}
     >
       "Rub out"
     </button>

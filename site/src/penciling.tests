@@ -6,8 +6,8 @@ import ./answers { Pair }
 import ./cases { CaseId }
 import ./dealer { deal }
 import ./playing {
-  accuse, choose, follow_hints, guesses_in, miss_saves, missing_in, pencil, slot, spend, text_of, trace_ring,
-  witness,
+  accuse, choose, follow_hints, guesses_in, miss_saves, missing_in, pencil, press, slot, spend,
+  text_of, trace_ring, witness,
 }
 import ./shelf { CaseFile }
 
@@ -41,16 +41,16 @@ test "guesses are free, stay in the missing list, and can be changed and rubbed 
   expect fit_in(tab) == "7 of 17" and text_of(tab, ".pencil-count") == "2 of the 17 in pencil"
   expect tab.count(css(".clash")) == 10 and tab.count(css(".clash.gap .pencil-tag")) == 1
 
-  tab.click("Never met")
+  press(tab, "Never met")
   expect guesses_in(tab) == "Cleo–Hana never met | Finn–Ivo never met"
   expect fit_in(tab) == "8 of 17"
     and tab.count(css(".clash")) == 9
     and tab.count(css(".pencil-tag")) == 0
-  tab.click("Rub out")
+  press(tab, "Rub out")
   expect guesses_in(tab) == "Cleo–Hana never met" and tab.is_disabled("Rub out")
   expect fit_in(tab) == "7 of 16"
-  tab.click("Met")
-  tab.click("Rub out all")
+  press(tab, "Met")
+  press(tab, "Rub out all")
   expect missing_in(tab) == unmarked and text_of(tab, ".tally") == "3 questions left"
   expect fit_in(tab) == "6 of 15" and text_of(tab, ".pencil-count") == ""
   expect tab.has_text(css(".hint-price"), "forfeits the second star")
@@ -60,7 +60,7 @@ test "the real answer replaces a guess, and a pair that has one can't be pencile
   tab = open_tab(address)
   pencil(tab, "Hana–Kofi", "Never met")
   expect fit_in(tab) == "7 of 16" and tab.count(css(".choices")) == 1
-  tab.click("Ask Hana about Kofi")
+  press(tab, "Ask Hana about Kofi")
   expect text_of(tab, ".finding") == "Hana and Kofi met." and guesses_in(tab) == ""
   expect text_of(tab, ".tally") == "2 questions left" and fit_in(tab) == "6 of 16"
   choose(tab, each("Hana Kofi", "Cleo Gus"))
@@ -121,7 +121,7 @@ test "a tab that missed some saves pencils in the newest, unless the pair or the
   if missed == "the answer" { spend(other, "Finn–Ivo") }
   if missed == "the accusation" { accuse(other, "Gus") }
   miss_saves(tab, other)
-  tab.click("Met")
+  press(tab, "Met")
   if missed == "a guess" {
     expect guesses_in(tab) == "Cleo–Hana never met | Finn–Ivo met"
   } else {
@@ -155,7 +155,7 @@ test "the web draws a guess in pencil, in place of its pair's dots, and says so 
   expect text_of(tab, ".witness:has(.mark.unasked) .name") == "Lola"
 
   choose(tab, "Kofi")
-  tab.click("Ask Hana about Kofi")
+  press(tab, "Ask Hana about Kofi")
   expect tab.count(css(".gap .waves")) == 0 and tab.count(css(".met[data-pair='3 5']")) == 1
 }
 
@@ -182,7 +182,7 @@ test "a sketch of the real day fits a right guess, and not a wrong one" {
   pencil(tab, "Hana–Kofi", "Met")
   expect text_of(tab, ".advice")
     == "Every answer so far fits this sketch, including those in pencil."
-  tab.click("Never met")
+  press(tab, "Never met")
   expect text_of(tab, ".advice")
     == "In pencil, Hana and Kofi never met, so their bars shouldn't overlap."
 }
@@ -264,9 +264,9 @@ test "a trail's questions can be penciled one by one, and a double click pencils
   tab.double_click("Met")
   expect guesses_in(tab) == "Hana–Kofi met"
     and text_of(tab, ".penciling p") == "Pencil in Cleo–Hana"
-  tab.click("Met")
+  press(tab, "Met")
   expect text_of(tab, ".speech b") == "In pencil, Cleo and Hana met,"
-  tab.click("Never met")
+  press(tab, "Never met")
   expect text_of(tab, ".speech p").ends_with("your guesses at Hana–Kofi and Cleo–Hana.")
   expect text_of(tab, ".tally") == "3 questions left"
 }
@@ -289,8 +289,8 @@ test "wrong guesses change no hint, and cost no star" {
   plain = open_tab(address, browser: "other")
   while text_of(tab, ".speech b") != "You have your proof." {
     for both in [tab, plain] {
-      if both.count(css(".speech button")) == 1 { both.click(css(".speech button")) }
-      both.click("Hint")
+      if both.count(css(".speech button")) == 1 { press(both, css(".speech button")) }
+      press(both, "Hint")
     }
 
     expect text_of(tab, ".speech") == text_of(plain, ".speech")
@@ -335,7 +335,7 @@ test "whatever two tabs do by turns, both show what a plain model of the pencil 
       }
       :rub_out(gap) => if guessed.swap_remove(gap) is not none { pencil(tab, gap.title, "Rub out") }
       :rub_out_all => if not guessed.is_empty() {
-        tab.click("Rub out all")
+        press(tab, "Rub out all")
         guessed.clear()
       }
       :ask(gap) => if not asked.has(gap) and asked.size < 3 {
@@ -381,7 +381,7 @@ test "at any width, every pair can be penciled without moving a button" {
   for pair in missing_in(tab) {
     tab.click(pair)
     before = tab.bounding_boxes(buttons)
-    tab.click("Never met")
+    press(tab, "Never met")
     expect tab.bounding_boxes(buttons) == before
     expect not tab.overflows_horizontally(css(".penciling"))
   }

@@ -3,7 +3,7 @@
 //     Ivo    9:00-10:40 and 14:20-15:50
 //     Kofi  10:30-12:30      Edie  10:50-14:10      Cleo  12:20-14:30
 //     Lola  10:30-12:10      Hana  10:50-13:40      Gus   13:00-15:50
-import test_tabs { BrowserTab, css }
+import test_tabs { BrowserTab, css, wait }
 import ./cases { CaseId }
 import ./cast { cast_for }
 import ./dealer { deal }
@@ -15,6 +15,13 @@ pub const first_ring = "Ivo Lola Edie Cleo"
 pub const second_ring = "Ivo Kofi Hana Gus"
 
 pub fn witness(name: Str) -> Text { css(".witness[aria-label={name}]") }
+
+// A click that comes too late to be the second half of a double press. A quicker one has the page
+// look at where the pointer is, which moves the test to Chromium.
+pub fn press(tab: BrowserTab, target: Str) {
+  wait(1s)
+  tab.click(target)
+}
 
 pub fn choose(tab: BrowserTab, names: Str) {
   for name in names.words() { tab.click(witness(name)) }
@@ -42,14 +49,14 @@ pub fn guesses_in(tab: BrowserTab) -> Text {
 // Chooses the two people of a missing pair, and confirms the question.
 pub fn spend(tab: BrowserTab, pair: Str) {
   choose(tab, pair.replace("–", " "))
-  tab.click("Ask {pair.replace("–", " about ")}")
+  press(tab, "Ask {pair.replace("–", " about ")}")
 }
 
 // Chooses the two people of a missing pair, and presses "Met", "Never met" or "Rub out".
 pub fn pencil(tab: BrowserTab, pair: Str, choice: Str) {
   tab.click("Ask")
   choose(tab, pair.replace("–", " "))
-  tab.click(choice)
+  press(tab, choice)
 }
 
 // Makes `tab` one that was frozen in the background, and didn't hear of what was saved meanwhile.
@@ -87,9 +94,9 @@ pub fn culprit_of(slug: Str) -> Text {
 
 // Does what each hint says, up to the accusation.
 pub fn follow_hints(tab: BrowserTab) {
-  tab.click("Hint")
+  press(tab, "Hint")
   while text_of(tab, ".speech b") != "You have your proof." {
-    tab.click(css(".speech button"))
-    tab.click("Hint")
+    press(tab, css(".speech button"))
+    press(tab, "Hint")
   }
 }

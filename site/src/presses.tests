@@ -70,6 +70,56 @@ test "a double press on a cold trail's question spends one of the three" {
   expect text_of(tab, ".tally") == "2 questions left" and missing_in(tab).has("Cleo–Hana")
 }
 
+test "a double tap that strays from Met to Never met pencils one pair" {
+  tab = open_tab("/?case=cold-bakery-1")
+  tab.resize(390, 664)
+  trace_ring(tab, short_loop)
+  tab.hover("Met")
+  for (label, x) in [("Met", tab.bounding_box("Met").width - 8.0), ("Never met", 8.0)] {
+    tab.finger_down(label, x, 12.0)
+    tab.finger_up()
+  }
+
+  expect guesses_in(tab) == "Hana–Kofi met"
+}
+
+test "a held Enter is one press" {
+  tab = open_tab("/?case=bakery-1")
+  trace_ring(tab, short_loop)
+  tab.focus("Ask Cleo about Gus")
+  tab.key_down("enter")
+  for _ in 0..3 {
+    wait(1s)
+    tab.key_repeat("enter")
+  }
+
+  tab.key_up("enter")
+  expect text_of(tab, ".tally b") == "1"
+}
+
+test "a press that's ignored doesn't put off one that comes a second after the first" {
+  tab = open_tab("/?case=bakery-1")
+  trace_ring(tab, short_loop)
+  press_twice(tab, "Ask Cleo about Gus", each(Device.all), 600ms, () => {})
+  wait(400ms)
+  tab.click("Ask Gus about Hana")
+  expect text_of(tab, ".tally b") == "2"
+}
+
+test "presses in different places all count, however quick" {
+  (tab, device) = (open_tab("/?case=cold-bakery-1"), each(Device.all))
+  for label in ["Cleo–Hana", "Met", "Never met", "Finn–Ivo", "Ask Finn about Ivo", "Hint"] {
+    match device {
+      :mouse => tab.click(label)
+      :finger => tab.tap(label)
+      :keyboard => tab.press_in(label, "enter")
+    }
+  }
+
+  expect stakes(tab)
+    == "2 questions left, Cleo–Hana never met, The second star is forfeit, so more hints cost nothing"
+}
+
 // The questions asked, the guesses, and what hints have cost.
 fn stakes(tab: BrowserTab) -> Text {
   "{text_of(tab, ".tally")}, {guesses_in(tab)}, {tab.attribute("Hint", "data-tip") else ""}"

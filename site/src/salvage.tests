@@ -4,7 +4,7 @@ import test_tabs { BrowserTab, css, open_blank_tab, open_tab, wait }
 import ./answers { Pair }
 import ./helpers { two_chains }
 import ./playing {
-  accuse, ask_among, choose, culprit_of, gather_proof, missing_in, slot, spend, text_of,
+  accuse, ask_among, choose, culprit_of, gather_proof, missing_in, press, slot, spend, text_of,
 }
 import ./shelf { CaseFile }
 
@@ -29,7 +29,7 @@ test "a damaged case starts afresh with a notice, and another keeps its stars" {
   gather_proof(tab)
   accuse(tab, "Ivo")
   tab.click("Next case")
-  tab.click("Hint")
+  press(tab, "Hint")
   damaged = save_in(tab).replace("take_hint", "oops")
   tab.store(:local, slot, damaged, is_heard: each(false, true))
   tab.reload()
@@ -138,7 +138,7 @@ test "the notice comes at each visit until any step is taken, even one that chan
   expect tab.is_visible("The Green Door, case 3") and notice_in(tab) != ""
   match each("old question", "hint", "sketch") {
     "old question" => ask_a_question(tab)
-    "hint" => tab.click("Hint")
+    "hint" => press(tab, "Hint")
     else => tab.press_in("Ada's stay", "right")
   }
 

@@ -3,6 +3,7 @@ import ./answers { Pair }
 import ./cast { listed, names_of, pair_name }
 import ./desk { Question, desk }
 import ./game { game }
+import ./presses { accept_press }
 import ./rings { Ring }
 
 pub view Tracing(case: game, work: desk) {
@@ -72,9 +73,7 @@ pub view RingToPin(case: game, work: desk, ring: Ring) {
 
 pub view AskButton(case: game, work: desk, question: Question) {
   if case.inquiry.questions_left() != 0 {
-    // A trail's next question takes this one's place, so a double click would spend two of the
-    // three.
-    <button on.click={if not case.id.is_cold or event.click_count <= 1 { work.ask(question) }}>
+    <button on.click={if accept_press(event) { work.ask(question) }}>
       "Ask {case.cast[question.asked].title} about {case.cast[question.about].title}"
     </button>
   }

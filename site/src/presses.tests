@@ -1,7 +1,7 @@
 // Presses twice in a row, with a mouse, a finger or the keyboard.
 import random
 import test_tabs { BrowserTab, css, open_tab, wait }
-import ./playing { accuse, guesses_in, missing_in, pencil, text_of, trace_ring }
+import ./playing { accuse, guesses_in, missing_in, pencil, spend, text_of, trace_ring }
 
 with test_tabs
 
@@ -168,4 +168,18 @@ test "whatever is double pressed, and wherever that leaves things, the second ha
     )
     expect (label, stakes(tab)) == (label, before)
   }
+}
+
+test "on a phone, a slow second tap where Ask was takes no hint, and the second star is earned" {
+  tab = open_tab("/?case=cold-bakery-1")
+  tab.resize(390, each(664, 844))
+  tab.tap("Cleo–Hana")
+  wait(1s)
+  press_twice(tab, "Ask Cleo about Hana", :finger, each(800ms, 2s), () => {})
+  expect stakes(tab)
+    == "2 questions left, , A hint spends no question, but forfeits the second star"
+  expect text_of(tab, ".finding") == "Cleo and Hana met."
+  for pair in ["Hana–Kofi", "Finn–Kofi"] { spend(tab, pair) }
+  accuse(tab, "Kofi")
+  expect text_of(tab, ".earned b") == "Prove it | …without hints"
 }

@@ -1,7 +1,7 @@
 // Presses twice in a row, with a mouse, a finger or the keyboard.
 import random
 import test_tabs { BrowserTab, css, open_tab, wait }
-import ./playing { accuse, guesses_in, missing_in, pencil, spend, text_of, trace_ring }
+import ./playing { accuse, guesses_in, missing_in, pencil, press, spend, text_of, trace_ring }
 
 with test_tabs
 
@@ -182,4 +182,45 @@ test "on a phone, a slow second tap where Ask was takes no hint, and the second 
   for pair in ["Hana–Kofi", "Finn–Kofi"] { spend(tab, pair) }
   accuse(tab, "Kofi")
   expect text_of(tab, ".earned b") == "Prove it | …without hints"
+}
+
+// Taps the Ask button, and checks that Hint doesn't take its place.
+fn tap_ask(tab: BrowserTab) {
+  wait(1s)
+  tab.hover(css(".speech button"))
+  was = tab.bounding_box(css(".speech button"))
+  tab.tap(css(".speech button"))
+  expect not tab.bounding_box("Hint").overlaps(was)
+}
+
+test "at any width, Hint never moves to where an Ask button was, and can be aimed at straight away" {
+  set_time_limit(3m)
+  (slug, trail) = each(
+    ("bakery-1", short_loop),
+    ("cold-bakery-1", short_loop),
+    ("cold-door-1", "Ada Edie Dev Kofi"),
+  )
+  tab = open_tab("/?case={slug}")
+  tab.resize(each(320, 390, 460, 540, 900, 1220), 664)
+  tab.set_frame_rate(4)
+
+  // An Ask button comes with a trail, a hint, or in a cold case an offer.
+  trace_ring(tab, trail)
+  while tab.count(css(".speech button")) == 1 and not tab.is_visible("2 questions left") {
+    tap_ask(tab)
+  }
+
+  before = stakes(tab)
+  tab.tap("Hint")
+  expect stakes(tab) != before
+  while tab.is_visible("Pin this ring") {
+    tab.click("Pin this ring")
+    press(tab, "Hint")
+  }
+
+  tap_ask(tab)
+  if missing_in(tab).first() is some(pair) {
+    tab.click(pair)
+    tap_ask(tab)
+  }
 }

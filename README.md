@@ -44,6 +44,7 @@ The web, the sketch and a trail go by pencil marks along with the real answers, 
 - **In an ordinary case, a hint counts as a question.** Asking a question again is free, and so is seeing the hint again before the next question or ring. So is "You have your proof", once the pinned rings leave one suspect.
 - **In a cold case, the hint's sure question begins the shortest sure way,** and is the first such by name. It's withdrawn if another tab spends a question. The verdict's way is chosen alike, so with kind answers it may take only two questions, and the rings beside it are those that it would have made. Pressing a pair in the missing list offers it, and the Ask button of a hint or a trail is the press that spends it.
 - **A second press in the same place within three quarters of a second asks, pencils and rubs out nothing, and takes no hint.** The same place is the same button, or within 40 px of the same spot, whatever was there. That goes for mouse, finger and keyboard, in both kinds of case, and an Enter that's held down is one press. The time runs from the last press that counted, so one that comes a second later always works. Quick presses on a person or the scissors all count.
+- **Hint never slides to where an Ask button was.** In a window narrow enough for that, the words below the web keep the room that they had at the last press, until the window's width changes.
 - **A guess is never evidence.** A ring in pencil can't be pinned, and the stamps, suspects, hints, lineup, verdict and stars go by real answers alone. So a hint may name a penciled pair, and a sketch that fits every real answer earns the third star whatever is penciled.
 - **The question of a hint or a trail can be penciled too,** like one that's chosen, and a guess that spoils a trail can be changed there. A trail names a real break or cut before a penciled one, and leaves those who are already cleared out of whom it would clear. The sketch takes pencil marks for its newest answers, so its advice explains their red lines first. A case that has only pencil marks is listed as begun.
 - **Tabs share each case.** A step in a tab that has missed another's saves is applied to the newest save. Such a tab can't start over a case that's open again, and its accusation isn't made if answers that it showed are gone.
@@ -116,7 +117,7 @@ The proofs are about the rules, for calls that return. Of the page, it's proved 
 - A step in a tab that missed another's saves is compared with the same step in one that heard them (shelf.tests), and the page's advice with the state of the game (advice.tests).
 - Two tabs pencil, rub out, ask, reload and start over at random, and are compared with a plain model. Right guesses prove nothing, wrong ones change no hint and cost no star, and at five widths, penciling in a chosen pair moves no button (penciling.tests).
 - A damaged save loses just the cases that can't be read, and the notice names those (salvage.tests).
-- The buttons below the web are double pressed at random, by mouse, finger and keyboard, at three widths, and the second half never asks, pencils, rubs out or takes a hint (presses.tests).
+- The buttons below the web are double pressed at random, by mouse, finger and keyboard, at three widths, and the second half never asks, pencils, rubs out or takes a hint. At six widths, Hint stays clear of where each kind of Ask button was (presses.tests). A double click, a double tap, two Enters and a slow second tap are also made in real time on the built site (test/double_click.py).
 - In forced colors, light and dark, one of each kind of word, line, bar, icon and chosen button on eleven screens stands out by 3 to 1 (test/high_contrast.py). That's Chromium's emulation, and Windows itself hasn't been tried.
 - Everything on the page: asking, dragging, tracing, accusing, the tangles' pictures, the stars, saving, two tabs at once, a tampered save, a cold case's offers and pencil marks, an address that names no case, stamps that leave faces in view, where the replay is scrolled to, and a phone's width.
 

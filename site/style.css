@@ -48,9 +48,12 @@ h2 { font: 700 1.3rem/1.2 var(--font-heading); letter-spacing: 0 }
 .tally { color: var(--faint) }
 .tally b { color: var(--ink); font-size: 1.1rem }
 
+.keep-room { display: flex; flex-direction: column; gap: 0.6rem }
+
 .speech {
   --portrait: 3rem;
   display: flex;
+  flex: auto;
   align-items: center;
   gap: 0.8rem;
   min-height: 4.75rem;

@@ -1,7 +1,7 @@
 #!/usr/bin/env python3
-"""On a phone, a double click on a cold case's Ask button doesn't take the hint that slides under it.
+"""On a phone, a second press asks no second question and takes no hint.
 
-A page test can't wait for the page to be redrawn between the two clicks, so this drives Chromium.
+The page tests' clock is simulated, so this makes the presses in real time, on the built site.
 """
 import os
 import signal
@@ -14,33 +14,56 @@ from chromium import open_tab
 ASK, HINT = ".speech button", ".tools > .ghost"
 
 
-def box(tab, selector):
-    return tab.run(f"document.querySelector('{selector}').getBoundingClientRect().toJSON()")
+def middle_of(tab, selector):
+    tab.act(selector, "focus()")
+    box = tab.box(selector)
+    return {"x": box["x"] + box["width"] / 2, "y": box["y"] + box["height"] / 2}
 
 
-def click(tab, x, y, count):
+def click(tab, spot, count, at):
     for kind in ["mousePressed", "mouseReleased"]:
-        tab.call("Input.dispatchMouseEvent", type=kind, x=x, y=y, button="left", clickCount=count)
-    tab.next_frame()
+        tab.call("Input.dispatchMouseEvent", type=kind, button="left", clickCount=count, timestamp=at, **spot)
+
+
+def tap(tab, spot, _, at):
+    tab.call("Input.dispatchTouchEvent", type="touchStart", touchPoints=[spot], timestamp=at)
+    tab.call("Input.dispatchTouchEvent", type="touchEnd", touchPoints=[], timestamp=at)
+
+
+def enter(tab, _spot, _count, at):
+    key = {"key": "Enter", "windowsVirtualKeyCode": 13, "timestamp": at}
+    tab.call("Input.dispatchKeyEvent", type="keyDown", text="\r", **key)
+    tab.call("Input.dispatchKeyEvent", type="keyUp", **key)
+
+
+def press_at(tab, press, selector, times):
+    """Each press is stamped with the time that it's due, so a busy machine can't stretch a gap."""
+    spot, start = middle_of(tab, selector), time.time()
+    for count, due in enumerate(times, start=1):
+        time.sleep(max(0, start + due - time.time()))
+        press(tab, spot, count if due < 0.5 else 1, start + due)
+        tab.next_frame()
+    time.sleep(1)
 
 
 signal.signal(signal.SIGALRM, lambda *_: sys.exit("This took over two minutes."))
 signal.alarm(120)
 with open_tab(os.environ["SITE"]) as tab:
-    screen = {"width": 390, "height": 1200, "deviceScaleFactor": 1, "mobile": False}
-    tab.call("Emulation.setDeviceMetricsOverride", **screen)
-    tab.open_afresh("cold-bakery-1")
-    tab.act(".missing-pairs button")
-    ask = box(tab, ASK)
-    click(tab, ask["x"] + ask["width"] / 2, ask["y"] + ask["height"] / 2, 1)
+    tab.resize(390, 664)
+    for press in [click, tap, enter]:
+        tab.open_afresh("bakery-1")
+        for selector in [".segmented > :last-child", *[f".witness:nth-of-type({n})" for n in [1, 3, 4, 6]]]:
+            tab.act(selector)
+        press_at(tab, press, ASK, [0, 0.1])
+        assert tab.text(".tally b") == "1", f"A double {press.__name__} should ask one question."
+        press_at(tab, press, ASK, [0])
+        assert tab.text(".tally b") == "2", f"A later {press.__name__} should ask the next."
 
-    # Just where the hint ends up depends on the fonts, so the second click goes to find it.
-    hint = box(tab, HINT)
-    middle = hint["x"] + hint["width"] / 2, hint["y"] + hint["height"] / 2
-    click(tab, *middle, 2)
-    assert tab.text(".tally b") == "2" and tab.count(".finding") == 1
-    assert "forfeits the second star" in tab.text(".hint-price")
-
-    time.sleep(1)
-    click(tab, *middle, 1)
-    assert "is forfeit" in tab.text(".hint-price"), "A click of its own should take the hint."
+    for press in [click, tap]:
+        tab.open_afresh("cold-bakery-1")
+        tab.act(".missing-pairs button")
+        press_at(tab, press, ASK, [0, 0.1, 0.9])
+        assert tab.text(".tally b") == "2" and tab.count(".finding") == 1
+        assert "forfeits the second star" in tab.text(".hint-price")
+        press_at(tab, press, HINT, [0])
+        assert "is forfeit" in tab.text(".hint-price"), "A press of its own should take the hint."

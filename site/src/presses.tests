@@ -187,7 +187,9 @@ test "on a phone, a slow second tap where Ask was takes no hint, and the second 
 // Taps the Ask button, and checks that Hint doesn't take its place.
 fn tap_ask(tab: BrowserTab) {
   wait(1s)
-  tab.hover(css(".speech button"))
+
+  // With Hint in view too, a tap on it needs no scroll, which could bring it to the same spot.
+  tab.hover("Hint")
   was = tab.bounding_box(css(".speech button"))
   tab.tap(css(".speech button"))
   expect not tab.bounding_box("Hint").overlaps(was)

@@ -1,0 +1,45 @@
+// Compares what the page says that a hint costs with what pressing Hint does.
+import test_tabs { BrowserTab, css, open_tab }
+import ./playing { accuse, choose, follow_hints, miss_saves, press, slot, spend, text_of }
+
+with test_tabs
+
+fn price_in(tab: BrowserTab) -> Text { tab.attribute("Hint", "data-tip") else "" }
+
+test "a tab that missed a fresh start takes no hint that it had said was free" {
+  (tab, other) =
+    (open_tab("/?case=cold-bakery-1"), open_tab("/?case=cold-bakery-1", browser: "other"))
+  if each(true, false) {
+    follow_hints(tab)
+    expect text_of(tab, ".hint-price") == "This hint is free."
+  } else {
+    press(tab, "Hint")
+    expect text_of(tab, ".hint-price") == "The second star is forfeit, so more hints cost nothing."
+  }
+
+  other.store(:local, slot, tab.stored(:local, slot))
+  accuse(other, "Kofi")
+  other.click("Start over")
+  miss_saves(tab, other)
+  press(tab, "Hint")
+  expect text_of(tab, ".hint-price") == "A hint spends no question, but forfeits the second star."
+  expect text_of(tab, ".speech b") == "No hint was taken." and tab.count(css(".glow, .lit")) == 0
+  expect text_of(tab, ".tally") == "3 questions left"
+  expect text_of(tab, ".suspects") == "Everyone is a suspect"
+
+  for pair in ["Hana–Kofi", "Finn–Kofi"] { spend(tab, pair) }
+  accuse(tab, "Kofi")
+  expect text_of(tab, ".verdict h2") == "Proved. It was Kofi!"
+  expect tab.has_text(css(".stars"), "0 hints taken")
+}
+
+test "in an ordinary case, the tooltip says that seeing a hint again is free" {
+  tab = open_tab("/?case=bakery-1")
+  for _ in 0..2 {
+    press(tab, "Hint")
+    expect text_of(tab, ".tally b") == "1" and price_in(tab) == "This hint is free"
+  }
+
+  choose(tab, "Cleo Gus")
+  expect text_of(tab, ".tally b") == "2" and price_in(tab) == "A hint counts as a question"
+}

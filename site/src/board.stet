@@ -3,6 +3,7 @@ import icons { Icon }
 import ./desk { desk }
 import ./evidence { Evidence }
 import ./game { game }
+import ./inquiry { HintPrice }
 import ./interview { Interview }
 import ./lineup { Lineup }
 import ./penciling { Penciling }
@@ -72,18 +73,17 @@ view Tally(case: game) {
   }
 }
 
+table price_text(price: HintPrice) -> Str {
+  :free => "This hint is free"
+  :question => "A hint counts as a question"
+  :second_star => "A hint spends no question, but forfeits the second star"
+  :star_is_gone => "The second star is forfeit, so more hints cost nothing"
+}
+
 view Tools(case: game, work: desk) {
   var is_accusing = false
   live has_one_suspect = case.inquiry.suspects().size == 1
-  live hint_price = if case.inquiry.is_hint_free() {
-    "This hint is free"
-  } else if not case.id.is_cold {
-    "A hint counts as a question"
-  } else if case.inquiry.hints == 0 {
-    "A hint spends no question, but forfeits the second star"
-  } else {
-    "The second star is forfeit, so more hints cost nothing"
-  }
+  live hint_price = price_text(case.inquiry.hint_price())
 
   <div class="tools">
     <div class="segmented" role="group" aria-label="What choosing people does">

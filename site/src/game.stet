@@ -48,13 +48,15 @@ pub helper game(case_id: CaseId) {
   // Returns false if the rules don't allow the move.
   pub fn play(move: Move) -> Bool {
     (dealt, lacking, par, shown) = (@mystery, @gaps, @queue.par, copy @inquiry.answers)
+    quoted = @inquiry.hint_price()
     change_file(case_id, file => {
       var newest = Inquiry.resume(dealt, file.moves, gaps: lacking)
 
       // If another tab has started over, the answers that an accusation rests on may be gone.
       has_lost_answers = shown.known.any((pair, _) => not newest.answers.known.has(pair))
       if move is :accuse(_) and has_lost_answers { return false }
-      if not newest.play(move) { return false }
+      is_made = if move == :take_hint { newest.take_hint(quoted) } else { newest.play(move) }
+      if not is_made { return false }
       file.moves.push(move)
       if move is :accuse(_) {
         stars = score_of(newest, sketch_in(file, dealt.size()), par).stars()

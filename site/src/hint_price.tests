@@ -1,4 +1,5 @@
 // Compares what the page says that a hint costs with what pressing Hint does.
+import random
 import test_tabs { BrowserTab, css, open_tab }
 import ./playing { accuse, choose, follow_hints, miss_saves, press, slot, spend, text_of }
 
@@ -42,4 +43,46 @@ test "in an ordinary case, the tooltip says that seeing a hint again is free" {
 
   choose(tab, "Cleo Gus")
   expect text_of(tab, ".tally b") == "2" and price_in(tab) == "A hint counts as a question"
+}
+
+// Does a few things that may change the price: hints, what they say to do, and fresh starts.
+fn wander(tab: BrowserTab, edit rng: random.Rng) {
+  for _ in 0..rng.below(4) {
+    match rng.below(5) {
+      0 => {
+        accuse(tab, "Gus")
+        tab.click("Start over")
+      }
+      1 => follow_hints(tab)
+      2 => choose(tab, "Cleo Gus")
+      else => press(tab, "Hint")
+    }
+  }
+}
+
+test "whatever saves a tab has missed, a hint costs what it said or nothing" {
+  set_time_limit(3m)
+  slug = each("bakery-1", "cold-bakery-1")
+  (tab, other) = (open_tab("/?case={slug}"), open_tab("/?case={slug}", browser: "other"))
+  var rng = random.new(each(1..=12))
+  wander(tab, edit rng)
+  other.store(:local, slot, tab.stored(:local, slot))
+  wander(other, edit rng)
+  miss_saves(tab, other)
+  (said, true_price, tally) = (price_in(tab), price_in(other), text_of(other, ".tally b"))
+  press(tab, "Hint")
+
+  // The other tab is up to date, and so shows what the same press would have to pay.
+  is_dearer = said != true_price and true_price.starts_with("A hint")
+  expect (text_of(tab, ".speech b") == "No hint was taken.") == is_dearer
+  if is_dearer {
+    expect tab.stored(:local, slot) == other.stored(:local, slot)
+    expect text_of(tab, ".hint-price") == "{true_price}."
+  } else {
+    press(other, "Hint")
+    expect text_of(tab, ".speech") == text_of(other, ".speech")
+    expect (text_of(other, ".tally b") != tally) == (true_price == "A hint counts as a question")
+  }
+
+  expect text_of(tab, ".tally") == text_of(other, ".tally") and price_in(tab) == price_in(other)
 }

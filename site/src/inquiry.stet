@@ -220,6 +220,41 @@ pub fn Inquiry.is_hint_free(self) -> Bool {
   left.size == 1 or (@questions_left() == 0 and telling_ring(@answers, left, @size()) is none)
 }
 
+// A cold case's second star can only be lost once, so `star_is_gone` costs nothing either.
+pub type HintPrice = free | question | second_star | star_is_gone
+
+pub fn Inquiry.hint_price(self) -> HintPrice {
+  if @is_hint_free() { return :free }
+  if @on_file is none { return :question }
+  if @hints == 0 { :second_star } else { :star_is_gone }
+}
+
+// `quoted` is the price that the page showed, perhaps of a save that has since been replaced.
+// Returns whether a hint was counted.
+pub fn Inquiry.take_hint(edit self, quoted: HintPrice) -> Bool {
+  // A hint never costs what the page didn't say that it would.
+  claim identical(@answers, old @answers) and @hints == old @hints + Int(result)
+  claim if lost_a_question(old self, self) { quoted == :question }
+  claim if lost_the_star(old self, self) { quoted == :second_star }
+
+  // A page that's up to date names no price that isn't then paid.
+  claim if old @accusation is none and quoted == old @hint_price() {
+    lost_a_question(old self, self) == (quoted == :question)
+      and lost_the_star(old self, self) == (quoted == :second_star)
+      and if quoted == :star_is_gone { @on_file is not none and old @hints != 0 }
+  }
+
+  @play(:take_hint)
+}
+
+spec fn lost_a_question(before: Inquiry, after: Inquiry) -> Bool {
+  before.on_file is none and after.hints != before.hints
+}
+
+spec fn lost_the_star(before: Inquiry, after: Inquiry) -> Bool {
+  before.on_file is not none and before.hints == 0 and after.hints != 0
+}
+
 // Whether it's proved is decided from the answers alone. The hidden day only tells luck from error.
 fn judge(person: Person, answers: Answers, mystery: Mystery) -> Accusation {
   require are_truthful(answers, mystery.day)

@@ -42,12 +42,13 @@ The web, the sketch and a trail go by pencil marks along with the real answers, 
 - **There's one accusation.** The right name without a proof is a lucky guess, and earns nothing. A proof earns a star, keeping to par (or in a cold case, taking no hint) a second, and a sketch that fits every answer a third. A closed case can be started over, and keeps its best stars.
 - **A case that's started over can still earn stars,** though its solution has been shown, since that's how a newcomer learns. A player who edits their save cheats only themselves.
 - **In an ordinary case, a hint counts as a question.** Asking a question again is free, and so is seeing the hint again before the next question or ring. So is "You have your proof", once the pinned rings leave one suspect.
+- **A hint never costs more than the page said.** If a save that the tab had missed makes it dearer, that press takes none. The page says so, and shows the case as it now stands, with the true price under the buttons. The tooltip says "This hint is free" whenever it is, or in a cold case that has had a hint, that more cost nothing.
 - **In a cold case, the hint's sure question begins the shortest sure way,** and is the first such by name. It's withdrawn if another tab spends a question. The verdict's way is chosen alike, so with kind answers it may take only two questions, and the rings beside it are those that it would have made. Pressing a pair in the missing list offers it, and the Ask button of a hint or a trail is the press that spends it.
 - **A second press in the same place within three quarters of a second asks, pencils and rubs out nothing, and takes no hint.** The same place is the same button, or within 40 px of the same spot, whatever was there. That goes for mouse, finger and keyboard, in both kinds of case, and an Enter that's held down is one press. The time runs from the last press that counted, so one that comes a second later always works. Quick presses on a person or the scissors all count.
 - **Hint never slides to where an Ask button was.** In a window narrow enough for that, the words below the web keep the room that they had at the last press, until the window's width changes.
 - **A guess is never evidence.** A ring in pencil can't be pinned, and the stamps, suspects, hints, lineup, verdict and stars go by real answers alone. So a hint may name a penciled pair, and a sketch that fits every real answer earns the third star whatever is penciled.
 - **The question of a hint or a trail can be penciled too,** like one that's chosen, and a guess that spoils a trail can be changed there. A trail names a real break or cut before a penciled one, and leaves those who are already cleared out of whom it would clear. The sketch takes pencil marks for its newest answers, so its advice explains their red lines first. A case that has only pencil marks is listed as begun.
-- **Tabs share each case.** A step in a tab that has missed another's saves is applied to the newest save. Such a tab can't start over a case that's open again, and its accusation isn't made if answers that it showed are gone.
+- **Tabs share each case.** A step in a tab that has missed another's saves is applied to the newest save. Such a tab can't start over a case that's open again, takes no hint whose price has risen, and its accusation isn't made if answers that it showed are gone.
 - **The street is scrolled into view whenever the day begins,** whether by an accusation, by opening a closed case or by Play. After an accusation, the verdict's headline is in view too if the window can hold both.
 - **The list of cases** has eight for each queue, eight more whenever the last is closed, and any other case that has been worked on. Cold cases are listed apart in the same way, up to 40. Its stars are those recorded at the accusation, while a saved case that's opened is judged by today's rules.
 - **Only a case that can't be read starts afresh,** without its moves, sketch, pencil marks or stars. If the save can't be split into cases at all, they all do. A notice says what was lost as soon as the page finds out, and stays until it's dismissed. It comes again at each visit until the player's next move, pencil mark or change to a sketch, which saves what's left, and keeps the old text under the key `who-left-the-queue.unread`.
@@ -72,7 +73,8 @@ The proofs are about the rules, for calls that return. Of the page, it's proved 
 - Every answer is true, and was on file or asked for. No later move takes it away.
 - An open case takes any valid ring, accusation or question, though a cold case gives at most three answers beyond its file. A closed case takes no more moves.
 - Only real rings are pinned, and they never clear the culprit. The suspects are just those in every pinned ring.
-- A new question or hint is counted once. A hint is free in just three situations: the pinned rings leave one suspect, no question or ring has come since the last hint, or a cold case has no questions left and no ring that would clear a suspect. That the hint's words match its cost is only tested.
+- A new question or hint is counted once. A hint that isn't refused for its price is free in just three situations: the pinned rings leave one suspect, no question or ring has come since the last hint, or a cold case has no questions left and no ring that would clear a suspect.
+- A hint costs a question or the second star only if that's the price that was quoted for it, whatever has been saved since. A quote that's up to date is just what the hint then costs. That the page shows the quote that it passes on, in the right words, and gives no advice for a refused hint, is only tested.
 - Editing the saved moves can't forge an answer. A resumed game has just the answers on file and those asked for before its first accusation, which stands. A cold case's limit still holds. That it keeps the first three questions, and that a resumed game keeps its hints and pinned rings, are only tested.
 - The rules give out the hidden day only once the case is closed. Until then, two cases that got the same moves and gave the same answers allow the same next moves, and have the same rings, suspects, hint count and questions left. The compiler lets only game.stet deal a case or try a move. That game.stet doesn't pass the day on to the page is only tested.
 
@@ -114,7 +116,7 @@ The proofs are about the rules, for calls that return. Of the page, it's proved 
 - Two cases with the same people and different culprits are played side by side, at the smallest queue and the largest. While they give the same answers, their words match after every step, and their elements' classes, styles, labels and positions at four points (secrecy.tests). A script plays them on the built site too, and compares the whole document, with every attribute, after each step (test/twins.py). It does the same for two cold cases, each dealt from two days that give the same file, through pencil marks, hints, offers and all three questions. A leak that shows only in other cases, or in a state that these steps don't reach, such as the middle of a drag, would pass.
 - Following the hints proves each of the first twelve cases of each queue, and in most of them asks no more questions than par, not counting the hints themselves.
 - In the replay, two people stand together just if they said that they met.
-- A step in a tab that missed another's saves is compared with the same step in one that heard them (shelf.tests), and the page's advice with the state of the game (advice.tests).
+- A step in a tab that missed another's saves is compared with the same step in one that heard them (shelf.tests), and so are a hint and its price (hint_price.tests). The page's advice is compared with the state of the game (advice.tests).
 - Two tabs pencil, rub out, ask, reload and start over at random, and are compared with a plain model. Right guesses prove nothing, wrong ones change no hint and cost no star, and at five widths, penciling in a chosen pair moves no button (penciling.tests).
 - A damaged save loses just the cases that can't be read, and the notice names those (salvage.tests).
 - The buttons below the web are double pressed at random, by mouse, finger and keyboard, at three widths, and the second half never asks, pencils, rubs out or takes a hint. At six widths, Hint stays clear of where each kind of Ask button was (presses.tests). A double click, a double tap, two Enters and a slow second tap are also made in real time on the built site (test/double_click.py).

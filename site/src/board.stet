@@ -74,9 +74,9 @@ view Tally(case: game) {
 }
 
 table price_text(price: HintPrice) -> Str {
-  :free => "This hint is free"
-  :question => "A hint counts as a question"
-  :second_star => "A hint spends no question, but forfeits the second star"
+  :free         => "This hint is free"
+  :question     => "A hint counts as a question"
+  :second_star  => "A hint spends no question, but forfeits the second star"
   :star_is_gone => "The second star is forfeit, so more hints cost nothing"
 }
 
@@ -111,6 +111,8 @@ view Tools(case: game, work: desk) {
   </div>
 
   // A finger gets no tooltip, and one hint is enough to lose a cold case's star.
-  if case.id.is_cold { <p class="hint-price">"{@hint_price}."</p> }
+  if case.id.is_cold or work.activity is :hint_refused {
+    <p class="hint-price">"{@hint_price}."</p>
+  }
   if @is_accusing { <Lineup case={case} on.close={@is_accusing = false}/> }
 }

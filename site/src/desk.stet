@@ -23,6 +23,8 @@ pub type Activity =
   // A ring has just been pinned, and cleared these people.
   | pinned(ring: Ring, cleared: List<Person>)
   | hinted(Hint)
+  // Hint was pressed, but a save that this tab had missed made it dearer than the page had said.
+  | hint_refused
 
 pub helper desk(case: game) {
   var doing = Activity.idle
@@ -86,10 +88,16 @@ pub helper desk(case: game) {
     @doing = if is_new_ring { :pinned(trail, cleared) } else { :tracing(trail) }
   }
 
-  // The inquiry refuses the move when the hint is free. It's played first, since that brings in any
-  // answers from another tab.
+  // The inquiry refuses the move when the hint is free, or dearer than the page said. It's played
+  // first, since that brings in any moves from another tab.
   pub fn take_hint() {
+    quoted = case.inquiry.hint_price()
     _ = case.play(:take_hint)
+    if case.inquiry.is_hint_dearer(quoted) {
+      @doing = :hint_refused
+      return
+    }
+
     left = case.inquiry.questions_left()
     advice = hint(
       case.inquiry.answers,

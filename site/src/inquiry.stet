@@ -213,7 +213,7 @@ spec fn has_nothing_to_hint(inquiry: Inquiry) -> Bool {
 }
 
 // All that a hint would say is "You have your proof" or "No questions left".
-pub fn Inquiry.is_hint_free(self) -> Bool {
+fn Inquiry.is_hint_free(self) -> Bool {
   claim result == has_nothing_to_hint(self)
 
   left = @suspects()
@@ -225,8 +225,14 @@ pub type HintPrice = free | question | second_star | star_is_gone
 
 pub fn Inquiry.hint_price(self) -> HintPrice {
   if @is_hint_free() { return :free }
-  if @on_file is none { return :question }
-  if @hints == 0 { :second_star } else { :star_is_gone }
+  if @on_file is not none and @hints != 0 { return :star_is_gone }
+  if @has_hint { return :free }
+  if @on_file is none { :question } else { :second_star }
+}
+
+pub fn Inquiry.is_hint_dearer(self, quoted: HintPrice) -> Bool {
+  price = @hint_price()
+  price is :question | :second_star and price != quoted
 }
 
 // `quoted` is the price that the page showed, perhaps of a save that has since been replaced.
@@ -244,7 +250,10 @@ pub fn Inquiry.take_hint(edit self, quoted: HintPrice) -> Bool {
       and if quoted == :star_is_gone { @on_file is not none and old @hints != 0 }
   }
 
-  @play(:take_hint)
+  // The page can tell afterward whether it was refused for its price.
+  claim @is_hint_dearer(quoted) == old @is_hint_dearer(quoted)
+
+  not @is_hint_dearer(quoted) and @play(:take_hint)
 }
 
 spec fn lost_a_question(before: Inquiry, after: Inquiry) -> Bool {

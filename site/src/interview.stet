@@ -26,6 +26,10 @@ pub view Interview(case: game, work: desk) {
     }
     :posed(question) => <Answer case={case} work={work} question={question}/>
     :hinted(hint) => <HintText case={case} work={work} hint={hint}/>
+    :hint_refused => <p>
+      <b>"No hint was taken."</b>
+      " This tab had missed a change to the case, and a hint costs more than it said."
+    </p>
     :tracing(_) => <Tracing case={case} work={work}/>
     :pinned(_, cleared) => <p>
       <b>"That's a ring!"</b>

@@ -1,6 +1,6 @@
 // Compares what the page says that a hint costs with what pressing Hint does.
 import random
-import test_tabs { BrowserTab, css, open_tab }
+import test_tabs { BrowserTab, css, open_tab, role, wait }
 import ./playing { accuse, choose, follow_hints, miss_saves, press, slot, spend, text_of }
 
 with test_tabs
@@ -43,6 +43,17 @@ test "in an ordinary case, the tooltip says that seeing a hint again is free" {
 
   choose(tab, "Cleo Gus")
   expect text_of(tab, ".tally b") == "2" and price_in(tab) == "A hint counts as a question"
+}
+
+test "a tooltip that's open follows the price when another tab changes it" {
+  (tab, other) = (open_tab("/?case=bakery-1"), open_tab("/?case=bakery-1"))
+  press(other, "Hint")
+  if each(true, false) { tab.hover("Hint") } else { tab.press_in("Trace a ring", "tab") }
+  wait(1s)
+  expect tab.texts(role(:tooltip)) == ["This hint is free"]
+  choose(other, "Cleo Gus")
+  wait(1s)
+  expect tab.texts(role(:tooltip)) == ["A hint counts as a question"]
 }
 
 // Does a few things that may change the price: hints, what they say to do, and fresh starts.

@@ -42,7 +42,7 @@ The web, the sketch and a trail go by pencil marks along with the real answers, 
 - **There's one accusation.** The right name without a proof is a lucky guess, and earns nothing. A proof earns a star, keeping to par (or in a cold case, taking no hint) a second, and a sketch that fits every answer a third. A closed case can be started over, and keeps its best stars.
 - **A case that's started over can still earn stars,** though its solution has been shown, since that's how a newcomer learns. A player who edits their save cheats only themselves.
 - **In an ordinary case, a hint counts as a question.** Asking a question again is free, and so is seeing the hint again before the next question or ring. So is "You have your proof", once the pinned rings leave one suspect.
-- **A hint never costs more than the page said.** If a save that the tab had missed makes it dearer, that press takes none. The page says so, and shows the case as it now stands, with the true price under the buttons. The tooltip says "This hint is free" whenever it is, or in a cold case that has had a hint, that more cost nothing.
+- **A hint never costs more than the page said.** If a save that the tab had missed makes it dearer, that press takes none. The page says so, and shows the case as it now stands, with the true price under the buttons. The tooltip says "This hint is free" whenever it is, or in a cold case that has had a hint, that more cost nothing. It closes if the price changes while it's open.
 - **In a cold case, the hint's sure question begins the shortest sure way,** and is the first such by name. It's withdrawn if another tab spends a question. The verdict's way is chosen alike, so with kind answers it may take only two questions, and the rings beside it are those that it would have made. Pressing a pair in the missing list offers it, and the Ask button of a hint or a trail is the press that spends it.
 - **A second press in the same place within three quarters of a second asks, pencils and rubs out nothing, and takes no hint.** The same place is the same button, or within 40 px of the same spot, whatever was there. That goes for mouse, finger and keyboard, in both kinds of case, and an Enter that's held down is one press. The time runs from the last press that counted, so one that comes a second later always works. Quick presses on a person or the scissors all count.
 - **Hint never slides to where an Ask button was.** In a window narrow enough for that, the words below the web keep the room that they had at the last press, until the window's width changes.

@@ -39,7 +39,6 @@ view Page() {
     </p>
   }
   <Case key={@id.slug()} id={@id}/>
-  <tooltips.Tooltips/>
   <toasts.ToastList/>
 }
 
@@ -54,4 +53,7 @@ view Case(id: CaseId) {
       <Board case={@case}/>
     }
   </div>
+
+  // A tooltip keeps the words that it opened with, which mustn't be a price that has since changed.
+  <tooltips.Tooltips key={@case.inquiry.hint_price()}/>
 }

@@ -45,13 +45,17 @@ test "in an ordinary case, the tooltip says that seeing a hint again is free" {
   expect text_of(tab, ".tally b") == "2" and price_in(tab) == "A hint counts as a question"
 }
 
-test "a tooltip that's open follows the price when another tab changes it" {
+test "a tooltip that's open goes when another tab changes the price, and comes back with the new one" {
   (tab, other) = (open_tab("/?case=bakery-1"), open_tab("/?case=bakery-1"))
   press(other, "Hint")
   if each(true, false) { tab.hover("Hint") } else { tab.press_in("Trace a ring", "tab") }
   wait(1s)
   expect tab.texts(role(:tooltip)) == ["This hint is free"]
   choose(other, "Cleo Gus")
+  wait(1s)
+  expect tab.texts(role(:tooltip)).is_empty()
+  tab.hover("Accuse")
+  tab.hover("Hint")
   wait(1s)
   expect tab.texts(role(:tooltip)) == ["A hint counts as a question"]
 }

@@ -123,7 +123,12 @@ The proofs are about the rules, for calls that return. Of the page, it's proved 
 - In forced colors, light and dark, one of each kind of word, line, bar, icon and chosen button on eleven screens stands out by 3 to 1 (test/high_contrast.py). That's Chromium's emulation, and Windows itself hasn't been tried.
 - Everything on the page: asking, dragging, tracing, accusing, the tangles' pictures, the stars, saving, two tabs at once, a tampered save, a cold case's offers and pencil marks, an address that names no case, stamps that leave faces in view, where the replay is scrolled to, and a phone's width.
 
-The case is dealt in the browser, so nothing stops a player who digs for the answer with developer tools, or who edits the stars in their save. A cold case's questions are counted in the save, so a browser that can't save starts each visit with three.
+## Limits
+
+- The case is dealt in the browser, so nothing stops a player who digs for the answer with developer tools, or who edits the stars in their save.
+- A cold case's questions are counted in the save. So while nothing can be saved, each visit and each tab has three questions of its own.
+- A tab whose save failed may not save again once another tab has, and it keeps saying so.
+- With very large text, a phone's page may scroll sideways.
 
 ## The code
 

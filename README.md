@@ -48,7 +48,7 @@ The web, the sketch and a trail go by pencil marks along with the real answers, 
 - **Hint never slides to where an Ask button was.** In a window narrow enough for that, the words below the web keep the room that they had at the last press, until the window's width changes.
 - **A guess is never evidence.** A ring in pencil can't be pinned, and the stamps, suspects, hints, lineup, verdict and stars go by real answers alone. So a hint may name a penciled pair, and a sketch that fits every real answer earns the third star whatever is penciled.
 - **The question of a hint or a trail can be penciled too,** like one that's chosen, and a guess that spoils a trail can be changed there. A trail names a real break or cut before a penciled one, and leaves those who are already cleared out of whom it would clear. The sketch takes pencil marks for its newest answers, so its advice explains their red lines first. A case that has only pencil marks is listed as begun.
-- **Tabs share each case.** A step in a tab that has missed another's saves is applied to the newest save. Such a tab can't start over a case that's open again, takes no hint whose price has risen, and its accusation isn't made if answers that it showed are gone.
+- **Tabs share each case.** A step in a tab that has missed another's saves is applied to the newest save. Such a tab can't start over a case that's open again or take a hint whose price has risen, and its accusation isn't made if answers that it showed are gone.
 - **The street is scrolled into view whenever the day begins,** whether by an accusation, by opening a closed case or by Play. After an accusation, the verdict's headline is in view too if the window can hold both.
 - **The list of cases** has eight for each queue, eight more whenever the last is closed, and any other case that has been worked on. Cold cases are listed apart in the same way, up to 40. Its stars are those recorded at the accusation, while a saved case that's opened is judged by today's rules.
 - **Only a case that can't be read starts afresh,** without its moves, sketch, pencil marks or stars. If the save can't be split into cases at all, they all do. A notice says what was lost as soon as the page finds out, and stays until it's dismissed. It comes again at each visit until the player's next move, pencil mark or change to a sketch, which saves what's left, and keeps the old text under the key `who-left-the-queue.unread`.

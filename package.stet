@@ -6,5 +6,6 @@ limits site
   // A view can't deal the case for itself, or try a move on a copy of the inquiry, to see what's hidden.
   only site/src/game may use site/src/dealer.stet
   only site/src/game may use site/src/inquiry.Inquiry.play
+  only site/src/game may use site/src/inquiry.Inquiry.take_hint
 
 ui site/

@@ -101,3 +101,17 @@ test "whatever saves a tab has missed, a hint costs what it said or nothing" {
 
   expect text_of(tab, ".tally") == text_of(other, ".tally") and price_in(tab) == price_in(other)
 }
+
+test "a repeated hint is refused if a missed question has ended it, and the next press pays" {
+  (tab, other) = (open_tab("/?case=bakery-1"), open_tab("/?case=bakery-1", browser: "other"))
+  press(tab, "Hint")
+  other.store(:local, slot, tab.stored(:local, slot))
+  choose(other, "Cleo Gus")
+  miss_saves(tab, other)
+  press(tab, "Hint")
+  expect text_of(tab, ".speech b") == "No hint was taken." and text_of(tab, ".tally b") == "2"
+  expect text_of(tab, ".hint-price") == "A hint counts as a question."
+  press(tab, "Hint")
+  expect text_of(tab, ".speech button") == "Ask Cleo about Edie" and text_of(tab, ".tally b") == "3"
+  expect tab.count(css(".hint-price")) == 0
+}

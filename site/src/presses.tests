@@ -1,7 +1,9 @@
 // Presses twice in a row, with a mouse, a finger or the keyboard.
 import random
 import test_tabs { BrowserTab, css, open_tab, wait }
-import ./playing { accuse, guesses_in, missing_in, pencil, press, spend, text_of, trace_ring }
+import ./playing {
+  accuse, choose, guesses_in, missing_in, pencil, press, spend, text_of, trace_ring, witness,
+}
 
 with test_tabs
 
@@ -120,6 +122,16 @@ test "presses in different places all count, however quick" {
     == "2 questions left, Cleo–Hana never met, The second star is forfeit, so more hints cost nothing"
 }
 
+test "both halves of a double click on a person count" {
+  tab = open_tab("/?case=bakery-1")
+  tab.double_click(witness("Cleo"))
+  expect tab.count(css(".witness[aria-pressed=true]")) == 0 and text_of(tab, ".tally b") == "0"
+  tab.click(witness("Cleo"))
+  tab.double_click(witness("Gus"))
+  expect text_of(tab, ".tally b") == "1" and tab.attribute(css(".web .met"), "data-pair") == "0 2"
+  expect text_of(tab, ".speech b") == "Ask Gus about whom?"
+}
+
 // The questions asked, the guesses, and what hints have cost.
 fn stakes(tab: BrowserTab) -> Text {
   "{text_of(tab, ".tally")}, {guesses_in(tab)}, {tab.attribute("Hint", "data-tip") else ""}"
@@ -225,4 +237,27 @@ test "at any width, Hint never moves to where an Ask button was, and can be aime
     tab.click(pair)
     tap_ask(tab)
   }
+}
+
+fn speech_height_at(tab: BrowserTab, width: Int, height: Int) -> F64 {
+  tab.resize(width, height)
+  wait(1s)
+  tab.bounding_box(css(".speech")).height
+}
+
+test "the answer's box keeps the room that its question had, until the window's width changes" {
+  tab = open_tab("/?case=cold-bakery-1")
+  tab.resize(390, 664)
+  tab.tap("Cleo–Hana")
+  wait(1s)
+  tab.tap("Ask Cleo about Hana")
+  kept = speech_height_at(tab, 390, 664)
+  expect speech_height_at(tab, 390, 600) == kept
+  shrunk = speech_height_at(tab, 400, 600)
+  expect shrunk < kept and speech_height_at(tab, 390, 664) == shrunk
+
+  // That's the height that the same answer has when nothing below the web has been pressed.
+  tab.reload()
+  choose(tab, "Cleo Hana")
+  expect speech_height_at(tab, 390, 664) == shrunk
 }

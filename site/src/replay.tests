@@ -1,4 +1,4 @@
-import test_tabs { BrowserTab, css, open_tab, wait }
+import test_tabs { BrowserTab, css, open_blank_tab, open_tab, wait }
 import ./playing { accuse, text_of }
 
 with test_tabs
@@ -49,6 +49,36 @@ test "scrubbing pauses, and shows who was there and where the prize was" {
   expect line(tab) == "Cleo Gus Ivo"
   expect tab.count(css(".display.gone")) == 1
   expect text_of(tab, ".walker:has(.prize) text") == "Ivo"
+}
+
+test "with reduced motion, the day waits for Play" {
+  tab = open_blank_tab()
+  tab.set_reduced_motion(true)
+  tab.visit("/?case=bakery-1")
+  accuse(tab, "Ivo")
+  wait(2s)
+  expect text_of(tab, ".clock") == "9:00"
+  tab.click("Play")
+  wait(2s)
+  expect text_of(tab, ".clock") > "9:00" and tab.is_visible("Pause")
+}
+
+test "each caption lasts from the first minute of its part of the day to the last" {
+  tab = replaying()
+  for (minute, time, caption) in [
+    (99, "10:39", "In the queue: Ivo, Kofi and Lola."),
+    (100, "10:40", "Ivo slips away, round the back."),
+    (154, "11:34", "Ivo slips away, round the back."),
+    (155, "11:35", "Who's that in the window?"),
+    (265, "13:25", "The others wait on, and notice nothing."),
+    (319, "14:19", "The others wait on, and notice nothing."),
+    (320, "14:20", "Ivo is back in line, with the last cake."),
+    (409, "15:49", "Ivo is back in line, with the last cake."),
+    (410, "15:50", "Ivo strolls off with the last cake."),
+  ] {
+    tab.type("Time of day", "{minute}")
+    expect text_of(tab, ".clock") == time and text_of(tab, ".caption") == caption
+  }
 }
 
 // Scrolls, as far as the page allows, until Accuse is this far below the window's top edge.

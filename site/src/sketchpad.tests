@@ -129,6 +129,21 @@ test "the keys move and stretch a bar, and bars that only touch don't overlap" {
   expect text_of(tab, ".advice") == "Gus and Kofi never met, so their bars shouldn't overlap."
 }
 
+test "the keys stop at the shortest bar and the day's end, where a cut makes room for itself" {
+  tab = open_tab("/?case=bakery-1")
+  tab.press_in("Lola's stay", "ctrl+left")
+  expect times_of(tab, "Lola's stay") == "15:00 to 17:00"
+  for _ in 0..8 { tab.press("shift+left") }
+  expect times_of(tab, "Lola's stay") == "15:00 to 15:30"
+  for _ in 0..8 { tab.press("right") }
+  expect times_of(tab, "Lola's stay") == "16:30 to 17:00"
+  tab.click("Cut Lola's bar in two")
+  expect times_of(tab, "Lola's stay") == "15:30 to 16:00"
+  expect times_of(tab, "Lola's second stay") == "16:30 to 17:00"
+  tab.click("Cut Lola's bar in two")
+  expect times_of(tab, "Lola's stay") == "15:30 to 17:00" and tab.count("Lola's second stay") == 0
+}
+
 test "a clash's line runs from the end of one bar to the start of the other" {
   tab = open_tab("/")
   choose(tab, "Cleo Ivo")

@@ -119,7 +119,7 @@ The proofs are about the rules, for calls that return. Of the page, it's proved 
 - A step in a tab that missed another's saves is compared with the same step in one that heard them (shelf.tests), and so are a hint and its price (hint_price.tests). The page's advice is compared with the state of the game (advice.tests).
 - Two tabs pencil, rub out, ask, reload and start over at random, and are compared with a plain model. Right guesses prove nothing, wrong ones change no hint and cost no star, and at five widths, penciling in a chosen pair moves no button (penciling.tests).
 - A damaged save loses just the cases that can't be read, and the notice names those (salvage.tests).
-- The buttons below the web are double pressed at random, by mouse, finger and keyboard, at three widths, and the second half never asks, pencils, rubs out or takes a hint. At six widths, Hint stays clear of where each kind of Ask button was (presses.tests). A double click, a double tap, two Enters and a slow second tap are also made in real time on the built site (test/double_click.py).
+- The buttons below the web are double pressed at random, by mouse, finger and keyboard, at three widths, and the second half never asks, pencils, rubs out or takes a hint. At six widths, Hint stays clear of where each kind of Ask button was (presses.tests). A double click, a double tap, two Enters and a slow second tap are also made in real time on the built site (test/double_press.py).
 - In forced colors, light and dark, one of each kind of word, line, bar, icon and chosen button on eleven screens stands out by 3 to 1 (test/high_contrast.py). That's Chromium's emulation, and Windows itself hasn't been tried.
 - Everything on the page: asking, dragging, tracing, accusing, the tangles' pictures, the stars, saving, two tabs at once, a tampered save, a cold case's offers and pencil marks, an address that names no case, stamps that leave faces in view, where the replay is scrolled to, and a phone's width.
 

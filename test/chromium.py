@@ -6,10 +6,14 @@ import itertools
 import json
 import os
 import shutil
+import signal
 import subprocess
 import sys
 import tempfile
 import threading
+
+# `stet test --scripts` builds the site, and names its folder here.
+SITE = os.environ["SITE"]
 
 
 class QuietHandler(http.server.SimpleHTTPRequestHandler):
@@ -48,15 +52,13 @@ class Tab:
         reply = self.call("Runtime.evaluate", expression=code, awaitPromise=True, returnByValue=True)
         return reply["result"].get("value")
 
-    def open_afresh(self, slug):
+    def clear_storage(self):
         self.call("Storage.clearDataForOrigin", origin=self.origin, storageTypes="local_storage")
-        self.open(slug, ".witness")
-        assert self.text(".tally b") == ("3" if slug.startswith("cold-") else "0")
 
-    def open(self, slug, selector):
-        self.call("Page.navigate", url=f"{self.origin}/?case={slug}")
+    def open(self, address, awaited):
+        self.call("Page.navigate", url=self.origin + address)
         self.receive("method", "Page.loadEventFired")
-        while not self.count(selector):
+        while not self.count(awaited):
             self.next_frame()
 
     def resize(self, width, height):
@@ -70,6 +72,10 @@ class Tab:
         self.run(f"document.querySelector({json.dumps(selector)}).{action}")
         self.next_frame()
 
+    def click(self, *selectors):
+        for selector in selectors:
+            self.act(selector)
+
     def count(self, selector):
         return self.run(f"document.querySelectorAll({json.dumps(selector)}).length")
 
@@ -81,8 +87,13 @@ class Tab:
         return self.run(f"document.querySelector({json.dumps(selector)}).textContent")
 
 
+def stop_after(minutes):
+    signal.signal(signal.SIGALRM, lambda *_: sys.exit(f"This took over {minutes} minutes."))
+    signal.alarm(60 * minutes)
+
+
 @contextlib.contextmanager
-def open_tab(site):
+def open_tab(site=SITE):
     handler = functools.partial(QuietHandler, directory=site)
     server = http.server.ThreadingHTTPServer(("127.0.0.1", 0), handler)
     threading.Thread(target=server.serve_forever, daemon=True).start()

@@ -1,17 +1,14 @@
-#!/usr/bin/env python3
+#!/usr/bin/env -S python3 -B
 """Every cold case opens within a second, and in the largest a guess, hint or verdict is as quick.
 
 This counts the processor time of the page's own thread, so that a busy machine doesn't fail it.
 """
-import os
-import signal
 import sys
 
-sys.dont_write_bytecode = True
-from chromium import open_tab
+from chromium import open_tab, stop_after
+from playing import HINT, OFFERED, PENCIL_MET, accuse, missing_pairs, names_in, open_afresh, open_case
 
 SLUGS = [f"cold-{queue}-{n}" for queue in ["bakery", "theater", "door"] for n in range(1, 41)]
-HINT = ".tools > .ghost"
 
 
 def seconds_since_loading(tab):
@@ -20,38 +17,37 @@ def seconds_since_loading(tab):
 
 
 def timings(tab, slug):
-    tab.open_afresh(slug)
+    open_afresh(tab, slug)
     yield "opening", seconds_since_loading(tab)
     if "door" not in slug:
         return
 
-    for place in range(1, 9):
-        tab.act(f".missing-pairs button:nth-of-type({place})")
+    for pair in missing_pairs(tab):
+        tab.click(pair)
         before = seconds_since_loading(tab)
-        tab.act(".choices button")
+        tab.click(PENCIL_MET)
         yield "a guess", seconds_since_loading(tab) - before
-    tab.open(slug, ".guess")
+    assert tab.count(".guess") == 8
+    open_case(tab, slug, ".guess")
     yield "opening it penciled", seconds_since_loading(tab)
 
     while True:
         before = seconds_since_loading(tab)
-        tab.act(HINT)
+        tab.click(HINT)
         if "make a ring" not in tab.text(".speech"):
             break
-        tab.act(".speech button")
+        tab.click(OFFERED)
     assert tab.text(".speech b") == "This is a sure question."
     yield "the hint", seconds_since_loading(tab) - before
 
-    for selector in [".accuse", ".people > :first-child", "dialog .primary"]:
-        tab.act(selector)
-    tab.open(slug, ".sure-way li")
+    accuse(tab, names_in(tab)[0])
+    open_case(tab, slug, ".sure-way li")
     yield "opening it closed", seconds_since_loading(tab)
 
 
-signal.signal(signal.SIGALRM, lambda *_: sys.exit("This took over ten minutes."))
-signal.alarm(600)
+stop_after(minutes=10)
 slowest = {}
-with open_tab(os.environ["SITE"]) as tab:
+with open_tab() as tab:
     tab.call("Performance.enable", timeDomain="threadTicks")
     for slug in SLUGS:
         for step, seconds in timings(tab, slug):

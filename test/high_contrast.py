@@ -1,16 +1,17 @@
-#!/usr/bin/env python3
+#!/usr/bin/env -S python3 -B
 """In forced colors, light and dark, all that a player needs can be seen.
 
 A thing can be seen if hiding it changes enough of the screen's pixels by a contrast of 3 to 1, which
 is what WCAG asks of graphics. A page test can't force colors, so this drives Chromium.
 """
 import json
-import os
-import signal
 import sys
 
-sys.dont_write_bytecode = True
-from chromium import open_tab
+from chromium import open_tab, stop_after
+from playing import (
+    ACCUSE, CASES, CLOSE_DIALOG, CONFIRM_ACCUSATION, HOW_TO_PLAY, PENCIL_MET, PENCIL_NEVER_MET,
+    accuse, bar, choose, missing_pairs, open_afresh, scissors, suspect, trace,
+)
 
 # Counts the pixels that differ between two screenshots, and those that differ by 3 to 1.
 COMPARE = """async (...pictures) => {
@@ -52,8 +53,10 @@ FIND_KINDS = """{
 }"""
 
 # Two rings that share only Ivo, in bakery-1, and some answers that prove the same by tangles.
-RINGS = "46 14 16 04 06 01 45 34 35 24 25 23"
-TANGLES = "02 03 04 12 13 16 24 35 45 46 56 06 14 25 34"
+RINGS = """Ivo-Lola Edie-Ivo Edie-Lola Cleo-Ivo Cleo-Lola Cleo-Edie
+    Ivo-Kofi Hana-Ivo Hana-Kofi Gus-Ivo Gus-Kofi Gus-Hana"""
+TANGLES = """Cleo-Gus Cleo-Hana Cleo-Ivo Edie-Gus Edie-Hana Edie-Lola Gus-Ivo Hana-Kofi
+    Ivo-Kofi Ivo-Lola Kofi-Lola Cleo-Lola Edie-Ivo Gus-Kofi Hana-Ivo"""
 
 faults = []
 
@@ -93,16 +96,16 @@ def check_bars(tab, where, lanes):
         bars = f".lane:nth-child({lane}) .bar"
         assert tab.count(bars) == count
         for place in range(1, count + 1):
-            bar = f"{bars}:nth-child({place} of .bar)"
-            box = tab.box(bar)
-            if pixels_of(tab, bar)[1] < box["width"] * box["height"] / 2:
+            piece = f"{bars}:nth-child({place} of .bar)"
+            box = tab.box(piece)
+            if pixels_of(tab, piece)[1] < box["width"] * box["height"] / 2:
                 faults.append(f"{where}: bar {place} of lane {lane} can't be seen")
 
 
 def check_bars_and_key(tab, where):
-    tab.open_afresh("cold-bakery-1")
+    open_afresh(tab, "cold-bakery-1")
     check_bars(tab, f"{where}, the sketch", [1] * 7)
-    tab.act(".lane:nth-child(6) button")
+    tab.click(scissors("Kofi"))
     check_bars(tab, f"{where}, the cut sketch", [1, 1, 1, 1, 1, 2, 1])
 
     for sample in [".legend > .dashed", ".legend > :not(.dashed)"]:
@@ -113,48 +116,41 @@ def check_bars_and_key(tab, where):
         faults.append(f"{where}: there are stripes by the web")
     add_style(tab, "")
 
-    for selector in [".accuse", ".people > :nth-child(6)", "dialog .primary"]:
-        tab.act(selector)
+    accuse(tab, "Kofi")
     check_bars(tab, f"{where}, the real day", [1, 1, 1, 1, 1, 2, 1])
-
-
-def people(digits):
-    return [f".witness:nth-of-type({int(digit) + 1})" for digit in digits.replace(" ", "")]
 
 
 def screens(tab):
     """Shows each kind of screen in turn, and gives its name."""
-    def press(*selectors):
-        for selector in selectors:
-            tab.act(selector)
-
-    trace = ".segmented > :last-child"
-    tab.open_afresh("cold-bakery-1")
+    open_afresh(tab, "cold-bakery-1")
     yield "a new cold case"
-    press(trace, *people("0245"), ".lane:nth-child(6) button")
+    trace(tab, "Cleo Gus Ivo Kofi")
+    tab.click(scissors("Kofi"))
     yield "a pinned ring and a cut"
-    press(".missing-pairs button", ".choices > :nth-child(2)")
-    press(".missing-pairs button:nth-of-type(2)", ".choices > :first-child")
+    first, second, *_ = missing_pairs(tab)
+    tab.click(first, PENCIL_NEVER_MET, second, PENCIL_MET)
     yield "pencil marks"
-    press(trace, *people("023"))
-    tab.act(".lane:nth-child(2) .bar", "dispatchEvent(new PointerEvent('pointerenter'))")
+    trace(tab, "Cleo Gus Hana")
+    tab.act(bar("Finn"), "dispatchEvent(new PointerEvent('pointerenter'))")
     yield "a trail, and a bar in hand"
-    press(".accuse", ".people > :nth-child(2)")
+    tab.click(ACCUSE, suspect("Finn"))
     yield "the lineup"
-    press("dialog .primary")
+    tab.click(CONFIRM_ACCUSATION)
     yield "a wrong accusation"
 
-    tab.open_afresh("bakery-1")
-    press(*people(RINGS))
+    open_afresh(tab, "bakery-1")
+    choose(tab, RINGS)
     yield "an answer"
-    press(trace, *people("4610"), trace, *people("4532"))
+    trace(tab, "Ivo Lola Edie Cleo")
+    trace(tab, "Ivo Kofi Hana Gus")
     yield "a proof"
-    tab.open_afresh("bakery-1")
-    press(*people(TANGLES), ".accuse", ".people > :nth-child(5)", "dialog .primary")
+    open_afresh(tab, "bakery-1")
+    choose(tab, TANGLES)
+    accuse(tab, "Ivo")
     yield "tangles and stars"
-    press("nav > :first-child")
+    tab.click(CASES)
     yield "the list of cases"
-    press("dialog footer button", "nav > :last-child")
+    tab.click(CLOSE_DIALOG, HOW_TO_PLAY)
     yield "How to play"
 
 
@@ -189,9 +185,8 @@ def set_pressed(tab, selector, state):
     tab.act(selector, f"ariaPressed = '{state}'")
 
 
-signal.signal(signal.SIGALRM, lambda *_: sys.exit("This took over ten minutes."))
-signal.alarm(600)
-with open_tab(os.environ["SITE"]) as tab:
+stop_after(minutes=10)
+with open_tab() as tab:
     for scheme in ["light", "dark"]:
         force_colors(tab, scheme)
         for width in [1280, 390]:

@@ -1,4 +1,4 @@
-#!/usr/bin/env python3
+#!/usr/bin/env -S python3 -B
 """An open case shows its hidden day only through its answers.
 
 This plays cases that have the same people and different culprits, asking only what they answer
@@ -6,16 +6,18 @@ alike, and compares the whole document after every step. A page test can only as
 name, so this drives the built site in Chromium itself.
 """
 import itertools
-import os
 import pathlib
 import re
 import shutil
-import signal
 import sys
 import tempfile
 
-sys.dont_write_bytecode = True
-from chromium import open_tab
+from chromium import SITE, open_tab, stop_after
+from playing import (
+    ACCUSE, ASK_TOOL, CASES, CLOSE_DIALOG, CONFIRM_ACCUSATION, HINT, HOW_TO_PLAY, OFFERED,
+    PENCIL_MET, PENCIL_NEVER_MET, RUB_OUT, TRACE_TOOL,
+    bar, choose, missing_pairs, names_in, open_afresh, scissors, suspect, witness,
+)
 
 TWINS = [("bakery-480", "bakery-969"), ("door-343", "door-507")]
 
@@ -26,77 +28,78 @@ COLD_TWINS = [
     ("cold-door-1", (2019064, 2007540), "06 09 25 26 35 47 59 69", "25 47 69"),
 ]
 
-HINT = ".tools > .ghost"
 RIGHT_ARROW = "new KeyboardEvent('keydown', {key: 'ArrowRight', bubbles: true})"
 
 
-def witness(person):
-    return f".witness:nth-of-type({person + 1})"
+def all_pairs(tab):
+    return itertools.combinations(names_in(tab), 2)
 
 
 def all_answers(tab, slug):
-    tab.open_afresh(slug)
+    open_afresh(tab, slug)
     answers = {}
-    for pair in itertools.combinations(range(tab.count(".witness")), 2):
-        for person in pair:
-            tab.act(witness(person))
+    for pair in all_pairs(tab):
+        choose(tab, " ".join(pair))
         answers[pair] = tab.text(".finding")
     return answers
+
+
+def choosing(names):
+    return [[witness(name)] for name in names]
 
 
 def hints(tab):
     """Takes hints and pins their rings, until one says something else."""
     yield [HINT]
     while "make a ring" in tab.text(".speech"):
-        yield from [[".speech button"], [HINT]]
+        yield from [[OFFERED], [HINT]]
 
 
 def asking(tab, questions):
     yield [HINT]
     for pair in questions:
-        yield from [[witness(person)] for person in pair]
+        yield from choosing(pair)
     yield from hints(tab)
 
 
 def asking_cold(tab, questions):
     """Pencils in each missing pair, and chooses every pair, before each question and after the last."""
+    names = names_in(tab)
     for turn, question in enumerate([*questions, None]):
-        for place in range(1, tab.count(".missing-pairs button") + 1):
-            yield [f".missing-pairs button:nth-of-type({place})"]
-            yield [f".choices > :nth-child({(turn + place) % 3 + 1})"]
+        for place, pair in enumerate(missing_pairs(tab), start=1):
+            yield [pair]
+            yield [[PENCIL_MET, PENCIL_NEVER_MET, RUB_OUT][(turn + place) % 3]]
         assert tab.count(".guess") > 0
         yield from hints(tab)
-        for pair in itertools.combinations(range(tab.count(".witness")), 2):
-            yield from [[witness(person)] for person in pair]
+        for pair in all_pairs(tab):
+            yield from choosing(pair)
         if question:
-            yield from [*[[witness(person)] for person in question], [".speech button"]]
+            yield from [*choosing(names[person] for person in question), [OFFERED]]
     assert tab.text(".tally b") == "0"
 
 
 def steps(tab, questioning):
     """Each thing to do, as the arguments of Tab.act. Between them they show every open view."""
-    people = range(tab.count(".witness"))
-    ask, trace = ".segmented > :first-child", ".segmented > :last-child"
-    for dialog in ["nav > :first-child", "nav > :last-child"]:
-        yield from [[dialog], ["dialog footer button"]]
+    names = names_in(tab)
+    for dialog in [CASES, HOW_TO_PLAY]:
+        yield from [[dialog], [CLOSE_DIALOG]]
 
     yield from questioning
     assert tab.count(".rings li") > 0, "The twins should share a ring."
 
-    yield from [[trace], *[[witness(person)] for person in people], [ask]]
-    for person in people:
+    yield from [[TRACE_TOOL], *choosing(names), [ASK_TOOL]]
+    for name in names:
         for event in ["pointerenter", "pointerleave"]:
-            yield [witness(person), f"dispatchEvent(new PointerEvent('{event}'))"]
+            yield [witness(name), f"dispatchEvent(new PointerEvent('{event}'))"]
             assert tab.count(".has-spotlight") == (event == "pointerenter")
 
-        lane = f".lane:nth-child({person + 1})"
-        yield [f"{lane} button"]
-        yield [f"{lane} .bar", "dispatchEvent(new PointerEvent('pointerenter'))"]
-        yield [f"{lane} .bar", f"dispatchEvent({RIGHT_ARROW})"]
+        yield [scissors(name)]
+        yield [bar(name), "dispatchEvent(new PointerEvent('pointerenter'))"]
+        yield [bar(name), f"dispatchEvent({RIGHT_ARROW})"]
 
-    yield [".accuse"]
-    yield from [[f".people > :nth-child({person + 1})"] for person in people]
-    yield ["dialog .primary"]
+    yield [ACCUSE]
+    yield from [[suspect(name)] for name in names]
+    yield [CONFIRM_ACCUSATION]
 
 
 def documents(tab, slug, questioning):
@@ -105,7 +108,7 @@ def documents(tab, slug, questioning):
         html = tab.run("document.documentElement.outerHTML")
         return html.replace(f"case {slug.split('-')[-1]}", "case N").replace(slug, "N")
 
-    tab.open_afresh(slug)
+    open_afresh(tab, slug)
     yield "opening the case", document()
     for step in steps(tab, questioning):
         tab.act(*step)
@@ -123,7 +126,7 @@ def compare(name, one, other):
 
 
 def play_ordinary(slugs):
-    with open_tab(os.environ["SITE"]) as tab:
+    with open_tab() as tab:
         answers, other_answers = (all_answers(tab, slug) for slug in slugs)
         alike = [pair for pair in answers if answers[pair] == other_answers[pair]]
         return [list(documents(tab, slug, asking(tab, alike))) for slug in slugs]
@@ -132,7 +135,7 @@ def play_ordinary(slugs):
 def play_cold(slug, seed, gaps, questions):
     """Plays a copy of the site, in which this case's line of cold_files.txt has been replaced."""
     with tempfile.TemporaryDirectory() as site:
-        shutil.copytree(os.environ["SITE"], site, dirs_exist_ok=True)
+        shutil.copytree(SITE, site, dirs_exist_ok=True)
         [script] = pathlib.Path(site).glob("assets/*.js")
         code, count = re.subn(f"{slug} [0-9 ]+", f"{slug} {seed} {gaps}", script.read_text("utf-8"))
         assert count == 1, "The site should have one line for the case."
@@ -142,8 +145,7 @@ def play_cold(slug, seed, gaps, questions):
             return list(documents(tab, slug, asking_cold(tab, pairs)))
 
 
-signal.signal(signal.SIGALRM, lambda *_: sys.exit("This took over ten minutes."))
-signal.alarm(600)
+stop_after(minutes=10)
 for slugs in TWINS:
     compare(" and ".join(slugs), *play_ordinary(slugs))
 for slug, seeds, gaps, questions in COLD_TWINS:

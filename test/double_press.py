@@ -1,17 +1,12 @@
-#!/usr/bin/env python3
-"""On a phone, a second press asks no second question and takes no hint.
+#!/usr/bin/env -S python3 -B
+"""On a phone, a second click, tap or Enter asks no second question and takes no hint.
 
 The page tests' clock is simulated, so this makes the presses in real time, on the built site.
 """
-import os
-import signal
-import sys
 import time
 
-sys.dont_write_bytecode = True
-from chromium import open_tab
-
-ASK, HINT = ".speech button", ".tools > .ghost"
+from chromium import open_tab, stop_after
+from playing import HINT, OFFERED, missing_pairs, open_afresh, trace
 
 
 def middle_of(tab, selector):
@@ -46,23 +41,21 @@ def press_at(tab, press, selector, times):
     time.sleep(1)
 
 
-signal.signal(signal.SIGALRM, lambda *_: sys.exit("This took over two minutes."))
-signal.alarm(120)
-with open_tab(os.environ["SITE"]) as tab:
+stop_after(minutes=2)
+with open_tab() as tab:
     tab.resize(390, 664)
     for press in [click, tap, enter]:
-        tab.open_afresh("bakery-1")
-        for selector in [".segmented > :last-child", *[f".witness:nth-of-type({n})" for n in [1, 3, 4, 6]]]:
-            tab.act(selector)
-        press_at(tab, press, ASK, [0, 0.1])
+        open_afresh(tab, "bakery-1")
+        trace(tab, "Cleo Gus Hana Kofi")
+        press_at(tab, press, OFFERED, [0, 0.1])
         assert tab.text(".tally b") == "1", f"A double {press.__name__} should ask one question."
-        press_at(tab, press, ASK, [0])
+        press_at(tab, press, OFFERED, [0])
         assert tab.text(".tally b") == "2", f"A later {press.__name__} should ask the next."
 
     for press in [click, tap]:
-        tab.open_afresh("cold-bakery-1")
-        tab.act(".missing-pairs button")
-        press_at(tab, press, ASK, [0, 0.1, 0.9])
+        open_afresh(tab, "cold-bakery-1")
+        tab.click(missing_pairs(tab)[0])
+        press_at(tab, press, OFFERED, [0, 0.1, 0.9])
         assert tab.text(".tally b") == "2" and tab.count(".finding") == 1
         assert "forfeits the second star" in tab.text(".hint-price")
         press_at(tab, press, HINT, [0])

@@ -1,7 +1,7 @@
 // The screen for a case that has been closed.
+import ./accusation { Accusation }
 import ./chart { DayChart }
 import ./game { game }
-import ./inquiry { Accusation }
 import ./mystery { Mystery }
 import ./replay { Replay }
 import ./verdict { Verdict }

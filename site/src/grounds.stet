@@ -1,9 +1,9 @@
 // What a proved verdict rests on: rings where the answers hold them, and tangles for everyone else.
+import ./accusation { Accusation }
 import ./answers { Answers, Pair }
 import ./cast { Cast, names_of }
 import ./evidence { RingCards }
 import ./game { game }
-import ./inquiry { Accusation }
 import ./portrait { Portrait }
 import ./rings { shortlist, suspects }
 import ./tangles { Tangle, find_tangles }

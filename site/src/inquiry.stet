@@ -1,28 +1,17 @@
 // One player's work on a case: the questions asked, the rings pinned up, and the accusation.
 import json { Json }
-import ./answers { Answers, Pair, are_truthful, clear_all_but, is_cleared, is_part_of, waits_fit }
-import ./fitting { can_fit }
+import ./accusation { Accusation, is_just, judge }
+import ./answers { Answers, Pair, are_truthful, is_part_of }
 import ./inspector { telling_ring }
 import ./mystery { Mystery, culprit_is_in_every_ring }
-import ./rings {
-  Ring, find_rings, hold_a_proof, is_ring, misses_no_ring, rings_are_enough, suspects,
-}
+import ./rings { Ring, is_ring, suspects }
 import ./timeline { Person }
+
+part proofs/secrecy
 
 // A game is saved as its moves and never as its answers, so no saved text can forge evidence.
 pub type Move = ask(Pair) | pin(Ring) | take_hint | accuse(Person)
 pub Move is Json
-
-pub type Verdict = proved | lucky | wrong
-
-pub data Accusation {
-  person: Person,
-  verdict: Verdict,
-  // Every ring in the answers, whether or not the player had pinned it.
-  evidence: List<Ring>,
-  // The other people whom the answers don't clear.
-  uncleared: List<Person>,
-}
 
 pub const cold_questions = 3
 
@@ -45,23 +34,6 @@ pub type Inquiry {
   }
   claim every ring in @pinned { is_ring(@answers, ring) }
   claim if @accusation is some(made) { is_just(made, @answers, @mystery) }
-
-// Only an innocent's accusation is called wrong. It's called proved just when the answers that were
-// collected clear everyone else, and so whenever they hold a proof by rings.
-spec fn is_just(made: Accusation, answers: Answers, mystery: Mystery) -> Bool {
-  count = mystery.size()
-  names_the_uncleared = every other: Person {
-    made.uncleared.has(other)
-      == (0 <= other < count and other != made.person and not is_cleared(other, answers, count))
-  }
-
-  (every ring in made.evidence { is_ring(answers, ring) })
-    and misses_no_ring(made.evidence, answers)
-    and names_the_uncleared
-    and (made.verdict == :proved) == clear_all_but(answers, count, made.person)
-    and (made.verdict == :proved or not hold_a_proof(answers, count, made.person))
-    and (made.verdict == :wrong) == (made.person != mystery.culprit)
-}
 
 // `gaps` is given for a cold case, whose file has the answer for every other pair.
 pub fn Inquiry.new(take mystery: Mystery, gaps: List<Pair>? = none) -> Inquiry {
@@ -264,85 +236,12 @@ spec fn lost_the_star(before: Inquiry, after: Inquiry) -> Bool {
   before.on_file is not none and before.hints == 0 and after.hints != 0
 }
 
-// Whether it's proved is decided from the answers alone. The hidden day only tells luck from error.
-fn judge(person: Person, answers: Answers, mystery: Mystery) -> Accusation {
-  require are_truthful(answers, mystery.day)
-  claim result.person == person and is_just(result, answers, mystery)
-
-  count = mystery.size()
-  var uncleared = List<Person>()
-  for other in 0..count {
-    invariant every earlier: Person {
-      uncleared.has(earlier)
-        == (0 <= earlier < other and earlier != person and not is_cleared(earlier, answers, count))
-    }
-
-    if other != person and can_fit(answers, count, left_out: other) { uncleared.push(other) }
-  }
-
-  prove if clear_all_but(answers, count, person) { person == mystery.culprit } by {
-    proof_leaves_no_doubt(answers, person, mystery)
-  }
-
-  proof rings_are_enough(answers, count, person)
-  verdict: Verdict = if uncleared.is_empty() {
-    :proved
-  } else if person == mystery.culprit {
-    :lucky
-  } else {
-    :wrong
-  }
-
-  Accusation { person, verdict, evidence: find_rings(answers, count), uncleared }
-}
-
-// If the answers prove an accusation, it's right in every case that could have given those answers.
-pub proof fn proof_leaves_no_doubt(answers: Answers, accused: Person, any_case: Mystery) {
-  require are_truthful(answers, any_case.day) and clear_all_but(answers, any_case.size(), accused)
-  claim accused == any_case.culprit
-
-  // Everyone else's real waits fit the answers, so the culprit is never cleared.
-  prove waits_fit(any_case.day.stays, answers, any_case.culprit)
-}
-
 // The hidden day and its culprit, once the case is closed.
 pub fn Inquiry.solution(self) -> Mystery? {
   claim (result is none) == (@accusation is none)
   claim if result is some(mystery) { identical(mystery, @mystery) }
 
   if @accusation is none { none } else { @mystery }
-}
-
-// Two open cases, perhaps with different days and culprits, are the same in all that the page can
-// read of them.
-spec fn look_alike(one: Inquiry, other: Inquiry) -> Bool {
-  one.accusation is none
-    and one.size() == other.size()
-    and other.accusation is none
-    and identical(one.on_file, other.on_file)
-    and identical(one.answers, other.answers)
-    and (one.pinned, one.hints, one.has_hint) == (other.pinned, other.hints, other.has_hint)
-}
-
-// The hidden day shows only in the answers. Two cases that look alike allow the same moves, and go
-// on looking alike until they answer a question differently, or are both closed.
-pub fn only_answers_tell_cases_apart(
-  take one: Inquiry,
-  take other: Inquiry,
-  move: Move,
-) -> ProofOnly<Bool> {
-  claim result
-
-  spec were_alike = look_alike(one, other)
-  is_allowed_alike = one.play(move) == other.play(move)
-  is_answered_differently =
-    move is :ask(pair) and one.answers.known.get(pair) != other.answers.known.get(pair)
-  are_closed = one.accusation is not none and other.accusation is not none
-  proof_only(
-    if were_alike {
-      is_allowed_alike and (look_alike(one, other) or is_answered_differently or are_closed)
-    }
-  )
 }
 
 pub fn Inquiry.size(self) -> Int { @mystery.size() }

@@ -2,13 +2,14 @@
 import browser
 import icons { Icon }
 import widgets/toasts
+import ./accusation { Accusation }
 import ./answers { Answers }
 import ./cases { CaseId }
 import ./cast { Cast, names_of }
 import ./evidence { RingCards }
 import ./game { game }
 import ./grounds { Grounds }
-import ./inquiry { Accusation, cold_questions }
+import ./inquiry { cold_questions }
 import ./mystery { Mystery }
 import ./rings { find_rings, shortlist }
 import ./sketch { clashes }

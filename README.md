@@ -136,7 +136,7 @@ It's all in site/src. Saved games and links hold only a case's name and the move
 
 | Part | Files |
 |-|-|
-| Rules, with no vars or views | timeline, answers, rings, mystery, inquiry, accusation, score, sketch, trail, pencil, fitting, tangles, sure_ways |
+| Rules, with no vars or views | timeline, answers, rings, mystery, inquiry, accusation, hint_price, missed_saves, score, sketch, trail, pencil, fitting, tangles, sure_ways |
 | Longer proofs | proofs/walks (part of rings), proofs/arrivals and proofs/departures (fitting), proofs/third_star (dealer), proofs/sure (sure_ways), proofs/secrecy (inquiry) |
 | Cases, hints and the replay's story | cases, dealer, cold_files, cast, inspector, story |
 | State | shelf and salvage (what's saved), game (the open case), desk, dragging and presses (what's half done) |

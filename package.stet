@@ -5,7 +5,7 @@ limits site
   may connect to self
   // A view can't deal the case for itself, or try a move on a copy of the inquiry, to see what's hidden.
   only site/src/game may use site/src/dealer.stet
-  only site/src/game may use site/src/inquiry.Inquiry.play
-  only site/src/game may use site/src/inquiry.Inquiry.take_hint
+  only site/src/game may use site/src/missed_saves.try_move
+  only site/src/missed_saves may use site/src/inquiry.Inquiry.play
 
 ui site/

@@ -55,5 +55,5 @@ view Case(id: CaseId) {
   </div>
 
   // A tooltip keeps the words that it opened with, which mustn't be a price that has since changed.
-  <tooltips.Tooltips key={@case.inquiry.hint_price()}/>
+  <tooltips.Tooltips key={@case.hint_price}/>
 }

@@ -3,7 +3,6 @@ import icons { Icon }
 import ./desk { desk }
 import ./evidence { Evidence }
 import ./game { game }
-import ./inquiry { HintPrice }
 import ./interview { Interview }
 import ./lineup { Lineup }
 import ./penciling { Penciling }
@@ -73,17 +72,9 @@ view Tally(case: game) {
   }
 }
 
-table price_text(price: HintPrice) -> Str {
-  :free         => "This hint is free"
-  :question     => "A hint counts as a question"
-  :second_star  => "A hint spends no question, but forfeits the second star"
-  :star_is_gone => "The second star is forfeit, so more hints cost nothing"
-}
-
 view Tools(case: game, work: desk) {
   var is_accusing = false
   live has_one_suspect = case.inquiry.suspects().size == 1
-  live hint_price = price_text(case.inquiry.hint_price())
 
   <div class="tools">
     <div class="segmented" role="group" aria-label="What choosing people does">
@@ -100,7 +91,7 @@ view Tools(case: game, work: desk) {
     </div>
     <button
       class="ghost"
-      data-tip={@hint_price}
+      data-tip={case.hint_price.words}
       on.click={if accept_press(event) { work.take_hint() }}
     >
       <Icon name={icons.lightbulb}/>"Hint"
@@ -112,7 +103,7 @@ view Tools(case: game, work: desk) {
 
   // A finger gets no tooltip, and one hint is enough to lose a cold case's star.
   if case.id.is_cold or work.activity is :hint_refused {
-    <p class="hint-price">"{@hint_price}."</p>
+    <p class="hint-price">"{case.hint_price.words}."</p>
   }
   if @is_accusing { <Lineup case={case} on.close={@is_accusing = false}/> }
 }

@@ -84,16 +84,13 @@ pub helper desk(case: game) {
   // A trail is pinned as soon as it's a new ring.
   pub fn trace(trail: List<Person>) {
     cleared = case.inquiry.suspects().filter(person => not trail.has(person))
-    is_new_ring = is_ring(case.inquiry.answers, trail) and case.play(:pin(trail))
+    is_new_ring = is_ring(case.inquiry.answers, trail) and case.play(:pin(trail)) == :made
     @doing = if is_new_ring { :pinned(trail, cleared) } else { :tracing(trail) }
   }
 
-  // The inquiry refuses the move when the hint is free, or dearer than the page said. It's played
-  // first, since that brings in any moves from another tab.
+  // The move comes before the advice, since it brings in any moves from another tab.
   pub fn take_hint() {
-    quoted = case.inquiry.hint_price()
-    _ = case.play(:take_hint)
-    if case.inquiry.is_hint_dearer(quoted) {
+    if case.play(:take_hint) == :out_of_date {
       @doing = :hint_refused
       return
     }

@@ -6,7 +6,9 @@ import ./cases { CaseId }
 import ./cast { cast_for }
 import ./cold_files { recipe_for }
 import ./dealer { deal }
+import ./hint_price { price_of_hint }
 import ./inquiry { Inquiry, Move }
+import ./missed_saves { Outcome, Shown, try_move }
 import ./mystery { Mystery }
 import ./pencil { PencilStroke, apply_pencil, guesses_in, supposing }
 import ./score { score_of }
@@ -26,6 +28,7 @@ pub helper game(case_id: CaseId) {
   pub live queue = case_id.queue
   pub live cast = cast_for(case_id)
   pub live inquiry = Inquiry.resume(@mystery, @moves, gaps: @gaps)
+  pub live hint_price = price_of_hint(@inquiry)
 
   pub live sketch = sketch_in(@file, @queue.people)
   pub live score = score_of(@inquiry, @sketch, @queue.par)
@@ -45,25 +48,20 @@ pub helper game(case_id: CaseId) {
   // What the inquiry's cost is a count of.
   pub live cost_label = if @inquiry.hints == 0 { "asked" } else { "asked or hinted" }
 
-  // Returns false if the rules don't allow the move.
-  pub fn play(move: Move) -> Bool {
-    (dealt, lacking, par, shown) = (@mystery, @gaps, @queue.par, copy @inquiry.answers)
-    quoted = @inquiry.hint_price()
+  pub fn play(move: Move) -> Outcome {
+    (dealt, lacking, par) = (@mystery, @gaps, @queue.par)
+    shown = Shown { answers: @inquiry.answers, hint_price: @hint_price }
     change_file(case_id, file => {
       var newest = Inquiry.resume(dealt, file.moves, gaps: lacking)
-
-      // If another tab has started over, the answers that an accusation rests on may be gone.
-      has_lost_answers = shown.known.any((pair, _) => not newest.answers.known.has(pair))
-      if move is :accuse(_) and has_lost_answers { return false }
-      is_made = if move == :take_hint { newest.take_hint(quoted) } else { newest.play(move) }
-      if not is_made { return false }
+      outcome = try_move(edit newest, move, shown)
+      if outcome != :made { return outcome }
       file.moves.push(move)
       if move is :accuse(_) {
         stars = score_of(newest, sketch_in(file, dealt.size()), par).stars()
         file.best_stars = max(stars, file.best_stars else 0)
       }
 
-      true
+      outcome
     })
   }
 

@@ -2,7 +2,7 @@
 import json { Json }
 import ./accusation { Accusation, is_just, judge }
 import ./answers { Answers, Pair, are_truthful, is_part_of }
-import ./inspector { telling_ring }
+import ./hint_price { has_nothing_to_hint, price_of_hint }
 import ./mystery { Mystery, culprit_is_in_every_ring }
 import ./rings { Ring, is_ring, suspects }
 import ./timeline { Person }
@@ -140,8 +140,8 @@ pub fn Inquiry.play(edit self, move: Move) -> Bool {
   claim @hints == old @hints + Int(result and move == :take_hint)
   claim if move is :ask(pair) and (old @answers).known.has(pair) { not result }
 
-  // The page shows a hint either way, so it's refused, and free, only while the last one is still
-  // up, or when it has nothing to tell.
+  // The page shows a hint either way. It goes uncounted only while the last one is still up, or
+  // when it has nothing to tell.
   claim if old @accusation is none and move == :take_hint {
     result == (not old @has_hint and not has_nothing_to_hint(old self))
   }
@@ -160,7 +160,7 @@ pub fn Inquiry.play(edit self, move: Move) -> Bool {
       @pinned.push(ring)
     }
     :take_hint => {
-      if @has_hint or @is_hint_free() { return false }
+      if @has_hint or price_of_hint(self) == :free { return false }
       @hints += 1
     }
     :accuse(person) => {
@@ -171,69 +171,6 @@ pub fn Inquiry.play(edit self, move: Move) -> Bool {
 
   @has_hint = move == :take_hint
   true
-}
-
-// The pinned rings leave one suspect, or no question is left and no ring would clear a suspect.
-spec fn has_nothing_to_hint(inquiry: Inquiry) -> Bool {
-  left = suspects(inquiry.pinned, inquiry.size())
-  left.size == 1
-    or (inquiry.questions_left() == 0 and every ring: Ring {
-      if is_ring(inquiry.answers, ring) {
-        every person in left { ring.has(person) }
-      }
-    })
-}
-
-// All that a hint would say is "You have your proof" or "No questions left".
-fn Inquiry.is_hint_free(self) -> Bool {
-  claim result == has_nothing_to_hint(self)
-
-  left = @suspects()
-  left.size == 1 or (@questions_left() == 0 and telling_ring(@answers, left, @size()) is none)
-}
-
-// A cold case's second star can only be lost once, so `star_is_gone` costs nothing either.
-pub type HintPrice = free | question | second_star | star_is_gone
-
-pub fn Inquiry.hint_price(self) -> HintPrice {
-  if @is_hint_free() { return :free }
-  if @on_file is not none and @hints != 0 { return :star_is_gone }
-  if @has_hint { return :free }
-  if @on_file is none { :question } else { :second_star }
-}
-
-pub fn Inquiry.is_hint_dearer(self, quoted: HintPrice) -> Bool {
-  price = @hint_price()
-  price is :question | :second_star and price != quoted
-}
-
-// `quoted` is the price that the page showed, perhaps of a save that has since been replaced.
-// Returns whether a hint was counted.
-pub fn Inquiry.take_hint(edit self, quoted: HintPrice) -> Bool {
-  // A hint never costs what the page didn't say that it would.
-  claim identical(@answers, old @answers) and @hints == old @hints + Int(result)
-  claim if lost_a_question(old self, self) { quoted == :question }
-  claim if lost_the_star(old self, self) { quoted == :second_star }
-
-  // A page that's up to date names no price that isn't then paid.
-  claim if old @accusation is none and quoted == old @hint_price() {
-    lost_a_question(old self, self) == (quoted == :question)
-      and lost_the_star(old self, self) == (quoted == :second_star)
-      and if quoted == :star_is_gone { @on_file is not none and old @hints != 0 }
-  }
-
-  // The page can tell afterward whether it was refused for its price.
-  claim @is_hint_dearer(quoted) == old @is_hint_dearer(quoted)
-
-  not @is_hint_dearer(quoted) and @play(:take_hint)
-}
-
-spec fn lost_a_question(before: Inquiry, after: Inquiry) -> Bool {
-  before.on_file is none and after.hints != before.hints
-}
-
-spec fn lost_the_star(before: Inquiry, after: Inquiry) -> Bool {
-  before.on_file is not none and before.hints == 0 and after.hints != 0
 }
 
 // The hidden day and its culprit, once the case is closed.

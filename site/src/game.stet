@@ -16,18 +16,24 @@ import ./shelf { CaseFile, change_file, file_of }
 import ./sketch { Stroke, first_sketch, is_sketch_for, redrawn }
 import ./timeline { Timeline }
 
+// Only a cold case has `gaps`, which are the pairs that its file lacks.
+data Deal { mystery: Mystery, gaps: List<Pair>? }
+
+fn Deal.inquiry_after(self, moves: [Move]) -> Inquiry {
+  Inquiry.resume(@mystery, moves, gaps: @gaps)
+}
+
 pub helper game(case_id: CaseId) {
   live file = file_of(case_id)
   live moves = @file.moves
 
-  // Views get this from the inquiry's solution, and so only once the case is closed.
-  live mystery = deal(case_id)
-  live gaps = recipe_for(case_id)?.gaps
+  // Views get the mystery from the inquiry's solution, and so only once the case is closed.
+  live dealt = Deal { mystery: deal(case_id), gaps: recipe_for(case_id)?.gaps }
 
   pub live id = case_id
   pub live queue = case_id.queue
   pub live cast = cast_for(case_id)
-  pub live inquiry = Inquiry.resume(@mystery, @moves, gaps: @gaps)
+  pub live inquiry = @dealt.inquiry_after(@moves)
   pub live hint_price = price_of_hint(@inquiry)
 
   pub live sketch = sketch_in(@file, @queue.people)
@@ -49,50 +55,52 @@ pub helper game(case_id: CaseId) {
   pub live cost_label = if @inquiry.hints == 0 { "asked" } else { "asked or hinted" }
 
   pub fn play(move: Move) -> Outcome {
-    (dealt, lacking, par) = (@mystery, @gaps, @queue.par)
     shown = Shown { answers: @inquiry.answers, hint_price: @hint_price }
-    change_file(case_id, file => {
-      var newest = Inquiry.resume(dealt, file.moves, gaps: lacking)
+    par = @queue.par
+    change((file, newest) => {
       outcome = try_move(edit newest, move, shown)
-      if outcome != :made { return outcome }
-      file.moves.push(move)
-      if move is :accuse(_) {
-        stars = score_of(newest, sketch_in(file, dealt.size()), par).stars()
-        file.best_stars = max(stars, file.best_stars else 0)
-      }
-
+      if outcome == :made { record(edit file, move, newest, par) }
       outcome
     })
   }
 
   // Once the case is closed, the sketch has been scored and stays as it is.
   pub fn redraw(stroke: Stroke) {
-    dealt = @mystery
-    change_file(case_id, file => {
-      if not is_closed(file, dealt) { file.sketch = redrawn(sketch_in(file, dealt.size()), stroke) }
+    change((file, newest) => {
+      if newest.accusation is none {
+        file.sketch = redrawn(sketch_in(file, newest.size()), stroke)
+      }
     })
   }
 
   pub fn pencil(stroke: PencilStroke) {
-    (dealt, lacking) = (@mystery, @gaps)
-    change_file(case_id, file => {
-      apply_pencil(edit file, Inquiry.resume(dealt, file.moves, gaps: lacking), stroke)
-    })
+    change((file, newest) => apply_pencil(edit file, newest, stroke))
   }
 
   pub fn start_over() {
-    dealt = @mystery
+    change((file, newest) => {
+      if newest.accusation is not none { file = CaseFile { best_stars: file.best_stars } }
+    })
+  }
+
+  // Gives `apply` the newest file, and the inquiry that its moves make. A change to the save has to
+  // be pure, so any live value that it needs is first given a name, here or in the caller.
+  fn change<R: Owned>(apply: pure fn(edit CaseFile, edit Inquiry) -> R) -> R {
+    this_case = @dealt
     change_file(case_id, file => {
-      if is_closed(file, dealt) {
-        file = CaseFile { guesses: Map(), best_stars: file.best_stars }
-      }
+      var newest = this_case.inquiry_after(file.moves)
+      apply(edit file, edit newest)
     })
   }
 }
 
-// The first accusation closes a case, whatever was on file.
-fn is_closed(file: CaseFile, mystery: Mystery) -> Bool {
-  Inquiry.resume(mystery, file.moves).accusation is not none
+// Saves a move that has just been made in `inquiry`, and the stars if it closed the case.
+fn record(edit file: CaseFile, move: Move, inquiry: Inquiry, par: Int) {
+  file.moves.push(move)
+  if move is :accuse(_) {
+    stars = score_of(inquiry, sketch_in(file, inquiry.size()), par).stars()
+    file.best_stars = max(stars, file.best_stars else 0)
+  }
 }
 
 fn sketch_in(file: CaseFile, count: Int) -> Timeline {

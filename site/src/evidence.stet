@@ -3,8 +3,8 @@ import ./cast { Cast, names_of }
 import ./game { game }
 import ./portrait { Portrait }
 import ./rings { Ring }
+import ./threads { Thread, seat }
 import ./trail { crossings, links }
-import ./web { Thread, seat }
 
 pub view Evidence(case: game) {
   live suspects = case.inquiry.suspects()

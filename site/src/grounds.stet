@@ -7,8 +7,8 @@ import ./game { game }
 import ./portrait { Portrait }
 import ./rings { shortlist, suspects }
 import ./tangles { Tangle, find_tangles }
+import ./threads { Thread, seat }
 import ./timeline { Person }
-import ./web { Thread, seat }
 
 pub view Grounds(case: game, made: Accusation) {
   live count = case.cast.size

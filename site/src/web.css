@@ -12,7 +12,6 @@
 .web.cold { width: min(100%, max(21rem, 100dvh - 33rem), 36rem) }
 .web > svg { position: absolute; inset: 0; width: 100%; height: 100% }
 
-path { stroke-linecap: round; transition: opacity 0.2s, stroke-width 0.2s }
 .met { stroke: var(--met); stroke-width: 0.8 }
 .apart { stroke: var(--apart); stroke-width: 0.35; stroke-dasharray: 0.9 1.5 }
 .met.latest { stroke-width: 1.3 }

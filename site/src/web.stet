@@ -1,25 +1,15 @@
 // Everyone in a circle, with a line for each answer.
 import icons { Icon }
-import math
 import ./answers { Answers, Pair }
 import ./cast { Character, names_of, pair_name }
-import ./curves { Curve, PencilLine, Point, between }
 import ./desk { Question, desk }
 import ./game { game }
 import ./pencil { Guesses }
 import ./portrait { Portrait }
 import ./rings { are_neighbors }
+import ./threads { Curve, PencilLine, Point, Thread, curve_of, seat, usual_bow, web_radius }
 import ./timeline { Person }
 import ./trail { links }
-
-// Where a seat is in a circle that's centered in a square of side 100. The first is at the top.
-pub fn seat(place: Int, count: Int, radius: F64) -> Point {
-  angle = math.tau * F64(place) / F64(count)
-  Point { x: 50.0 + radius * angle.sin(), y: 50.0 - radius * angle.cos() }
-}
-
-const circle_radius = 39.0
-const usual_bow = 0.25
 
 const sample = Curve {
   from: Point { x: 0.0, y: 0.0 },
@@ -98,7 +88,7 @@ view Gap(pair: Pair, count: Int, guess: Bool?, ...g) {
   <g class="gap" class.penciled={guess is not none} ...>
     <Thread pair={pair} count={count} bow={bow} class="casing"/>
     if guess is some(met) {
-      <PencilLine curve={curve_of(pair, count, circle_radius, bow)} met={met}/>
+      <PencilLine curve={curve_of(pair, count, web_radius, bow)} met={met}/>
     } else {
       <Thread pair={pair} count={count} bow={bow} class="dots"/>
     }
@@ -140,28 +130,6 @@ pub view MissingPairs(case: game, work: desk) {
   </div>
 }
 
-// A thread bows toward the middle, so that it doesn't run behind the people between its ends.
-fn curve_of(pair: Pair, count: Int, radius: F64, bow: F64) -> Curve {
-  (from, to) = (seat(pair.low, count, radius), seat(pair.high, count, radius))
-  Curve { from, pull: between(between(from, to, 0.5), Point { x: 50.0, y: 50.0 }, bow), to }
-}
-
-pub view Thread(
-  pair: Pair,
-  count: Int,
-  radius: F64 = circle_radius,
-  bow: F64 = usual_bow,
-  ...path,
-) {
-  Curve { from, pull, to } = curve_of(pair, count, radius, bow)
-  <path
-    d="M{from.x} {from.y}Q{pull.x} {pull.y} {to.x} {to.y}"
-    fill="none"
-    data-pair="{pair.low} {pair.high}"
-    ...
-  />
-}
-
 // Says in words what the lines from this person show.
 fn describe(
   person: Person,
@@ -188,7 +156,7 @@ fn describe(
 
 view Witness(case: game, work: desk, person: Person, ...button) {
   live character = case.cast[person]
-  live at = seat(person, case.cast.size, circle_radius)
+  live at = seat(person, case.cast.size, web_radius)
   live is_cleared = not case.inquiry.suspects().has(person)
 
   <button

@@ -1,5 +1,6 @@
-// The shapes of the web's threads.
+// Seats in a circle, and the threads between them, for the web and the ring and tangle cards.
 import math
+import ./answers { Pair }
 
 pub data Point { x: F64, y: F64 }
 
@@ -7,8 +8,34 @@ pub data Point { x: F64, y: F64 }
 pub data Curve { from: Point, pull: Point, to: Point }
 
 // The point that's this part of the way from one to the other, from 0 to 1.
-pub fn between(from: Point, to: Point, part: F64) -> Point {
+fn between(from: Point, to: Point, part: F64) -> Point {
   Point { x: from.x + (to.x - from.x) * part, y: from.y + (to.y - from.y) * part }
+}
+
+// Where a seat is in a circle that's centered in a square of side 100. The first is at the top.
+pub fn seat(place: Int, count: Int, radius: F64) -> Point {
+  angle = math.tau * F64(place) / F64(count)
+  Point { x: 50.0 + radius * angle.sin(), y: 50.0 - radius * angle.cos() }
+}
+
+pub const web_radius = 39.0
+pub const usual_bow = 0.25
+
+// A thread bows toward the middle, so that it doesn't run behind the people between its ends.
+pub fn curve_of(pair: Pair, count: Int, radius: F64, bow: F64) -> Curve {
+  (from, to) = (seat(pair.low, count, radius), seat(pair.high, count, radius))
+  Curve { from, pull: between(between(from, to, 0.5), Point { x: 50.0, y: 50.0 }, bow), to }
+}
+
+// Its caller gives it a class, and styles that.
+pub view Thread(pair: Pair, count: Int, radius: F64 = web_radius, bow: F64 = usual_bow, ...path) {
+  Curve { from, pull, to } = curve_of(pair, count, radius, bow)
+  <path
+    d="M{from.x} {from.y}Q{pull.x} {pull.y} {to.x} {to.y}"
+    fill="none"
+    data-pair="{pair.low} {pair.high}"
+    ...
+  />
 }
 
 // The middles of `count` steps along the curve, each with how far along it is.

@@ -140,7 +140,7 @@ It's all in site/src. Saved games and links hold only a case's name and the move
 | Longer proofs | proofs/walks (part of rings), proofs/arrivals and proofs/departures (fitting), proofs/third_star (dealer), proofs/sure (sure_ways), proofs/secrecy (inquiry) |
 | Cases, hints and the replay's story | cases, dealer, cold_files, cast, inspector, story |
 | State | shelf and salvage (what's saved), game (the open case), desk, dragging and presses (what's half done) |
-| An open case | board, web, interview, tracing, penciling, sketchpad, evidence, lineup |
+| An open case | board, web, missing_pairs, keep_room, interview, tracing, speech_buttons, penciling, sketchpad, evidence, lineup |
 | A closed case | ending, verdict, grounds, replay, street |
 | Shared views | app, masthead, casebook, help, threads, chart, portrait, scenery |
 

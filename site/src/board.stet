@@ -4,11 +4,13 @@ import ./desk { desk }
 import ./evidence { Evidence }
 import ./game { game }
 import ./interview { Interview }
+import ./keep_room { KeepRoom }
 import ./lineup { Lineup }
+import ./missing_pairs { MissingPairs }
 import ./penciling { Penciling }
 import ./presses { accept_press }
 import ./sketchpad { Sketchpad }
-import ./web { MissingPairs, Web }
+import ./web { Web }
 
 pub view Board(case: game) {
   live work = desk(case)
@@ -31,29 +33,6 @@ pub view Board(case: game) {
     </section>
     <div class="side"><Sketchpad case={case}/><Evidence case={case}/></div>
   </main>
-}
-
-// Once something in here is pressed, it keeps at least the height that it had. An answer takes less
-// room than its question, and Hint would otherwise slide up to where the Ask button was.
-view KeepRoom(children: view()) {
-  var height = 0.0
-
-  task forget_at_new_width {
-    loop {
-      (width, _) = Window.size()
-      await Window.wait_for(["resize"])
-      if Window.size().0 != width { @height = 0.0 }
-    }
-  }
-
-  <div
-    class="keep-room"
-    style.min-height="{@height}px"
-    // In a wider window, the Ask button is well to the right of Hint.
-    on.pointerdown={if Window.matches_media("(max-width: 76rem)") { @height = event.height }}
-  >
-    children()
-  </div>
 }
 
 view Tally(case: game) {

@@ -4,7 +4,8 @@ import ./desk { Question, desk }
 import ./game { game }
 import ./inspector { Hint }
 import ./portrait { Portrait }
-import ./tracing { AskButton, RingToPin, Tracing }
+import ./speech_buttons { AskButton, RingToPin }
+import ./tracing { Tracing }
 
 pub view Interview(case: game, work: desk) {
   match work.activity {

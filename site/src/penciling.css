@@ -7,6 +7,8 @@ p { display: flex; align-items: center; gap: 0.3rem; min-height: 1.9rem; font-si
 .choices button:hover { background: var(--shade) }
 .choices button[aria-pressed="true"] { background: var(--pencil); color: var(--paper) }
 
+/* The panel is too narrow for one line on a phone, and from where the board gets its second column
+   (56rem, as in style.css) up to 76rem. The 76rem in keep_room.stet needn't agree with this one. */
 @media (max-width: 34rem), (56rem < width < 76rem) {
   .choices { grid-area: 2 / 1 / 3 / 4 }
 }

@@ -3,8 +3,7 @@ import ./answers { Pair }
 import ./cast { listed, names_of, pair_name }
 import ./desk { Question, desk }
 import ./game { game }
-import ./presses { accept_press }
-import ./rings { Ring }
+import ./speech_buttons { AskButton, RingToPin }
 
 pub view Tracing(case: game, work: desk) {
   // The guesses that the loop rests on.
@@ -63,18 +62,5 @@ pub view Tracing(case: game, work: desk) {
         <AskButton case={case} work={work} question={Question.of(pair)}/>
       }
     }
-  }
-}
-
-pub view RingToPin(case: game, work: desk, ring: Ring) {
-  <p><b>"{names_of(ring, case.cast)}"</b> " already make a ring."</p>
-  <button on.click={work.trace(ring)}>"Pin this ring"</button>
-}
-
-pub view AskButton(case: game, work: desk, question: Question) {
-  if case.inquiry.questions_left() != 0 {
-    <button on.click={if accept_press(event) { work.ask(question) }}>
-      "Ask {case.cast[question.asked].title} about {case.cast[question.about].title}"
-    </button>
   }
 }

@@ -23,23 +23,11 @@
 .has-spotlight :is(.met, .apart, .gap):not(.near) { opacity: 0.3 }
 
 .legend { position: absolute; top: -1.15rem; left: 0; display: grid; color: var(--faint); font-size: 0.75rem }
-.legend span::before, .missing-pairs b::before { content: ""; display: inline-block; width: 1.1rem; margin-right: 0.35rem; border-top: 3px solid var(--met); vertical-align: middle }
+.legend span::before { content: ""; display: inline-block; width: 1.1rem; margin-right: 0.35rem; border-top: 3px solid var(--met); vertical-align: middle }
 .legend .dashed::before { border-top: 2px dashed var(--apart) }
 .legend.in-pencil { right: 0; left: auto; justify-items: end; color: var(--pencil); line-height: 1.3 }
 .in-pencil i { display: flex; align-items: center; gap: 0.2rem }
 .sample { width: 1.3rem }
-
-.missing-pairs { display: flex; flex-wrap: wrap; align-items: center; justify-content: center; gap: 0.3rem; color: var(--missing) }
-.missing-pairs b::before { border-top: 4px dotted }
-.missing-pairs button { border: 1.5px solid var(--missing); border-radius: 1rem; background: none; color: var(--ink) }
-
-/* A pair keeps its size with a guess in it, so that penciling moves no button. */
-.missing-pairs button { flex-direction: column; gap: 0; min-width: 5.5rem; height: 2.25rem; padding: 0 0.4rem; line-height: 1.1 }
-.guess { display: flex; contain: inline-size; align-self: stretch; align-items: center; justify-content: center; gap: 0.15rem; color: var(--pencil); font-size: 0.75rem; font-style: italic; font-weight: 700 }
-.guess :global(svg) { width: 0.7rem; height: 0.7rem }
-.missing-pairs button:where(:has(.guess)) { border-color: var(--pencil); background: var(--smudge) }
-.missing-pairs button:hover { background: var(--shade) }
-.missing-pairs button[aria-pressed="true"] { background: var(--gold) }
 
 .witness {
   --portrait: max(13.5cqw, 2.75rem);

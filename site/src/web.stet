@@ -1,8 +1,8 @@
 // Everyone in a circle, with a line for each answer.
 import icons { Icon }
 import ./answers { Answers, Pair }
-import ./cast { Character, names_of, pair_name }
-import ./desk { Question, desk }
+import ./cast { Character, names_of }
+import ./desk { desk }
 import ./game { game }
 import ./pencil { Guesses }
 import ./portrait { Portrait }
@@ -105,29 +105,6 @@ view PencilLegend() {
       </i>
     }
   </p>
-}
-
-// A cold case's missing pairs by name. Pressing one is the same as choosing its two people.
-pub view MissingPairs(case: game, work: desk) {
-  <div class="missing-pairs" role="group" aria-label="Missing from the file">
-    <b aria-hidden="true">"Missing"</b>
-    for pair in case.missing key pair {
-      <button
-        class="small"
-        aria-pressed={work.activity is :posed(question) and question.pair() == pair}
-        on.click={work.pose(Question.of(pair))}
-      >
-        {pair_name(pair, case.cast)}
-        if case.guesses.get(pair) is some(met) {
-          <small class="guess">
-            <span class="sr-only">" penciled as "</span>
-            <Icon name={icons.pencil}/>
-            if met { "met" } else { "never met" }
-          </small>
-        }
-      </button>
-    }
-  </div>
 }
 
 // Says in words what the lines from this person show.

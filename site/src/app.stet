@@ -14,8 +14,6 @@ import ./shelf
 const config = site.Config { base: "./" }
 
 // No button asks, pencils, rubs out or takes a hint without first ruling out a double press.
-// Choosing two people goes by `pose`, and needs no such check, since it takes two presses for each
-// pair.
 claim before desk.desk.ask(_) { accept_press returned true }
 claim before game.game.pencil(_) { accept_press returned true }
 claim before desk.desk.take_hint() { accept_press returned true }

@@ -63,20 +63,25 @@ pub helper desk(case: game) {
       :tracing(trail) if trail.has(person) => trace(trail.filter(other => other != person))
       :tracing(trail) => trace(trail + [person])
       :asking(asked) if asked == person => put_down()
-      :asking(asked) => pose(Question { asked, about: person })
+      :asking(asked) if case.id.is_cold => pose(Question { asked, about: person })
+      :asking(asked) => hear(Question { asked, about: person })
       else => @doing = :asking(person)
     }
   }
 
-  // In a cold case this makes no move, even for an answer that's on show, since another tab may
-  // have started over and the move would then spend a question.
+  // Shows a cold case's answer, or offers the question. This makes no move, even for an answer
+  // that's on show, since another tab may have started over and the move would spend a question.
   pub fn pose(question: Question) {
-    if case.id.is_cold { shelf.catch_up() } else { _ = case.play(:ask(question.pair())) }
+    shelf.catch_up()
     @doing = :posed(question)
   }
 
+  // An Ask button has to rule out a double press before it calls this, as app.stet claims. `choose`
+  // goes straight to `hear`, since choosing two people takes two presses anyway.
+  pub fn ask(question: Question) { hear(question) }
+
   // Asking again is free, and just shows the same answer.
-  pub fn ask(question: Question) {
+  fn hear(question: Question) {
     _ = case.play(:ask(question.pair()))
     if @is_tracing { trace(copy @trail) } else { @doing = :posed(question) }
   }

@@ -1,14 +1,14 @@
 // What a proved verdict rests on: rings where the answers hold them, and tangles for everyone else.
 import ./accusation { Accusation }
 import ./answers { Answers, Pair }
-import ./cast { Cast, names_of }
+import ./cast { Cast, names_of, pair_name }
 import ./evidence { RingCards }
 import ./game { game }
 import ./portrait { Portrait }
 import ./rings { shortlist, suspects }
 import ./tangles { Tangle, find_tangles }
 import ./threads { Thread, seat }
-import ./timeline { Person }
+import ./timeline { Person, everyone }
 
 pub view Grounds(case: game, made: Accusation) {
   live count = case.cast.size
@@ -21,8 +21,7 @@ pub view Grounds(case: game, made: Accusation) {
       if @in_every_ring is [only] {
         "Only {case.cast[only].title} is in all of these rings from your answers."
       } else {
-        everyone = List.filled_by(@count, person => person)
-        cleared = everyone.filter(person => not @in_every_ring.has(person))
+        cleared = everyone(@count).filter(person => not @in_every_ring.has(person))
         if @rings.size == 1 {
           "This ring from your answers clears "
         } else {
@@ -87,14 +86,14 @@ view Pairs(answers: Answers, have_met: Bool, cast: Cast) {
   pairs = answers.known.filter((_, met) => met == have_met).keys()
 
   for i, pair in pairs.sorted_by(pair => (pair.low, pair.high)) key pair {
-    <span class="pair">"{cast[pair.low].title}–{cast[pair.high].title}"</span>
+    <span class="pair">{pair_name(pair, cast)}</span>
     if i < pairs.size - 1 { ", " } else { "." }
   }
 }
 
 // Where it can, this seats each person after someone whom they met, so that few solid lines cross.
 fn seating(answers: Answers, count: Int) -> List<Person> {
-  var standing = List.filled_by(count, person => person).filter(person => answers.mentions(person))
+  var standing = everyone(count).filter(person => answers.mentions(person))
   var seated = List<Person>(), next = 0
   while not standing.is_empty() {
     person = standing.remove(next)

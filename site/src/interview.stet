@@ -48,21 +48,17 @@ pub view Interview(case: game, work: desk) {
 
 view HintText(case: game, work: desk, hint: Hint) {
   match hint {
-    :ask(pair) => {
-      <p><b>"Try this question."</b> " It's the likeliest to lead to a new ring."</p>
-      <AskButton case={case} work={work} question={Question.of(pair)}/>
-    }
-    :sure(pair) => {
-      <p><b>"This is a sure question."</b> " Whatever the answer, a proof stays in reach."</p>
-      <AskButton case={case} work={work} question={Question.of(pair)}/>
-    }
-    :unsure(pair) => {
-      <p><b>"No question is sure now."</b> " This one is worth a try."</p>
-      <AskButton case={case} work={work} question={Question.of(pair)}/>
-    }
+    :ask(_) => <p><b>"Try this question."</b> " It's the likeliest to lead to a new ring."</p>
+    :sure(_) => <p>
+      <b>"This is a sure question."</b> " Whatever the answer, a proof stays in reach."
+    </p>
+    :unsure(_) => <p><b>"No question is sure now."</b> " This one is worth a try."</p>
     :out_of_questions => <OutOfQuestions/>
     :trace(ring) => <RingToPin case={case} work={work} ring={ring}/>
     :accuse(person) => <p><b>"You have your proof."</b> " Accuse {case.cast[person].title}."</p>
+  }
+  if hint is :ask(pair) | :sure(pair) | :unsure(pair) {
+    <AskButton case={case} work={work} question={Question.of(pair)}/>
   }
 }
 

@@ -2,7 +2,7 @@
 // ring, it clears everyone who's outside it.
 import ./answers { Answers, Pair, are_among, have_a_fit, is_cleared, is_part_of, waits_fit }
 import ./fitting { can_fit }
-import ./timeline { Person, Stay }
+import ./timeline { Person, Stay, everyone }
 
 // `cleared` is who's outside it, of the people whom it was found for.
 pub data Tangle { answers: Answers, cleared: List<Person> }
@@ -67,10 +67,9 @@ pub fn find_tangles(answers: Answers, count: Int, people: [Person]) -> List<Tang
     rest = answers.without_person(person)
     if is_cleared_by(found, person) or can_fit(rest, count) { continue }
     still_to_clear = people.filter(other => not is_cleared_by(found, other))
-    everyone = List.filled_by(count, other => other)
 
     // With fewer people in it, a tangle clears more, and is easier to read.
-    fewer = with_fewer_people(rest, count, still_to_clear + everyone)
+    fewer = with_fewer_people(rest, count, still_to_clear + everyone(count))
     fewest = with_none_to_spare(fewer, count)
     tangle = Tangle { answers: fewest, cleared: people.filter(other => not fewest.mentions(other)) }
     prove every pair, _ in tangle.answers.known { not pair.has(person) }

@@ -10,6 +10,8 @@ pub type Minute = Int where 0 <= it <= day_length
 // People are numbered from 0 in each case.
 pub type Person = Int
 
+pub fn everyone(count: Int) -> List<Person> { List.filled_by(count, person => person) }
+
 // An unbroken wait. It has the minute `from` but not the minute `to`, so two stays that only touch
 // share no minute.
 pub data Stay { from: Minute, to: Minute } where from < to

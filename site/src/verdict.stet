@@ -5,7 +5,7 @@ import widgets/toasts
 import ./accusation { Accusation }
 import ./answers { Answers }
 import ./cases { CaseId }
-import ./cast { Cast, names_of }
+import ./cast { Cast, names_of, pair_name }
 import ./evidence { RingCards }
 import ./game { game }
 import ./grounds { Grounds }
@@ -68,7 +68,7 @@ view SureWay(file: Answers, truth: Answers, cast: Cast) {
     for pair, met in @answers.known key pair {
       if file.known.has(pair) { continue }
       <li>
-        "Ask " <b>"{cast[pair.low].title}–{cast[pair.high].title}"</b> ". "
+        "Ask " <b>{pair_name(pair, cast)}</b> ". "
         <span class="finding" class.met={met}>
           if met { "They met." } else { "They never met." }
         </span>

@@ -8,7 +8,7 @@ import ./pencil { Guesses }
 import ./portrait { Portrait }
 import ./rings { are_neighbors }
 import ./threads { Curve, PencilLine, Point, Thread, curve_of, seat, usual_bow, web_radius }
-import ./timeline { Person }
+import ./timeline { Person, everyone }
 import ./trail { links }
 
 const sample = Curve {
@@ -122,9 +122,7 @@ fn describe(
     (guesses, true, "In pencil, met"),
     (guesses, false, "In pencil, never met"),
   ] {
-    others = List
-      .filled_by(cast.size, other => other)
-      .filter(other => known.get(Pair(person, other)) == met)
+    others = everyone(cast.size).filter(other => known.get(Pair(person, other)) == met)
     if not others.is_empty() { sentences.push("{verb} {names_of(others, cast)}.") }
   }
 

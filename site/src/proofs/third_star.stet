@@ -81,12 +81,12 @@ fn arrivals_before(day: Timeline, minute: Int) -> Int {
     + Int(day.comeback is some(back) and back.stay.from < minute)
 }
 
-spec fn is_part_of(stay: Stay, day: Timeline) -> Bool {
+spec fn is_stay_in(stay: Stay, day: Timeline) -> Bool {
   day.stays.has(stay) or day.comeback?.stay == stay
 }
 
 proof fn arrivals_grow(day: Timeline, stay: Stay, minute: Int) {
-  require is_part_of(stay, day)
+  require is_stay_in(stay, day)
   claim (arrivals_before(day, stay.from) < arrivals_before(day, minute)) == (stay.from < minute)
 }
 
@@ -112,7 +112,7 @@ proof fn same_meetings(day: Timeline, sketch: Timeline) {
 
   prove every stay: Stay {
     every minute: Int {
-      if is_part_of(stay, day) {
+      if is_stay_in(stay, day) {
         (arrivals_before(day, stay.from) < arrivals_before(day, minute)) == (stay.from < minute)
       }
     }

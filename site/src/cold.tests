@@ -4,8 +4,8 @@ import test_tabs { BrowserTab, css, open_tab, wait }
 import ./answers { Pair }
 import ./inquiry { Move }
 import ./playing {
-  accuse, choose, culprit_of, follow_hints, miss_saves, missing_in, press, slot, spend, text_of,
-  trace_ring,
+  accuse, choose, culprit_of, follow_hints, hint_past_rings, miss_saves, missing_in, slot, spend,
+  text_of, trace_ring, wait_and_click,
 }
 
 with test_tabs
@@ -13,15 +13,6 @@ with test_tabs
 const no_fourth = "That isn't on file, and you have no questions left."
 
 fn answers_in(tab: BrowserTab) -> Int { tab.count(css(".web :is(.met, .apart)")) }
-
-// Takes hints and pins their rings, until one says something else.
-fn hint_past_rings(tab: BrowserTab) {
-  press(tab, "Hint")
-  while tab.is_visible("Pin this ring") {
-    tab.click("Pin this ring")
-    press(tab, "Hint")
-  }
-}
 
 test "a cold case opens with its file, its missing pairs and three questions" {
   (queue, on_file, missing) = each(("bakery", 15, 6), ("theater", 21, 7), ("door", 37, 8))
@@ -100,7 +91,7 @@ test "a tab that missed the third question can't spend a fourth" {
   tab.click(pairs[7])
   for pair in pairs[..3] { spend(other, pair) }
   miss_saves(tab, other)
-  press(tab, css(".speech button"))
+  wait_and_click(tab, css(".speech button"))
   expect tab.has_text(css(".speech"), no_fourth) and missing_in(tab) == pairs[3..]
 }
 
@@ -130,7 +121,7 @@ test "a hint's sure question is withdrawn once another tab has spent one" {
 test "the page says what a hint costs before it's taken" {
   tab = open_tab("/?case=cold-door-1")
   expect text_of(tab, ".hint-price") == "A hint spends no question, but forfeits the second star."
-  press(tab, "Hint")
+  wait_and_click(tab, "Hint")
   expect text_of(tab, ".hint-price") == "The second star is forfeit, so more hints cost nothing."
 }
 
@@ -141,7 +132,7 @@ test "tracing spends a question only by its button, and with none left the rest 
   trace_ring(tab, "Ada Edie Dev Kofi")
   expect text_of(tab, ".speech p")
     == "This could be a ring. It needs 2 more answers. You have 1 question left."
-  press(tab, "Ask Ada about Edie")
+  wait_and_click(tab, "Ask Ada about Edie")
   expect text_of(tab, ".speech")
     == "This could be a ring. It needs 1 more answer. You have no questions left."
 
@@ -149,7 +140,7 @@ test "tracing spends a question only by its button, and with none left the rest 
   expect tab.has_text(css(".hint-price"), "forfeits the second star")
   trace_ring(tab, "Dev June Ivo Kofi")
   expect tab.count(css(".rings li")) == 2 and text_of(tab, ".hint-price") == "This hint is free."
-  press(tab, "Hint")
+  wait_and_click(tab, "Hint")
   expect text_of(tab, ".speech") == "No questions left. You can still pin, sketch and accuse."
   expect not (tab.stored(:local, slot) else "take_hint").contains("take_hint")
 
@@ -232,7 +223,7 @@ test "a hint that only says to accuse doesn't forfeit the second star" {
   tab = open_tab("/?case=cold-door-1")
   for pair in ["Ada–Kofi", "Cleo–Kofi", "Finn–Hana"] { spend(tab, pair) }
   for ring in ["Ada June Dev Kofi", "Cleo Finn Hana Kofi Ivo"] { trace_ring(tab, ring) }
-  press(tab, "Hint")
+  wait_and_click(tab, "Hint")
   expect text_of(tab, ".speech b") == "You have your proof."
   accuse(tab, "Kofi")
   expect text_of(tab, ".earned b") == "Prove it | …without hints"

@@ -4,9 +4,10 @@ import ./answers { Pair, all_answers }
 import ./cases { CaseId }
 import ./cast { cast_for }
 import ./dealer { deal }
-import ./helpers { answers_from, pairs_among, random_answers, some_day_fits }
+import ./helpers { answers_from, pairs_among, random_answers }
 import ./playing { choose, text_of }
 import ./rings { find_rings }
+import ./solver_model { some_day_fits }
 import ./timeline { Stay, Timeline }
 
 test "a ring doesn't fit, until one of its members is left out" {

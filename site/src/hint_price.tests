@@ -1,7 +1,7 @@
 // Compares what the page says that a hint costs with what pressing Hint does.
 import random
 import test_tabs { BrowserTab, css, open_tab, role, wait }
-import ./playing { accuse, choose, follow_hints, miss_saves, press, slot, spend, text_of }
+import ./playing { accuse, choose, follow_hints, miss_saves, slot, spend, text_of, wait_and_click }
 
 with test_tabs
 
@@ -14,7 +14,7 @@ test "a tab that missed a fresh start takes no hint that it had said was free" {
     follow_hints(tab)
     expect text_of(tab, ".hint-price") == "This hint is free."
   } else {
-    press(tab, "Hint")
+    wait_and_click(tab, "Hint")
     expect text_of(tab, ".hint-price") == "The second star is forfeit, so more hints cost nothing."
   }
 
@@ -22,7 +22,7 @@ test "a tab that missed a fresh start takes no hint that it had said was free" {
   accuse(other, "Kofi")
   other.click("Start over")
   miss_saves(tab, other)
-  press(tab, "Hint")
+  wait_and_click(tab, "Hint")
   expect text_of(tab, ".hint-price") == "A hint spends no question, but forfeits the second star."
   expect text_of(tab, ".speech b") == "No hint was taken." and tab.count(css(".glow, .lit")) == 0
   expect text_of(tab, ".tally") == "3 questions left"
@@ -37,7 +37,7 @@ test "a tab that missed a fresh start takes no hint that it had said was free" {
 test "in an ordinary case, the tooltip says that seeing a hint again is free" {
   tab = open_tab("/?case=bakery-1")
   for _ in 0..2 {
-    press(tab, "Hint")
+    wait_and_click(tab, "Hint")
     expect text_of(tab, ".tally b") == "1" and price_in(tab) == "This hint is free"
   }
 
@@ -47,7 +47,7 @@ test "in an ordinary case, the tooltip says that seeing a hint again is free" {
 
 test "a tooltip that's open goes when another tab changes the price, and comes back with the new one" {
   (tab, other) = (open_tab("/?case=bakery-1"), open_tab("/?case=bakery-1"))
-  press(other, "Hint")
+  wait_and_click(other, "Hint")
   if each(true, false) { tab.hover("Hint") } else { tab.press_in("Trace a ring", "tab") }
   wait(1s)
   expect tab.texts(role(:tooltip)) == ["This hint is free"]
@@ -70,7 +70,7 @@ fn wander(tab: BrowserTab, edit rng: random.Rng) {
       }
       1 => follow_hints(tab)
       2 => choose(tab, "Cleo Gus")
-      else => press(tab, "Hint")
+      else => wait_and_click(tab, "Hint")
     }
   }
 }
@@ -85,7 +85,7 @@ test "whatever saves a tab has missed, a hint costs what it said or nothing" {
   wander(other, edit rng)
   miss_saves(tab, other)
   (said, true_price, tally) = (price_in(tab), price_in(other), text_of(other, ".tally b"))
-  press(tab, "Hint")
+  wait_and_click(tab, "Hint")
 
   // The other tab is up to date, and so shows what the same press would have to pay.
   is_dearer = said != true_price and true_price.starts_with("A hint")
@@ -94,7 +94,7 @@ test "whatever saves a tab has missed, a hint costs what it said or nothing" {
     expect tab.stored(:local, slot) == other.stored(:local, slot)
     expect text_of(tab, ".hint-price") == "{true_price}."
   } else {
-    press(other, "Hint")
+    wait_and_click(other, "Hint")
     expect text_of(tab, ".speech") == text_of(other, ".speech")
     expect (text_of(other, ".tally b") != tally) == (true_price == "A hint counts as a question")
   }
@@ -104,14 +104,14 @@ test "whatever saves a tab has missed, a hint costs what it said or nothing" {
 
 test "a repeated hint is refused if a missed question has ended it, and the next press pays" {
   (tab, other) = (open_tab("/?case=bakery-1"), open_tab("/?case=bakery-1", browser: "other"))
-  press(tab, "Hint")
+  wait_and_click(tab, "Hint")
   other.store(:local, slot, tab.stored(:local, slot))
   choose(other, "Cleo Gus")
   miss_saves(tab, other)
-  press(tab, "Hint")
+  wait_and_click(tab, "Hint")
   expect text_of(tab, ".speech b") == "No hint was taken." and text_of(tab, ".tally b") == "2"
   expect text_of(tab, ".hint-price") == "A hint counts as a question."
-  press(tab, "Hint")
+  wait_and_click(tab, "Hint")
   expect text_of(tab, ".speech button") == "Ask Cleo about Edie" and text_of(tab, ".tally b") == "3"
   expect tab.count(css(".hint-price")) == 0
 }

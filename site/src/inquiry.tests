@@ -2,8 +2,9 @@ import random
 import ./accusation { Verdict }
 import ./cases { CaseId, first_case }
 import ./dealer { deal }
-import ./helpers { good_gaps, model_clears, pairs_among, two_chains }
+import ./helpers { good_gaps, pairs_among, two_chains }
 import ./rings { find_rings }
+import ./solver_model { model_clears }
 
 const upper_ring: Ring = [0, 1, 2, 3]
 const lower_ring: Ring = [0, 4, 5, 6]

@@ -1,28 +1,21 @@
 // Pencils guesses in on the page. Unless it says otherwise, a test plays cold-bakery-1.
-import json
 import random
-import test_tabs { BrowserTab, css, open_blank_tab, open_tab, wait }
+import test_tabs { BrowserTab, css, open_tab, wait }
 import ./answers { Pair }
 import ./cases { CaseId }
 import ./dealer { deal }
 import ./playing {
-  accuse, choose, follow_hints, guesses_in, miss_saves, missing_in, pencil, press, slot, spend,
-  text_of, trace_ring, witness,
+  accuse, choose, follow_hints, guesses_shown, miss_saves, missing_in, open_case_with, open_with,
+  pencil, short_loop, slot, spend, text_of, trace_ring, wait_and_click, witness,
 }
 import ./shelf { CaseFile }
 
 with test_tabs
 
-const address = "/?case=cold-bakery-1"
+const slug = "cold-bakery-1"
+const address = "/?case={slug}"
 
 const mystery = deal(CaseId { queue: :bakery, number: 1, is_cold: true })
-
-fn open_with(file: CaseFile) -> BrowserTab {
-  tab = open_blank_tab()
-  tab.store(:local, slot, `{"files":{"cold-bakery-1":` + json.encode(file) + `}}`)
-  tab.visit(address)
-  tab
-}
 
 fn fit_in(tab: BrowserTab) -> Text {
   text_of(tab, ".fit").replace("Fits ", "").replace(" answers", "")
@@ -36,21 +29,21 @@ test "guesses are free, stay in the missing list, and can be changed and rubbed 
   pencil(tab, "Cleo–Hana", "Never met")
   pencil(tab, "Finn–Ivo", "Met")
   expect text_of(tab, ".tally") == "3 questions left" and missing_in(tab).size == 6
-  expect guesses_in(tab) == "Cleo–Hana never met | Finn–Ivo met"
+  expect guesses_shown(tab) == "Cleo–Hana never met | Finn–Ivo met"
   expect text_of(tab, ".choices [aria-pressed=true]") == "Met"
   expect fit_in(tab) == "7 of 17" and text_of(tab, ".pencil-count") == "2 of the 17 in pencil"
   expect tab.count(css(".clash")) == 10 and tab.count(css(".clash.gap .pencil-tag")) == 1
 
-  press(tab, "Never met")
-  expect guesses_in(tab) == "Cleo–Hana never met | Finn–Ivo never met"
+  wait_and_click(tab, "Never met")
+  expect guesses_shown(tab) == "Cleo–Hana never met | Finn–Ivo never met"
   expect fit_in(tab) == "8 of 17"
     and tab.count(css(".clash")) == 9
     and tab.count(css(".pencil-tag")) == 0
-  press(tab, "Rub out")
-  expect guesses_in(tab) == "Cleo–Hana never met" and tab.is_disabled("Rub out")
+  wait_and_click(tab, "Rub out")
+  expect guesses_shown(tab) == "Cleo–Hana never met" and tab.is_disabled("Rub out")
   expect fit_in(tab) == "7 of 16"
-  press(tab, "Met")
-  press(tab, "Rub out all")
+  wait_and_click(tab, "Met")
+  wait_and_click(tab, "Rub out all")
   expect missing_in(tab) == unmarked and text_of(tab, ".tally") == "3 questions left"
   expect fit_in(tab) == "6 of 15" and text_of(tab, ".pencil-count") == ""
   expect tab.has_text(css(".hint-price"), "forfeits the second star")
@@ -60,8 +53,8 @@ test "the real answer replaces a guess, and a pair that has one can't be pencile
   tab = open_tab(address)
   pencil(tab, "Hana–Kofi", "Never met")
   expect fit_in(tab) == "7 of 16" and tab.count(css(".choices")) == 1
-  press(tab, "Ask Hana about Kofi")
-  expect text_of(tab, ".finding") == "Hana and Kofi met." and guesses_in(tab) == ""
+  wait_and_click(tab, "Ask Hana about Kofi")
+  expect text_of(tab, ".finding") == "Hana and Kofi met." and guesses_shown(tab) == ""
   expect text_of(tab, ".tally") == "2 questions left" and fit_in(tab) == "6 of 16"
   choose(tab, each("Hana Kofi", "Cleo Gus"))
   expect tab.count(css(".finding")) == 1 and tab.count(css(".penciling button")) == 0
@@ -73,7 +66,7 @@ test "a pair can be penciled with no questions left" {
   expect fit_in(tab) == "6 of 18"
   pencil(tab, "Gus–Lola", "Met")
   expect fit_in(tab) == "6 of 19"
-  expect guesses_in(tab) == "Gus–Lola met" and text_of(tab, ".tally") == "0 questions left"
+  expect guesses_shown(tab) == "Gus–Lola met" and text_of(tab, ".tally") == "0 questions left"
 }
 
 test "a case's tabs share its guesses, which outlast a reload and stay out of other cases" {
@@ -82,11 +75,11 @@ test "a case's tabs share its guesses, which outlast a reload and stay out of ot
   pencil(other, "Finn–Ivo", "Met")
   tab = if each(true, false) { one } else { other }
   if each(false, true) { tab.reload() }
-  expect guesses_in(tab) == "Cleo–Hana never met | Finn–Ivo met"
+  expect guesses_shown(tab) == "Cleo–Hana never met | Finn–Ivo met"
   tab.click("The Bakery, cold case 1")
   expect tab.is_visible("The Bakery, cold case 1, begun")
   tab.click("The Bakery, cold case 2, new")
-  expect guesses_in(tab) == "" and missing_in(tab).size == 6
+  expect guesses_shown(tab) == "" and missing_in(tab).size == 6
 }
 
 test "starting over rubs the guesses out" {
@@ -94,7 +87,7 @@ test "starting over rubs the guesses out" {
   pencil(tab, "Finn–Ivo", "Met")
   accuse(tab, "Gus")
   tab.click("Start over")
-  expect guesses_in(tab) == "" and fit_in(tab) == "6 of 15"
+  expect guesses_shown(tab) == "" and fit_in(tab) == "6 of 15"
 }
 
 test "an ordinary case asks at once, and has no pencil" {
@@ -105,12 +98,10 @@ test "an ordinary case asks at once, and has no pencil" {
 }
 
 test "a save from before there were pencil marks opens as it did" {
-  tab = open_blank_tab()
   file = `{"moves":[{"ask":{"low":0,"high":3}}]}`
-  tab.store(:local, slot, `{"files":{"cold-bakery-1":` + file + `},"latest":"cold-bakery-1"}`)
-  tab.visit("/")
+  tab = open_with(`{"files":{"cold-bakery-1":` + file + `},"latest":"cold-bakery-1"}`)
   expect text_of(tab, ".tally") == "2 questions left" and missing_in(tab).size == 5
-  expect guesses_in(tab) == "" and tab.count(css("[data-kind=warning]")) == 0
+  expect guesses_shown(tab) == "" and tab.count(css("[data-kind=warning]")) == 0
 }
 
 test "a tab that missed some saves pencils in the newest, unless the pair or the case is settled" {
@@ -121,9 +112,9 @@ test "a tab that missed some saves pencils in the newest, unless the pair or the
   if missed == "the answer" { spend(other, "Finn–Ivo") }
   if missed == "the accusation" { accuse(other, "Gus") }
   miss_saves(tab, other)
-  press(tab, "Met")
+  wait_and_click(tab, "Met")
   if missed == "a guess" {
-    expect guesses_in(tab) == "Cleo–Hana never met | Finn–Ivo met"
+    expect guesses_shown(tab) == "Cleo–Hana never met | Finn–Ivo met"
   } else {
     expect tab.stored(:local, slot) == other.stored(:local, slot)
     expect text_of(tab, ".finding") != "" and tab.count(css(".choices")) == 0
@@ -135,7 +126,7 @@ test "guesses last for the visit when nothing can be saved" {
   tab.set_storage_full(true)
   pencil(tab, "Cleo–Hana", "Never met")
   pencil(tab, "Finn–Ivo", "Met")
-  expect guesses_in(tab) == "Cleo–Hana never met | Finn–Ivo met"
+  expect guesses_shown(tab) == "Cleo–Hana never met | Finn–Ivo met"
 }
 
 test "the web draws a guess in pencil, in place of its pair's dots, and says so in words" {
@@ -155,7 +146,7 @@ test "the web draws a guess in pencil, in place of its pair's dots, and says so 
   expect text_of(tab, ".witness:has(.mark.unasked) .name") == "Lola"
 
   choose(tab, "Kofi")
-  press(tab, "Ask Hana about Kofi")
+  wait_and_click(tab, "Ask Hana about Kofi")
   expect tab.count(css(".gap .waves")) == 0 and tab.count(css(".met[data-pair='3 5']")) == 1
 }
 
@@ -178,11 +169,11 @@ test "the sketch's red line, ticks and advice go by a guess, and say that it's o
 }
 
 test "a sketch of the real day fits a right guess, and not a wrong one" {
-  tab = open_with(CaseFile { sketch: mystery.day })
+  tab = open_case_with(slug, CaseFile { sketch: mystery.day })
   pencil(tab, "Hana–Kofi", "Met")
   expect text_of(tab, ".advice")
     == "Every answer so far fits this sketch, including those in pencil."
-  press(tab, "Never met")
+  wait_and_click(tab, "Never met")
   expect text_of(tab, ".advice")
     == "In pencil, Hana and Kofi never met, so their bars shouldn't overlap."
 }
@@ -207,11 +198,9 @@ test "when no unbroken waits fit, the sketch says whether that's down to the pen
 
 test "a saved guess at a pair that isn't missing is ignored" {
   pairs = [Pair(0, 2), Pair(3, 99), Pair(-1, 0), Pair(4, 4), Pair { low: 3, high: 0 }, Pair(1, 4)]
-  tab = open_with(CaseFile { guesses: Map.of(pairs, pair => (pair, false)) })
-  expect guesses_in(tab) == "Finn–Ivo never met" and fit_in(tab) == "7 of 16"
+  tab = open_case_with(slug, CaseFile { guesses: Map.of(pairs, pair => (pair, false)) })
+  expect guesses_shown(tab) == "Finn–Ivo never met" and fit_in(tab) == "7 of 16"
 }
-
-const short_loop = "Cleo Gus Hana Kofi"
 
 test "a trail goes by guesses, doesn't ask for them, and says when it rests on one" {
   tab = open_tab(address)
@@ -262,17 +251,17 @@ test "a trail's questions can be penciled one by one, and a double click pencils
   trace_ring(tab, short_loop)
   expect text_of(tab, ".penciling p") == "Pencil in Hana–Kofi"
   tab.double_click("Met")
-  expect guesses_in(tab) == "Hana–Kofi met"
+  expect guesses_shown(tab) == "Hana–Kofi met"
     and text_of(tab, ".penciling p") == "Pencil in Cleo–Hana"
-  press(tab, "Met")
+  wait_and_click(tab, "Met")
   expect text_of(tab, ".speech b") == "In pencil, Cleo and Hana met,"
-  press(tab, "Never met")
+  wait_and_click(tab, "Never met")
   expect text_of(tab, ".speech p").ends_with("your guesses at Hana–Kofi and Cleo–Hana.")
   expect text_of(tab, ".tally") == "3 questions left"
 }
 
 test "guesses that would make a proof, even right ones, prove nothing" {
-  tab = open_with(CaseFile { guesses: mystery.truth.known })
+  tab = open_case_with(slug, CaseFile { guesses: mystery.truth.known })
   expect tab.count(css(".guess")) == 6 and tab.count(css(".stamp")) == 0
   tab.click("Accuse")
   tab.click("Suspect Kofi")
@@ -285,12 +274,12 @@ test "guesses that would make a proof, even right ones, prove nothing" {
 test "wrong guesses change no hint, and cost no star" {
   lies =
     Map.of(mystery.truth.known.keys(), pair => (pair, not mystery.day.met(pair.low, pair.high)))
-  tab = open_with(CaseFile { sketch: mystery.day, guesses: lies })
+  tab = open_case_with(slug, CaseFile { sketch: mystery.day, guesses: lies })
   plain = open_tab(address, browser: "other")
   while text_of(tab, ".speech b") != "You have your proof." {
     for both in [tab, plain] {
-      if both.count(css(".speech button")) == 1 { press(both, css(".speech button")) }
-      press(both, "Hint")
+      if both.count(css(".speech button")) == 1 { wait_and_click(both, css(".speech button")) }
+      wait_and_click(both, "Hint")
     }
 
     expect text_of(tab, ".speech") == text_of(plain, ".speech")
@@ -335,7 +324,7 @@ test "whatever two tabs do by turns, both show what a plain model of the pencil 
       }
       :rub_out(gap) => if guessed.swap_remove(gap) is not none { pencil(tab, gap.title, "Rub out") }
       :rub_out_all => if not guessed.is_empty() {
-        press(tab, "Rub out all")
+        wait_and_click(tab, "Rub out all")
         guessed.clear()
       }
       :ask(gap) => if not asked.has(gap) and asked.size < 3 {
@@ -357,7 +346,7 @@ test "whatever two tabs do by turns, both show what a plain model of the pencil 
     )
     fitting = 6 + guessed.count((_, met) => not met)
     for shown in [one, other] {
-      expect guesses_in(shown) == listed.join(" | ") and missing_in(shown).size == 6 - asked.size
+      expect guesses_shown(shown) == listed.join(" | ") and missing_in(shown).size == 6 - asked.size
       expect fit_in(shown) == "{fitting} of {15 + asked.size + guessed.size}"
       expect text_of(shown, ".tally b") == "{3 - asked.size}"
       expect shown.has_text(css(".hint-price"), "forfeits the second star")
@@ -381,7 +370,7 @@ test "at any width, every pair can be penciled without moving a button" {
   for pair in missing_in(tab) {
     tab.click(pair)
     before = tab.bounding_boxes(buttons)
-    press(tab, "Never met")
+    wait_and_click(tab, "Never met")
     expect tab.bounding_boxes(buttons) == before
     expect not tab.overflows_horizontally(css(".penciling"))
   }

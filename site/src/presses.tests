@@ -2,14 +2,13 @@
 import random
 import test_tabs { BrowserTab, css, open_tab, wait }
 import ./playing {
-  accuse, choose, guesses_in, missing_in, pencil, press, spend, text_of, trace_ring, witness,
+  accuse, choose, guesses_shown, missing_in, pencil, short_loop, spend, text_of, trace_ring,
+  wait_and_click, witness,
 }
 
 with test_tabs
 
 type Device = mouse | finger | keyboard
-
-const short_loop = "Cleo Gus Hana Kofi"
 
 // The second press goes to whatever is then at the same spot, or has the focus.
 fn press_twice(tab: BrowserTab, target: Str, device: Device, gap: Duration, between: fn()) {
@@ -49,10 +48,11 @@ test "a double press on a trail's Rub out erases one guess, and a press a second
   pencil(tab, "Hana–Kofi", "Never met")
   trace_ring(tab, short_loop)
   double_press(tab, "Rub out", device)
-  expect guesses_in(tab) == "Hana–Kofi never met" and text_of(tab, ".fit") == "Fits 7 of 16 answers"
+  expect guesses_shown(tab) == "Hana–Kofi never met"
+    and text_of(tab, ".fit") == "Fits 7 of 16 answers"
   wait(1s)
   tab.click("Rub out")
-  expect guesses_in(tab) == "" and text_of(tab, ".fit") == "Fits 6 of 15 answers"
+  expect guesses_shown(tab) == "" and text_of(tab, ".fit") == "Fits 6 of 15 answers"
 }
 
 test "a double press on a trail's question asks one, and a press a second later the next" {
@@ -82,7 +82,7 @@ test "a double tap that strays from Met to Never met pencils one pair" {
     tab.finger_up()
   }
 
-  expect guesses_in(tab) == "Hana–Kofi met"
+  expect guesses_shown(tab) == "Hana–Kofi met"
 }
 
 test "a held Enter is one press" {
@@ -134,7 +134,7 @@ test "both halves of a double click on a person count" {
 
 // The questions asked, the guesses, and what hints have cost.
 fn stakes(tab: BrowserTab) -> Text {
-  "{text_of(tab, ".tally")}, {guesses_in(tab)}, {tab.attribute("Hint", "data-tip") else ""}"
+  "{text_of(tab, ".tally")}, {guesses_shown(tab)}, {tab.attribute("Hint", "data-tip") else ""}"
 }
 
 // The buttons that come and go below the web, and those that make them.
@@ -229,7 +229,7 @@ test "at any width, Hint never moves to where an Ask button was, and can be aime
   expect stakes(tab) != before
   while tab.is_visible("Pin this ring") {
     tab.click("Pin this ring")
-    press(tab, "Hint")
+    wait_and_click(tab, "Hint")
   }
 
   tap_ask(tab)

@@ -1,10 +1,11 @@
 // Damages the save, and checks what's kept and what the player is told.
 import json
-import test_tabs { BrowserTab, css, open_blank_tab, open_tab, wait }
+import test_tabs { BrowserTab, css, open_tab, wait }
 import ./answers { Pair }
 import ./helpers { two_chains }
 import ./playing {
-  accuse, ask_among, choose, culprit_of, gather_proof, missing_in, press, slot, spend, text_of,
+  accuse, ask_among, choose, culprit_of, gather_proof, missing_in, open_with, slot, spend, text_of,
+  wait_and_click,
 }
 import ./shelf { CaseFile }
 
@@ -29,7 +30,7 @@ test "a damaged case starts afresh with a notice, and another keeps its stars" {
   gather_proof(tab)
   accuse(tab, "Ivo")
   tab.click("Next case")
-  press(tab, "Hint")
+  wait_and_click(tab, "Hint")
   damaged = save_in(tab).replace("take_hint", "oops")
   tab.store(:local, slot, damaged, is_heard: each(false, true))
   tab.reload()
@@ -124,13 +125,6 @@ test "whichever cases are damaged, and whenever that's found, just those are los
 const one_damaged =
   `{"files":{"bakery-2":7,"door-3":{"moves":[{"ask":{"low":0,"high":1}}]}},"latest":"door-3"}`
 
-fn open_with(save: Str) -> BrowserTab {
-  tab = open_blank_tab()
-  tab.store(:local, slot, save)
-  tab.visit("/")
-  tab
-}
-
 test "the notice comes at each visit until any step is taken, even one that changes nothing" {
   tab = open_with(one_damaged)
   tab.reload()
@@ -138,7 +132,7 @@ test "the notice comes at each visit until any step is taken, even one that chan
   expect tab.is_visible("The Green Door, case 3") and notice_in(tab) != ""
   match each("old question", "hint", "sketch") {
     "old question" => ask_a_question(tab)
-    "hint" => press(tab, "Hint")
+    "hint" => wait_and_click(tab, "Hint")
     else => tab.press_in("Ada's stay", "right")
   }
 

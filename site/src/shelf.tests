@@ -1,8 +1,8 @@
-import test_tabs { BrowserTab, css, open_blank_tab, open_tab }
+import test_tabs { BrowserTab, css, open_tab }
 import ./answers { Pair }
 import ./playing {
-  accuse, ask_among, choose, first_ring, gather_proof, miss_saves, second_ring, slot, text_of,
-  times_of, trace_ring,
+  accuse, ask_among, choose, first_ring, gather_proof, miss_saves, open_case_with, open_with,
+  second_ring, slot, text_of, times_of, trace_ring,
 }
 
 with test_tabs
@@ -69,9 +69,7 @@ test "cold cases are listed apart, in sets of eight up to 40, with any other tha
     shelf.files["cold-door-{number}"] = CaseFile { best_stars: 1 }
   }
 
-  tab = open_blank_tab()
-  tab.store(:local, slot, json.encode(shelf))
-  tab.visit("/?case=door-1")
+  tab = open_with(json.encode(shelf), address: "/?case=door-1")
   tab.click("The Green Door, case 1")
   numbers = List.filled_by(listed, i => "{i + 1}") + if listed < 33 { ["33"] } else { [] }
   expect tab.texts(css(`[aria-label="The Green Door, cold cases"] a b`)) == numbers
@@ -128,12 +126,8 @@ test "two tabs share a case, and one can't go on once the other has accused" {
 }
 
 test "a saved game that has been tampered with proves nothing" {
-  tab = open_blank_tab()
   moves: List<Move> = [:pin([4, 6, 1, 0]), :pin([4, 5, 3, 2]), :ask(Pair(3, 99)), :accuse(4)]
-  var shelf = Shelf {}
-  shelf.files["bakery-1"] = CaseFile { moves, sketch: Timeline { stays: [] } }
-  tab.store(:local, slot, json.encode(shelf))
-  tab.visit("/")
+  tab = open_case_with("bakery-1", CaseFile { moves, sketch: Timeline { stays: [] } })
   expect text_of(tab, ".verdict h2") == "It was Ivo, but you didn't prove it."
 }
 
@@ -151,9 +145,7 @@ test "an old save is judged by today's rules, and keeps the stars that it record
     .list()
     .map(pair => json.fill(`{"ask":{"low":?,"high":?}}`, pair[0] - '0', pair[1] - '0'))
   moves = asks.join(",") + "," + last_moves + `{"accuse":4}`
-  tab = open_blank_tab()
-  tab.store(:local, slot, `{"files":{"bakery-1":{"moves":[` + moves + `],"best_stars":0}}}`)
-  tab.visit("/")
+  tab = open_with(`{"files":{"bakery-1":{"moves":[` + moves + `],"best_stars":0}}}`)
   expect text_of(tab, ".earned small") == "from your answers | {tally}"
   tab.click("The Bakery, case 1")
   expect tab.is_visible("The Bakery, case 1, 0 stars")

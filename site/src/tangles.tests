@@ -1,7 +1,8 @@
 import random
 import ./cases { CaseId }
 import ./dealer { deal }
-import ./helpers { answers_from, model_clears, some_day_fits }
+import ./helpers { answers_from }
+import ./solver_model { model_clears, some_day_fits }
 
 // A loop of five whose only possible shortcut would leave a ring of four.
 const loop_of_five = "0+1 1+2 2+3 3+4 4+0 0-2 0-3 1-3 1-4"

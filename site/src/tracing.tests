@@ -1,7 +1,7 @@
 import test_tabs { css, open_tab }
 import ./cast { Character }
 import ./playing {
-  ask_among, choose, first_ring, gather_proof, press, second_ring, text_of, trace_ring,
+  ask_among, choose, first_ring, gather_proof, second_ring, text_of, trace_ring, wait_and_click,
 }
 
 with test_tabs
@@ -36,9 +36,9 @@ test "a true ring isn't pinned until every question about it has been asked" {
   choose(tab, "Ivo Lola Lola Edie Edie Cleo Cleo Ivo")
   trace_ring(tab, first_ring)
   expect text_of(tab, ".speech p") == "This could be a ring. It needs 2 more answers."
-  press(tab, "Ask Edie about Ivo")
+  wait_and_click(tab, "Ask Edie about Ivo")
   expect text_of(tab, ".rings li") == ""
-  press(tab, "Ask Cleo about Lola")
+  wait_and_click(tab, "Ask Cleo about Lola")
   expect text_of(tab, ".rings li") == "Ivo, Lola, Edie, Cleo"
   expect text_of(tab, ".tally b") == "6"
 }
@@ -83,7 +83,7 @@ test "the hint is free once the pinned rings leave one suspect, and not before" 
   has_both = each(true, false)
   if has_both { trace_ring(tab, second_ring) }
   expect (tab.attribute("Hint", "data-tip") == "This hint is free") == has_both
-  press(tab, "Hint")
+  wait_and_click(tab, "Hint")
   expect (text_of(tab, ".speech b") == "You have your proof.") == has_both
   tally = if has_both { "12 asked, par 19" } else { "13 asked or hinted, par 19" }
   expect text_of(tab, ".tally") == tally
@@ -94,12 +94,12 @@ test "the hint is free once the pinned rings leave one suspect, and not before" 
 test "hints lead to a ring, and each costs one question however often it's shown" {
   tab = open_tab("/")
   choose(tab, "Ivo Lola Lola Edie Edie Cleo Cleo Ivo Ivo Edie")
-  press(tab, "Hint")
-  press(tab, "Hint")
+  wait_and_click(tab, "Hint")
+  wait_and_click(tab, "Hint")
   expect text_of(tab, ".tally") == "6 asked or hinted, par 19"
   expect tab.attribute(css(".glow"), "data-pair") == "0 6"
-  press(tab, "Ask Cleo about Lola")
-  press(tab, "Hint")
+  wait_and_click(tab, "Ask Cleo about Lola")
+  wait_and_click(tab, "Hint")
   tab.click("Pin this ring")
   expect text_of(tab, ".rings li") == "Cleo, Edie, Lola, Ivo"
   expect text_of(tab, ".tally b") == "8"

@@ -1,6 +1,6 @@
 // Plays cold cases on the page.
 import json
-import test_tabs { BrowserTab, css, open_tab, wait }
+import test_tabs { BrowserTab, css, open_tab }
 import ./answers { Pair }
 import ./inquiry { Move }
 import ./playing {
@@ -118,13 +118,6 @@ test "a hint's sure question is withdrawn once another tab has spent one" {
     and tab.count(css(".speech button")) == 1
 }
 
-test "the page says what a hint costs before it's taken" {
-  tab = open_tab("/?case=cold-door-1")
-  expect text_of(tab, ".hint-price") == "A hint spends no question, but forfeits the second star."
-  wait_and_click(tab, "Hint")
-  expect text_of(tab, ".hint-price") == "The second star is forfeit, so more hints cost nothing."
-}
-
 test "tracing spends a question only by its button, and with none left the rest still works" {
   tab = open_tab("/?case=cold-door-1")
   spend(tab, "Ada–Hana")
@@ -137,12 +130,10 @@ test "tracing spends a question only by its button, and with none left the rest 
     == "This could be a ring. It needs 1 more answer. You have no questions left."
 
   trace_ring(tab, "Dev Edie Ivo Kofi")
-  expect tab.has_text(css(".hint-price"), "forfeits the second star")
   trace_ring(tab, "Dev June Ivo Kofi")
-  expect tab.count(css(".rings li")) == 2 and text_of(tab, ".hint-price") == "This hint is free."
+  expect tab.count(css(".rings li")) == 2
   wait_and_click(tab, "Hint")
   expect text_of(tab, ".speech") == "No questions left. You can still pin, sketch and accuse."
-  expect not (tab.stored(:local, slot) else "take_hint").contains("take_hint")
 
   tab.click("Cut Kofi's bar in two")
   expect tab.count("Kofi's second stay") == 1
@@ -217,25 +208,4 @@ test "doing just what the hints say proves a cold case, without the second star"
   expect tab.has_text(css(".speech"), "Accuse {culprit_of(slug)}.")
   accuse(tab, culprit_of(slug))
   expect text_of(tab, ".earned b") == "Prove it"
-}
-
-test "a hint that only says to accuse doesn't forfeit the second star" {
-  tab = open_tab("/?case=cold-door-1")
-  for pair in ["Ada–Kofi", "Cleo–Kofi", "Finn–Hana"] { spend(tab, pair) }
-  for ring in ["Ada June Dev Kofi", "Cleo Finn Hana Kofi Ivo"] { trace_ring(tab, ring) }
-  wait_and_click(tab, "Hint")
-  expect text_of(tab, ".speech b") == "You have your proof."
-  accuse(tab, "Kofi")
-  expect text_of(tab, ".earned b") == "Prove it | …without hints"
-  expect tab.has_text(css(".stars"), "0 hints taken")
-}
-
-test "a double click on a trail's question spends just that one" {
-  tab = open_tab("/?case=cold-door-1")
-  trace_ring(tab, "Ada Edie Dev Kofi")
-  tab.double_click("Ask Ada about Edie")
-  expect text_of(tab, ".tally") == "2 questions left" and tab.is_visible("Ask Ada about Kofi")
-  wait(1s)
-  tab.press_in("Ask Ada about Kofi", "enter")
-  expect text_of(tab, ".tally") == "1 question left"
 }

@@ -246,11 +246,11 @@ test "a ring in pencil says whom it would clear, and is pinned only once it's re
   expect text_of(tab, ".suspects") == "Still suspected: Cleo, Gus and Kofi"
 }
 
-test "a trail's questions can be penciled one by one, and a double click pencils just one" {
+test "a trail's questions can be penciled one by one" {
   tab = open_tab(address)
   trace_ring(tab, short_loop)
   expect text_of(tab, ".penciling p") == "Pencil in Hana–Kofi"
-  tab.double_click("Met")
+  wait_and_click(tab, "Met")
   expect guesses_shown(tab) == "Hana–Kofi met"
     and text_of(tab, ".penciling p") == "Pencil in Cleo–Hana"
   wait_and_click(tab, "Met")

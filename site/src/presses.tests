@@ -1,4 +1,5 @@
-// Presses twice in a row, with a mouse, a finger or the keyboard.
+// Presses twice in a row, with a mouse, a finger or the keyboard, and checks that Hint stays clear
+// of a second press.
 import random
 import test_tabs { BrowserTab, css, open_tab, wait }
 import ./playing {
@@ -70,6 +71,26 @@ test "a double press on a cold trail's question spends one of the three" {
   trace_ring(tab, short_loop)
   double_press(tab, "Ask Hana about Kofi", each(Device.all))
   expect text_of(tab, ".tally") == "2 questions left" and missing_in(tab).has("Cleo–Hana")
+}
+
+test "a double click on a trail's question spends just that one" {
+  tab = open_tab("/?case=cold-door-1")
+  trace_ring(tab, "Ada Edie Dev Kofi")
+  tab.double_click("Ask Ada about Edie")
+  expect text_of(tab, ".tally") == "2 questions left" and tab.is_visible("Ask Ada about Kofi")
+  wait(1s)
+  tab.press_in("Ask Ada about Kofi", "enter")
+  expect text_of(tab, ".tally") == "1 question left"
+}
+
+test "a double click on a trail's Met pencils one pair, and a press a second later the next" {
+  tab = open_tab("/?case=cold-bakery-1")
+  trace_ring(tab, short_loop)
+  tab.double_click("Met")
+  expect guesses_shown(tab) == "Hana–Kofi met"
+    and text_of(tab, ".penciling p") == "Pencil in Cleo–Hana"
+  wait_and_click(tab, "Met")
+  expect guesses_shown(tab) == "Cleo–Hana met | Hana–Kofi met"
 }
 
 test "a double tap that strays from Met to Never met pencils one pair" {

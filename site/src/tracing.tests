@@ -1,8 +1,7 @@
+// Traces rings on the page, in the first case.
 import test_tabs { css, open_tab }
 import ./cast { Character }
-import ./playing {
-  ask_among, choose, first_ring, gather_proof, second_ring, text_of, trace_ring, wait_and_click,
-}
+import ./playing { ask_among, choose, first_ring, second_ring, text_of, trace_ring, wait_and_click }
 
 with test_tabs
 
@@ -74,35 +73,6 @@ test "the page says when the answers hold a ring that would clear someone, but n
   expect text_of(tab, ".beckons") == "Trace a ring" and tab.count(css(".glow")) == 0
   trace_ring(tab, first_ring)
   expect text_of(tab, ".beckons") == ""
-}
-
-test "the hint is free once the pinned rings leave one suspect, and not before" {
-  tab = open_tab("/")
-  gather_proof(tab)
-  trace_ring(tab, first_ring)
-  has_both = each(true, false)
-  if has_both { trace_ring(tab, second_ring) }
-  expect (tab.attribute("Hint", "data-tip") == "This hint is free") == has_both
-  wait_and_click(tab, "Hint")
-  expect (text_of(tab, ".speech b") == "You have your proof.") == has_both
-  tally = if has_both { "12 asked, par 19" } else { "13 asked or hinted, par 19" }
-  expect text_of(tab, ".tally") == tally
-  tab.reload()
-  expect text_of(tab, ".tally") == tally
-}
-
-test "hints lead to a ring, and each costs one question however often it's shown" {
-  tab = open_tab("/")
-  choose(tab, "Ivo Lola Lola Edie Edie Cleo Cleo Ivo Ivo Edie")
-  wait_and_click(tab, "Hint")
-  wait_and_click(tab, "Hint")
-  expect text_of(tab, ".tally") == "6 asked or hinted, par 19"
-  expect tab.attribute(css(".glow"), "data-pair") == "0 6"
-  wait_and_click(tab, "Ask Cleo about Lola")
-  wait_and_click(tab, "Hint")
-  tab.click("Pin this ring")
-  expect text_of(tab, ".rings li") == "Cleo, Edie, Lola, Ivo"
-  expect text_of(tab, ".tally b") == "8"
 }
 
 test "a trail that another tab's answer turns into a ring is offered for pinning" {

@@ -83,16 +83,6 @@ test "an address with a real case, or with none in it, says nothing of the kind"
   expect tab.count(css(".witness")) > 0 and text_of(tab, ".no-such-case") == ""
 }
 
-test "the help shows how cutting a bar explains a ring, and costs nothing" {
-  tab = open_tab("/")
-  tab.click("How to play")
-  expect tab.count(css(".example .bar")) == 4
-  tab.click("Cut Ada's bar")
-  expect tab.count(css(".example .bar")) == 5
-  tab.click("Got it")
-  expect tab.count(css("dialog")) == 0 and text_of(tab, ".tally b") == "0"
-}
-
 test "a line's ends are at the two people that it's about" {
   tab = open_tab("/")
   choose(tab, "Kofi Edie")

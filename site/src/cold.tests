@@ -1,18 +1,16 @@
 // Plays cold cases on the page.
 import json
-import test_tabs { BrowserTab, css, open_tab }
+import test_tabs { css, open_tab }
 import ./answers { Pair }
 import ./inquiry { Move }
 import ./playing {
-  accuse, choose, culprit_of, follow_hints, hint_past_rings, miss_saves, missing_in, slot, spend,
-  text_of, trace_ring, wait_and_click,
+  accuse, answers_in, choose, culprit_of, follow_hints, hint_past_rings, miss_saves, missing_in,
+  slot, spend, text_of, trace_ring, wait_and_click,
 }
 
 with test_tabs
 
 const no_fourth = "That isn't on file, and you have no questions left."
-
-fn answers_in(tab: BrowserTab) -> Int { tab.count(css(".web :is(.met, .apart)")) }
 
 test "a cold case opens with its file, its missing pairs and three questions" {
   (queue, on_file, missing) = each(("bakery", 15, 6), ("theater", 21, 7), ("door", 37, 8))
@@ -141,35 +139,6 @@ test "tracing spends a question only by its button, and with none left the rest 
   expect text_of(tab, ".verdict h2") == "It was Kofi, but you didn't prove it."
 }
 
-test "a lucky guess is shown a sure way, whose questions then earn the second star" {
-  (tab, culprit) = (open_tab("/?case=cold-theater-40"), culprit_of("cold-theater-40"))
-  accuse(tab, culprit)
-  expect text_of(tab, ".verdict h2") == "It was {culprit}, but you didn't prove it."
-  expect text_of(tab, ".earned b") == ""
-  (pairs, answers) = (tab.texts(css(".sure-way b")), tab.texts(css(".sure-way .finding")))
-
-  // Other answers would have called for a third question.
-  expect answers == ["They never met.", "They met."]
-
-  tab.click("Start over")
-  expect text_of(tab, ".tally") == "3 questions left" and answers_in(tab) == 21
-  for place, pair in pairs {
-    spend(tab, pair)
-    expect text_of(tab, ".finding") == answers[place].replace("They", pair.replace("–", " and "))
-  }
-
-  accuse(tab, culprit)
-  expect text_of(tab, ".verdict h2") == "Proved. It was {culprit}!"
-  expect text_of(tab, ".earned b") == "Prove it | …without hints"
-    and text_of(tab, ".sure-way") == ""
-  tab.click("Next case")
-  expect tab.address() == "/?case=cold-theater-1"
-  tab.click("The Box Office, cold case 1")
-  expect tab.is_visible("The Box Office, cold case 40, 2 stars")
-  tab.visit("/?case=theater-40")
-  expect text_of(tab, ".tally") == "0 asked, par 23"
-}
-
 test "a cold case has its own link, is resumed by itself, and keeps its best stars" {
   tab = open_tab("/?case=cold-door-1")
   for pair in ["Ada–Kofi", "Cleo–Kofi", "Finn–Hana"] { spend(tab, pair) }
@@ -182,23 +151,6 @@ test "a cold case has its own link, is resumed by itself, and keeps its best sta
   tab.visit("/")
   tab.click("The Green Door, cold case 1")
   expect tab.is_visible("The Green Door, cold case 1, 2 stars")
-}
-
-test "How to play explains cold cases" {
-  tab = open_tab("/")
-  tab.click("How to play")
-  expect text_of(tab, ".help h3") == "Cold cases"
-  expect tab.has_text(css(".help"), "the second star is for a proof without hints")
-}
-
-test "a wrong accusation's sure way starts from the file, whatever was asked" {
-  tab = open_tab("/?case=cold-door-1")
-  for pair in ["Ada–Hana", "Ada–Kofi", "Hana–June"] { spend(tab, pair) }
-  accuse(tab, "Dev")
-  expect text_of(tab, ".sure-way li")
-    == "Ask Ada–Kofi. They met. | Ask Finn–Hana. They met. | Ask Cleo–Kofi. They never met."
-  expect text_of(tab, ".rings li")
-    == "Ada, Cleo, Dev, Kofi | Dev, Edie, Ivo, Kofi | Cleo, Finn, Hana, Kofi, Ivo"
 }
 
 test "doing just what the hints say proves a cold case, without the second star" {

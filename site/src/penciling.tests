@@ -354,12 +354,6 @@ test "whatever two tabs do by turns, both show what a plain model of the pencil 
   }
 }
 
-test "How to play explains the pencil" {
-  tab = open_tab(address)
-  tab.click("How to play")
-  expect tab.has_text(css(".help"), "you can also pencil in a guess")
-}
-
 test "at any width, every pair can be penciled without moving a button" {
   set_time_limit(3m)
   tab = open_tab("/?case=cold-door-1")

@@ -112,6 +112,9 @@ pub fn gather_proof(tab: BrowserTab) {
 // In cold-bakery-1, this trail lacks only Hana–Kofi and Cleo–Hana. All four are in bakery-1 too.
 pub const short_loop = "Cleo Gus Hana Kofi"
 
+// How many real answers the web draws.
+pub fn answers_in(tab: BrowserTab) -> Int { tab.count(css(".web :is(.met, .apart)")) }
+
 // A cold case's missing pairs, such as "Ada–Bruno".
 pub fn missing_in(tab: BrowserTab) -> List<Text> { tab.texts(css(".missing-pairs button")) }
 

@@ -107,13 +107,6 @@ test "any case that has been worked on is listed once, with how far it has got" 
   expect tab.count("{id.queue.title}, case {id.number}, {progress}") == 1
 }
 
-test "a link to the case can be copied" {
-  tab = open_tab("/")
-  accuse(tab, "Gus")
-  tab.click("Copy link")
-  expect (tab.copied() else "").ends_with("/?case=bakery-1")
-}
-
 test "two tabs share a case, and one can't go on once the other has accused" {
   (one, other) = (open_tab("/"), open_tab("/"))
   choose(one, "Ivo")

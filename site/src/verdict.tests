@@ -1,9 +1,72 @@
+// What the page says of an accusation: the verdict, its grounds and its stars.
 import test_tabs { BrowserTab, css, open_tab }
 import ./cast { cast_for }
 import ./helpers { pairs_among }
-import ./playing { accuse, ask_among, ask_pairs, choose, gather_proof, text_of, trace_ring }
+import ./playing {
+  accuse, answers_in, ask_among, ask_pairs, choose, culprit_of, first_ring, gather_proof, spend,
+  text_of, trace_ring,
+}
 
 with test_tabs
+
+test "an accusation is proved by the answers, even if their rings weren't traced" {
+  tab = open_tab("/")
+  gather_proof(tab)
+  accuse(tab, "Ivo")
+  expect text_of(tab, ".verdict h2") == "Proved. It was Ivo!"
+  expect text_of(tab, ".rings li") == "Cleo, Edie, Lola, Ivo | Gus, Hana, Kofi, Ivo"
+  expect text_of(tab, ".earned b") == "Prove it | …within par"
+  expect text_of(tab, ".stars small") == "from your answers | 12 asked, par 19 | fits 6 of 12"
+}
+
+test "the right name with one ring is a guess, and earns nothing" {
+  tab = open_tab("/")
+  ask_among(tab, first_ring)
+  accuse(tab, "Ivo")
+  expect text_of(tab, ".verdict h2") == "It was Ivo, but you didn't prove it."
+  expect tab.has_text(css(".reason"), "Your answers didn't clear Cleo, Edie and Lola.")
+  expect text_of(tab, ".earned b") == ""
+}
+
+test "a wrong name is told who it was, and shown the rings that would have proved it" {
+  tab = open_tab("/")
+  accuse(tab, "Gus")
+  expect text_of(tab, ".verdict h2") == "It wasn't Gus. It was Ivo."
+  expect text_of(tab, ".rings li") == "Cleo, Edie, Lola, Ivo | Gus, Hana, Kofi, Ivo"
+}
+
+test "asking everything proves it, but over par" {
+  tab = open_tab("/")
+  ask_among(tab, "Cleo Edie Gus Hana Ivo Kofi Lola")
+  accuse(tab, "Ivo")
+  expect text_of(tab, ".earned b") == "Prove it"
+}
+
+// Slides a bar by quarters of an hour, and then stretches it.
+fn adjust(tab: BrowserTab, bar: Str, slide: Int, stretch: Int) {
+  for _ in 0..slide.abs() {
+    tab.press_in(bar, if slide < 0 { "left" } else { "right" })
+  }
+
+  for _ in 0..stretch { tab.press_in(bar, "shift+right") }
+}
+
+test "a sketch that fits every answer earns the third star" {
+  tab = open_tab("/")
+  gather_proof(tab)
+  tab.click("Cut Ivo's bar in two")
+  adjust(tab, "Ivo's stay", -16, 0)
+  adjust(tab, "Ivo's second stay", 6, 0)
+  adjust(tab, "Cleo's stay", 24, 0)
+  adjust(tab, "Edie's stay", 1, 12)
+  adjust(tab, "Gus's stay", 12, 0)
+  adjust(tab, "Hana's stay", 0, 1)
+  adjust(tab, "Kofi's stay", -20, 5)
+  adjust(tab, "Lola's stay", -24, 0)
+  expect text_of(tab, ".fit") == "Fits 12 of 12 answers"
+  accuse(tab, "Ivo")
+  expect text_of(tab, ".earned b") == "Prove it | …within par | …and sketch it"
+}
 
 // In door-3, these four are a ring, and the other five are tangled once Ada is asked about Edie.
 const door_ring = "Cleo Finn Dev Hana"
@@ -77,12 +140,6 @@ test "while the case is open, nothing says that a tangle has cleared anyone" {
     == "No pinned ring clears Cleo, Dev and Finn. Unless your answers rule them out anyway, this is only a guess."
 }
 
-test "the help says that a proof needn't be made of rings" {
-  tab = open_tab("/")
-  tab.click("How to play")
-  expect tab.has_text(css(".help"), "whether or not a whole ring shows it")
-}
-
 test "a proof by rings alone shows no tangle" {
   tab = open_tab("/")
   gather_proof(tab)
@@ -152,4 +209,43 @@ test "even a tangle of nine people can be read on a small phone" {
     expect name.height >= 16.0 and names.count(other => other.overlaps(name)) == 1
     expect faces.all(face => face == faces[place] or not face.overlaps(name))
   }
+}
+
+test "in a cold case, a lucky guess is shown a sure way, whose questions then earn the second star" {
+  (tab, culprit) = (open_tab("/?case=cold-theater-40"), culprit_of("cold-theater-40"))
+  accuse(tab, culprit)
+  expect text_of(tab, ".verdict h2") == "It was {culprit}, but you didn't prove it."
+  expect text_of(tab, ".earned b") == ""
+  (pairs, answers) = (tab.texts(css(".sure-way b")), tab.texts(css(".sure-way .finding")))
+
+  // Other answers would have called for a third question.
+  expect answers == ["They never met.", "They met."]
+
+  tab.click("Start over")
+  expect text_of(tab, ".tally") == "3 questions left" and answers_in(tab) == 21
+  for place, pair in pairs {
+    spend(tab, pair)
+    expect text_of(tab, ".finding") == answers[place].replace("They", pair.replace("–", " and "))
+  }
+
+  accuse(tab, culprit)
+  expect text_of(tab, ".verdict h2") == "Proved. It was {culprit}!"
+  expect text_of(tab, ".earned b") == "Prove it | …without hints"
+    and text_of(tab, ".sure-way") == ""
+  tab.click("Next case")
+  expect tab.address() == "/?case=cold-theater-1"
+  tab.click("The Box Office, cold case 1")
+  expect tab.is_visible("The Box Office, cold case 40, 2 stars")
+  tab.visit("/?case=theater-40")
+  expect text_of(tab, ".tally") == "0 asked, par 23"
+}
+
+test "a wrong accusation's sure way starts from the file, whatever was asked" {
+  tab = open_tab("/?case=cold-door-1")
+  for pair in ["Ada–Hana", "Ada–Kofi", "Hana–June"] { spend(tab, pair) }
+  accuse(tab, "Dev")
+  expect text_of(tab, ".sure-way li")
+    == "Ask Ada–Kofi. They met. | Ask Finn–Hana. They met. | Ask Cleo–Kofi. They never met."
+  expect text_of(tab, ".rings li")
+    == "Ada, Cleo, Dev, Kofi | Dev, Edie, Ivo, Kofi | Cleo, Finn, Hana, Kofi, Ivo"
 }

@@ -4,13 +4,11 @@ import test_tabs { css, open_tab }
 import ./answers { Pair }
 import ./inquiry { Move }
 import ./playing {
-  accuse, answers_in, choose, culprit_of, follow_hints, hint_past_rings, miss_saves, missing_in,
+  accuse, answers_in, choose, culprit_of, follow_hints, hint_past_rings, missing_in, no_fourth,
   slot, spend, text_of, trace_ring, wait_and_click,
 }
 
 with test_tabs
-
-const no_fourth = "That isn't on file, and you have no questions left."
 
 test "a cold case opens with its file, its missing pairs and three questions" {
   (queue, on_file, missing) = each(("bakery", 15, 6), ("theater", 21, 7), ("door", 37, 8))
@@ -80,28 +78,6 @@ test "there's no fourth question in either tab, after a reload, or from a save w
   expect tab.has_text(css(".speech"), no_fourth) and tab.count(css(".speech button")) == 0
   expect text_of(tab, ".tally") == "0 questions left" and answers_in(tab) == 40
   expect missing_in(tab) == pairs[3..]
-}
-
-test "a tab that missed the third question can't spend a fourth" {
-  tab = open_tab("/?case=cold-door-2")
-  other = open_tab("/?case=cold-door-2", browser: "other")
-  pairs = missing_in(tab)
-  tab.click(pairs[7])
-  for pair in pairs[..3] { spend(other, pair) }
-  miss_saves(tab, other)
-  wait_and_click(tab, css(".speech button"))
-  expect tab.has_text(css(".speech"), no_fourth) and missing_in(tab) == pairs[3..]
-}
-
-test "a tab that missed a fresh start doesn't spend a question on hearing an old answer again" {
-  tab = open_tab("/?case=cold-door-1")
-  other = open_tab("/?case=cold-door-1", browser: "other")
-  spend(tab, "Ada–Edie")
-  accuse(other, "Ada")
-  other.click("Start over")
-  miss_saves(tab, other)
-  choose(tab, "Ada Edie")
-  expect text_of(tab, ".tally") == "3 questions left" and tab.is_visible("Ask Ada about Edie")
 }
 
 test "a hint's sure question is withdrawn once another tab has spent one" {

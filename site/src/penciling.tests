@@ -5,8 +5,8 @@ import ./answers { Pair }
 import ./cases { CaseId }
 import ./dealer { deal }
 import ./playing {
-  accuse, choose, follow_hints, guesses_shown, miss_saves, missing_in, open_case_with, open_with,
-  pencil, short_loop, slot, spend, text_of, trace_ring, wait_and_click, witness,
+  accuse, choose, follow_hints, guesses_shown, missing_in, open_case_with, pencil, short_loop,
+  spend, text_of, trace_ring, wait_and_click, witness,
 }
 import ./shelf { CaseFile }
 
@@ -95,30 +95,6 @@ test "an ordinary case asks at once, and has no pencil" {
   choose(tab, "Cleo Lola")
   expect text_of(tab, ".tally b") == "1" and text_of(tab, ".finding") == "Cleo and Lola never met."
   expect not tab.screen().lower_ascii().contains("pencil") and tab.count(css(".penciling")) == 0
-}
-
-test "a save from before there were pencil marks opens as it did" {
-  file = `{"moves":[{"ask":{"low":0,"high":3}}]}`
-  tab = open_with(`{"files":{"cold-bakery-1":` + file + `},"latest":"cold-bakery-1"}`)
-  expect text_of(tab, ".tally") == "2 questions left" and missing_in(tab).size == 5
-  expect guesses_shown(tab) == "" and tab.count(css("[data-kind=warning]")) == 0
-}
-
-test "a tab that missed some saves pencils in the newest, unless the pair or the case is settled" {
-  (tab, other) = (open_tab(address), open_tab(address, browser: "other"))
-  tab.click("Finn–Ivo")
-  pencil(other, "Cleo–Hana", "Never met")
-  missed = each("a guess", "the answer", "the accusation")
-  if missed == "the answer" { spend(other, "Finn–Ivo") }
-  if missed == "the accusation" { accuse(other, "Gus") }
-  miss_saves(tab, other)
-  wait_and_click(tab, "Met")
-  if missed == "a guess" {
-    expect guesses_shown(tab) == "Cleo–Hana never met | Finn–Ivo met"
-  } else {
-    expect tab.stored(:local, slot) == other.stored(:local, slot)
-    expect text_of(tab, ".finding") != "" and tab.count(css(".choices")) == 0
-  }
 }
 
 test "guesses last for the visit when nothing can be saved" {

@@ -112,6 +112,8 @@ pub fn gather_proof(tab: BrowserTab) {
 // In cold-bakery-1, this trail lacks only Hana–Kofi and Cleo–Hana. All four are in bakery-1 too.
 pub const short_loop = "Cleo Gus Hana Kofi"
 
+pub const no_fourth = "That isn't on file, and you have no questions left."
+
 // How many real answers the web draws.
 pub fn answers_in(tab: BrowserTab) -> Int { tab.count(css(".web :is(.met, .apart)")) }
 

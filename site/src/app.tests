@@ -1,7 +1,34 @@
-import test_tabs { css, open_tab, role, wait }
-import ./playing { accuse, choose, text_of, trace_ring, witness }
+import test_tabs { BrowserTab, css, open_tab, role, wait }
+import ./playing { accuse, ask_pairs, choose, text_of, trace_ring, witness }
 
 with test_tabs
+
+// Asks each pair, such as "Ivo-Lola", and checks what the page says of it.
+fn expect_findings(tab: BrowserTab, pairs: Str, finding: Str) {
+  for pair in pairs.words() {
+    ask_pairs(tab, pair)
+    expect text_of(tab, ".finding") == "{pair.replace("-", " and ")} {finding}."
+  }
+}
+
+test "the README's first case goes as it says, from the address to the verdict" {
+  tab = open_tab("/?case=bakery-1")
+  expect_findings(tab, "Ivo-Lola Lola-Edie Edie-Cleo Cleo-Ivo", "met")
+  expect_findings(tab, "Ivo-Edie Lola-Cleo", "never met")
+  trace_ring(tab, "Ivo Lola Edie Cleo")
+  expect text_of(tab, ".speech")
+    == "That's a ring! The culprit is in it, which clears Gus, Hana and Kofi."
+  tab.click("Ask")
+  expect_findings(tab, "Ivo-Kofi Kofi-Hana Hana-Gus Gus-Ivo", "met")
+  expect_findings(tab, "Ivo-Hana Kofi-Gus", "never met")
+  trace_ring(tab, "Ivo Kofi Hana Gus")
+  expect text_of(tab, ".suspects") == "Only Ivo is in every ring"
+  accuse(tab, "Ivo")
+  expect text_of(tab, ".verdict h2") == "Proved. It was Ivo!"
+  expect text_of(tab, ".earned small") == "from your answers | 12 asked, par 19"
+  tab.click("Start over")
+  expect text_of(tab, ".tally") == "0 asked, par 19"
+}
 
 test "choosing two people asks whether they met, and draws the answer" {
   tab = open_tab("/")

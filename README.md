@@ -120,7 +120,7 @@ The proofs are about the rules, for calls that return. Of the page, it's proved 
 
 - **Cases are fair.** Meetings follow exactly from the stays. In every case dealt, removing the culprit makes them fit unbroken waits, and removing anyone else doesn't. Asking everything gives a proof. Rings of four are enough in the first two queues, and never at The Green Door.
 - **The searches miss nothing.** They find every ring, and every filling, of which the real day is one. No unbroken waits fit a ring, and the solver says that none fit some answers exactly when none do.
-- **Answers are true.** Each was on file or asked for before the first accusation, and none is lost, even if the saved moves were edited. A cold case opens with just its file, and gives at most three more. Within that limit an open case takes any valid move, and a closed case takes none.
+- **Answers are true.** Each was on file or asked for before the first accusation, even if the saved moves were edited, and no later move takes it away. A cold case opens with just its file, and gives at most three more. Within that limit an open case takes any valid move, and a closed case takes none.
 - **Pinned rings are real.** They never clear the culprit, and the suspects are just those in all of them.
 - **Prices are kept.** A new question or hint is counted once, and a hint goes uncounted only if it's repeated, has nothing to tell or is refused. It costs a question or the star only if that was quoted, and an up-to-date quote is exact.
 - **The day stays hidden until the case is closed.** Two cases with the same moves and answers allow the same next moves, and have the same rings, suspects, hint count and questions left. The compiler lets only game.stet deal a case or try a move.
